@@ -1,0 +1,80 @@
+// Draws the map. Each square is two columns wide, so that it looks square.
+import extra/tui { Color, Frame, Style }
+import ./game { Game }
+import ./grid { Spot }
+import ./road
+import ./sand { Depth }
+
+pub const columns = 2 * grid.width
+
+data Rgb { red: u8, green: u8, blue: u8 }
+
+fn rgb(red: u8, green: u8, blue: u8) -> Rgb { Rgb { red, green, blue } }
+
+fn Rgb.color(self) -> Color { :rgb(@red, @green, @blue) }
+
+// Returns the color that's `percent` of the way from this one to `other`.
+fn Rgb.toward(self, other: Rgb, percent: Int) -> Rgb {
+  rgb(
+    mix(@red, other.red, percent),
+    mix(@green, other.green, percent),
+    mix(@blue, other.blue, percent),
+  )
+}
+
+fn mix(from: Int, to: Int, percent: Int) -> u8 { u8(from + (to - from) * percent / 100) }
+
+const black = rgb(0, 0, 0)
+const white = rgb(255, 255, 255)
+const gravel = rgb(122, 92, 66)
+const thin_sand = rgb(166, 126, 78)
+const high_sand = rgb(255, 232, 170)
+const paving = rgb(84, 78, 76)
+
+// What one square looks like.
+data Tile { glyph: Str, ink: Rgb, ground: Rgb, is_bold: Bool = false }
+
+// The marks get denser as the sand gets deeper, so that dunes can be read without color too.
+table ripples(depth: Depth) -> Str {
+  0     => "  "
+  1     => ". "
+  2     => ".."
+  3     => "~ "
+  4..=5 => "~~"
+  6..=7 => "≈~"
+  else  => "≈≈"
+}
+
+fn sand_tile(depth: Depth) -> Tile {
+  ground = if depth == 0 { gravel } else { thin_sand.toward(high_sand, 100 * (depth - 1) / 8) }
+  Tile { glyph: ripples(depth), ink: ground.toward(black, 22), ground }
+}
+
+fn road_tile(depth: Depth) -> Tile {
+  if depth == 0 {
+    return Tile { glyph: "──", ink: paving.toward(white, 45), ground: paving }
+  }
+
+  Tile { ..sand_tile(depth), glyph: "──", ink: paving }
+}
+
+fn tile(game: Game, spot: Spot) -> Tile {
+  if spot == road.well {
+    return Tile { glyph: "()", ink: white, ground: rgb(30, 110, 190), is_bold: true }
+  }
+
+  if spot == road.halt {
+    return Tile { glyph: "╥╥", ink: white, ground: rgb(140, 50, 40), is_bold: true }
+  }
+
+  depth = game.sand.depth(spot)
+  if road.has(spot) { road_tile(depth) } else { sand_tile(depth) }
+}
+
+pub fn draw(edit frame: Frame, game: Game) {
+  for spot in 0..grid.area {
+    look = tile(game, spot)
+    style = Style { color: look.ink.color(), background: look.ground.color(), bold: look.is_bold }
+    frame.put(2 * grid.column(spot), grid.row(spot), look.glyph, style)
+  }
+}

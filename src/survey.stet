@@ -1,0 +1,45 @@
+// Lays out the desert that a new game starts in.
+import random { Rng }
+import ./grid { Spot }
+import ./road
+import ./sand { Sand }
+
+// A crescent dune, which is highest at `crest`.
+type Dune { crest: Spot, peak: Int }
+
+// The horns reach further south than the crest, and the south face is the steep one.
+fn Dune.depth_at(self, spot: Spot) -> Int {
+  across = (grid.column(spot) - grid.column(@crest)).abs()
+  south = grid.row(spot) - grid.row(@crest) - across * across / 8
+  fall = if south > 0 { 2 * south } else { -south }
+  @peak - across * across / 4 - fall
+}
+
+// Spreads `count` dunes across the map, with their crests between two rows.
+fn dune_chain(edit rng: Rng, count: Int, first_row: Int, last_row: Int) -> List<Dune> {
+  spacing = grid.width / count
+  List.filled_by(count, index => Dune {
+    crest: grid.at(index * spacing + rng.between(2, spacing - 3), rng.between(first_row, last_row)),
+    peak: rng.between(4, 6),
+  })
+}
+
+// The road starts out clear, with dunes on both sides of it.
+pub fn first_sand(edit rng: Rng) -> Sand {
+  dunes = dune_chain(edit rng, 4, 2, 4) + dune_chain(edit rng, 3, 14, 15)
+  Sand.new(List.filled_by(grid.area, spot => {
+    var depth = 0
+    if grid.row(spot) != road.row {
+      for dune in dunes { depth = max(depth, dune.depth_at(spot)) }
+    }
+
+    depth
+  }))
+}
+
+test "every desert starts with a clear road, and dunes on both sides" (seed: u32) {
+  var rng = random.new(seed)
+  depths = first_sand(edit rng).depths
+  expect depths[road.well..road.halt + 1].all(depth => depth == 0)
+  expect depths[..road.well].has(4) and depths[road.halt..].has(4)
+}
