@@ -67,7 +67,7 @@ fn tile(game: Game, spot: Spot) -> Tile {
     return Tile { glyph: "╥╥", ink: white, ground: rgb(140, 50, 40), is_bold: true }
   }
 
-  depth = game.sand.depth(spot)
+  depth = game.land.depth(spot)
   if road.has(spot) { road_tile(depth) } else { sand_tile(depth) }
 }
 

@@ -20,7 +20,7 @@ fn dune_chain(edit rng: Rng, count: Int, first_row: Int, last_row: Int) -> List<
   spacing = grid.width / count
   List.filled_by(count, index => Dune {
     crest: grid.at(index * spacing + rng.between(2, spacing - 3), rng.between(first_row, last_row)),
-    peak: rng.between(4, 6),
+    peak: rng.between(5, 7),
   })
 }
 
@@ -41,5 +41,5 @@ test "every desert starts with a clear road, and dunes on both sides" (seed: u32
   var rng = random.new(seed)
   depths = first_sand(edit rng).depths
   expect depths[road.well..road.halt + 1].all(depth => depth == 0)
-  expect depths[..road.well].has(4) and depths[road.halt..].has(4)
+  expect depths[..road.well].has(5) and depths[road.halt..].has(5)
 }

@@ -11,3 +11,8 @@ fn screen_after(keys: Str) -> Text {
 test "the road runs from the well to the halt" {
   expect screen_after("").contains("(){"──".repeat(32)}╥╥")
 }
+
+test "waiting passes a turn, and the dunes move" {
+  expect screen_after("..").contains("Autumn, year 1, turn 3/160")
+  expect screen_after(".".repeat(20)).lines()[2..20] != screen_after("").lines()[2..20]
+}
