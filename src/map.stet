@@ -59,6 +59,10 @@ fn road_tile(depth: Depth) -> Tile {
 }
 
 fn tile(game: Game, spot: Spot) -> Tile {
+  if spot == game.worker.spot {
+    return Tile { glyph: "@ ", ink: white, ground: rgb(190, 30, 110), is_bold: true }
+  }
+
   if spot == road.well {
     return Tile { glyph: "()", ink: white, ground: rgb(30, 110, 190), is_bold: true }
   }

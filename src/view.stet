@@ -1,30 +1,54 @@
 // What the screen shows, and what each key does.
 import extra/term_ui as ui
-import extra/tui { Style }
+import extra/tui { Key, Style }
+import ./app { App }
 import ./game { Game }
-import ./grid
+import ./grid { Direction }
 import ./map
 import ./weather { season_turns, spell_turns }
 
+// The arrows, WASD and the keys of vi.
+const walking_keys: [(Direction, [Key; 3]); 4] = [
+  (:north, [:up, :char('w'), :char('k')]),
+  (:west, [:left, :char('a'), :char('h')]),
+  (:south, [:down, :char('s'), :char('j')]),
+  (:east, [:right, :char('d'), :char('l')]),
+]
+
+const low_water = 25
+
 // This runs again after every key, so it changes the state only inside a key's handler.
-pub fn show(edit game: Game) {
-  header(game)
+pub fn show(edit app: App) {
+  header(app.game)
   ui.canvas(
     width: :fixed(map.columns),
     height: :fixed(grid.height),
-    (edit frame) => map.draw(edit frame, game),
+    (edit frame) => map.draw(edit frame, app.game),
   )
 
-  if ui.is_pressed(:char('.'), help: "wait") { game.pass_turn() }
-  if ui.is_pressed(:char('q'), help: "quit") { ui.quit() }
-  ui.key_help()
+  pack(app.game)
+  ui.label(ground_report(app.game))
+  ui.label(app.message, style: Style { color: :yellow, bold: true })
+  ui.label("arrows walk  . wait  q quit", style: Style { dim: true })
+  working_keys(edit app)
+}
+
+fn working_keys(edit app: App) {
+  for (direction, keys) in walking_keys {
+    for key in keys {
+      if ui.is_pressed(key) { app.act(:walk(direction)) }
+    }
+  }
+
+  if ui.is_pressed(:char('.')) { app.act(:wait) }
+  if ui.is_pressed(:char('q')) { ui.quit() }
 }
 
 fn header(game: Game) {
   season = weather.season_at(game.turn).title
   turn = game.turn % season_turns + 1
   date = "{season}, year {weather.year_at(game.turn)}, turn {turn}/{season_turns}"
-  ui.label("Straw Against the Dune   {date}", style: Style { bold: true })
+  ui.label(date, style: Style { bold: true })
   ui.label(forecast(game))
 }
 
@@ -32,5 +56,14 @@ fn forecast(game: Game) -> Text {
   now = game.weather()
   wait = spell_turns - game.turn % spell_turns
   next = weather.at(game.seed, game.turn + wait)
-  "Wind {now.force} from the {now.source.title}. In {wait}: {next.strength.title} from the {next.source.title}."
+  coming = "{next.strength.title} from the {next.source.title}"
+  "Wind {now.force} from the {now.source.title}. In {wait.with_noun("turn", "turns")}, {coming}."
 }
+
+fn pack(game: Game) {
+  water = game.worker.water
+  ui.label("Water {water}", style: Style { color: if water <= low_water { :red } else { :cyan } })
+}
+
+// Describes the square that she's standing on.
+fn ground_report(game: Game) -> Text { "Here: sand {game.land.depth(game.worker.spot)}." }

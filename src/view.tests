@@ -2,17 +2,27 @@
 
 // Returns the text on the screen after these keys are typed.
 fn screen_after(keys: Str) -> Text {
-  var game = Game.new(1), session = ui.Session.new((80, 24))
+  var app = App.new(1), session = ui.Session.new((80, 24))
   session.send_keys(keys)
-  frame = session.render((edit provider) => with ui.View = edit provider { show(edit game) })
+  frame = session.render((edit provider) => with ui.View = edit provider { show(edit app) })
   frame.text()
 }
 
 test "the road runs from the well to the halt" {
-  expect screen_after("").contains("(){"──".repeat(32)}╥╥")
+  expect screen_after("a").contains("@ (){"──".repeat(32)}╥╥")
 }
 
 test "waiting passes a turn, and the dunes move" {
   expect screen_after("..").contains("Autumn, year 1, turn 3/160")
   expect screen_after(".".repeat(20)).lines()[2..20] != screen_after("").lines()[2..20]
+}
+
+test "each set of keys walks the same way" {
+  expect screen_after("wdsaa") == screen_after(each("kljhh", "\x1b[A\x1b[C\x1b[B\x1b[D\x1b[D"))
+  expect screen_after("ww").contains("Water 98")
+}
+
+test "a refusal is explained, until the next step" {
+  expect screen_after("aaaa").contains("only more desert")
+  expect not screen_after("aaaad").contains("only more desert")
 }

@@ -28,7 +28,9 @@ fn main() {
   :started(child) = exec.start(program, options) else panic("it didn't start")
   terminal = Exec.stream(child, :input) else panic("it has no terminal")
   var screen = tui.Pane.new(80, 24, 0)
-  wait_for(terminal, edit screen, "Straw Against the Dune")
+  wait_for(terminal, edit screen, "turn 1/160")
+  terminal.add("d".bytes)
+  wait_for(terminal, edit screen, "turn 2/160")
   terminal.add("q".bytes)
 
   // Read to the end, since it can't end while the terminal's buffer is full.

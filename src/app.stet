@@ -1,0 +1,22 @@
+// The state of the interface, and what the player can do to it.
+import ./game { Action, Game, News }
+
+// `message` is what the last key led to.
+pub data App { game: Game, message: Text = "" }
+
+pub fn App.new(seed: u32) -> App { App { game: Game.new(seed) } }
+
+pub fn App.act(edit self, action: Action) {
+  news = @game.act(action) catch refusal {
+    @message = refusal.message
+    return
+  }
+
+  @message = news.map(item => describe(item)).join(" ")
+}
+
+fn describe(news: News) -> Text {
+  match news {
+    :rescued => "Out of water! The carter found you and took you home."
+  }
+}

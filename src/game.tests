@@ -1,0 +1,52 @@
+import ./grid { Spot }
+import ./sand { Depth, Sand }
+
+// A game on bare ground, apart from these heaps.
+fn with_heaps(heaps: [(Spot, Depth)]) -> Game {
+  var depths: sand.Depths = List.filled(grid.area, 0)
+  for (spot, depth) in heaps { depths[spot] = depth }
+  Game { ..Game.new(1), land: Land.new(Sand.new(depths)) }
+}
+
+fn Game.repeat(edit self, action: Action, count: Int) -> List<News> {
+  var news = List<News>()
+  for _ in 0..count { news.append(@act(action)) }
+  news
+}
+
+test "after two years, the sand still stands in dunes" {
+  var game = Game.new(each(1, 2, 3))
+  for _ in 0..8 * season_turns { game.pass_turn() }
+  depths = game.land.sand.depths
+  expect depths.count(depth => depth >= 4) >= 30 and depths.count(depth => depth == 0) >= 150
+}
+
+test "walking takes turns and water, and the well fills the canteen" {
+  var game = with_heaps([(road.well + 2, 2)])
+  _ = game.repeat(:walk(:east), 2)
+  expect game.turn == 2 and game.worker.spot == road.well + 2 and game.worker.water == 96
+  _ = game.repeat(:walk(:west), 2)
+  expect game.worker.water == 100
+}
+
+test "she can't climb a steep face or leave the map" {
+  var game = with_heaps([(road.well + 1, 3)])
+  expect game.act(:walk(:east)) fails :too_steep
+  _ = game.repeat(:walk(:west), 3)
+  expect game.act(:walk(:west)) fails :off_map
+}
+
+test "when her water runs out, she wakes at the well some turns later" {
+  var game = with_heaps([])
+  _ = game.act(:walk(:north))
+  game.worker.water = 2
+  expect game.act(:wait) == [] and game.act(:wait) == [:rescued]
+  expect game.worker.spot == road.well and game.worker.water == 100 and game.turn == 23
+}
+
+test "her last sip is enough to reach the well" {
+  var game = with_heaps([])
+  _ = game.act(:walk(:north))
+  game.worker.water = 1
+  expect game.act(:walk(:south)) == [] and game.worker.water == 100
+}
