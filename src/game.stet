@@ -10,11 +10,16 @@ import ./worker { Worker }
 // The turns that she loses after her water runs out.
 const recovery_turns = 20
 
-pub type Action = walk(Direction) | wait
+// The water that a turn of work takes.
+const work_cost = 2
+
+pub type Action = walk(Direction) | wait | press
 
 pub table Refusal | message: Str {
   off_map         | "There's only more desert that way."
   too_steep       | "That face is too steep to climb. Find a way around."
+  no_straw        | "You have no straw. It's kept at the well and at the halt."
+  already_gridded | "The straw here is still good."
 }
 
 // Something that the player should hear about.
@@ -24,7 +29,9 @@ pub type Game {
   pub readonly seed: u32,
   pub readonly turn: Size = 0,
   pub readonly land: Land,
-  pub readonly worker: Worker = Worker {},
+  pub readonly worker: Worker = Worker { bundles: worker.max_bundles },
+  pub readonly well_straw: Size = 6,
+  pub readonly halt_straw: Size = 6,
 }
 
 pub fn Game.new(seed: u32) -> Game {
@@ -43,6 +50,7 @@ pub fn Game.act(edit self, action: Action) -> List<News> fails Refusal {
   match action {
     :walk(direction) => @walk(direction)
     :wait => @worker.drink(1)
+    :press => @press()
   }
 
   var news = List<News>()
@@ -59,15 +67,31 @@ fn Game.walk(edit self, direction: Direction) {
   @worker.drink(cost)
 }
 
+fn Game.press(edit self) {
+  if @worker.bundles == 0 { fail Refusal.no_straw }
+  if not grid.around(@worker.spot, 1).any(spot => @land.wants_straw(spot)) {
+    fail Refusal.already_gridded
+  }
+
+  @land.press_grid(@worker.spot)
+  @worker.bundles -= 1
+  @worker.drink(work_cost)
+}
+
 fn Game.restock(edit self) {
-  if @worker.spot == road.well { @worker.water = worker.canteen_size }
+  if @worker.spot == road.halt { @worker.load_straw(edit @halt_straw) }
+  if @worker.spot == road.well {
+    @worker.water = worker.canteen_size
+    @worker.load_straw(edit @well_straw)
+  }
 }
 
 // The carter finds her, and takes her home.
 fn Game.rescue(edit self, edit news: List<News>) {
   news.push(:rescued)
-  @worker = Worker {}
+  @worker.spot = road.well
   for _ in 0..recovery_turns { @pass_turn() }
+  @restock()
 }
 
 fn Game.pass_turn(edit self) {

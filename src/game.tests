@@ -50,3 +50,23 @@ test "her last sip is enough to reach the well" {
   game.worker.water = 1
   expect game.act(:walk(:south)) == [] and game.worker.water == 100
 }
+
+test "pressing uses a bundle, which is replaced at the well" {
+  var game = with_heaps([])
+  _ = game.repeat(:walk(:north), 3)
+  _ = game.act(:press)
+  expect game.worker.bundles == 5 and game.worker.water == 95
+  expect game.land.shelter(game.worker.spot) == 7
+  expect game.act(:press) fails :already_gridded
+  _ = game.repeat(:walk(:south), 3)
+  expect game.worker.bundles == 6 and game.well_straw == 5
+}
+
+test "with no straw she can't press, until she fetches some from the halt" {
+  var game = with_heaps([])
+  game.worker = Worker { spot: road.halt - 1 }
+  game.halt_straw = 4
+  expect game.act(:press) fails :no_straw
+  _ = game.act(:walk(:east))
+  expect game.worker.bundles == 4 and game.halt_straw == 0
+}

@@ -45,6 +45,18 @@ pub fn next(spot: Spot, direction: Direction) -> Spot? {
   if 0 <= x < width and 0 <= y < height { at(x, y) } else { none }
 }
 
+// Returns the squares that are at most `reach` rows and columns from this one, itself included.
+pub fn around(center: Spot, reach: u8) -> List<Spot> {
+  var spots = List<Spot>()
+  for y in max(row(center) - reach, 0)..min(row(center) + reach + 1, height) {
+    for x in max(column(center) - reach, 0)..min(column(center) + reach + 1, width) {
+      spots.push(at(x, y))
+    }
+  }
+
+  spots
+}
+
 test "a row doesn't wrap around to the next" {
   expect next(at(width - 1, 3), :east) is none and next(at(0, 3), :south_west) is none
   expect next(at(5, 3), :north_east) == at(6, 2)

@@ -4,6 +4,7 @@ import ./game { Game }
 import ./grid { Spot }
 import ./road
 import ./sand { Depth }
+import ./straw { Straw }
 
 pub const columns = 2 * grid.width
 
@@ -29,6 +30,9 @@ const white = rgb(255, 255, 255)
 const gravel = rgb(122, 92, 66)
 const thin_sand = rgb(166, 126, 78)
 const high_sand = rgb(255, 232, 170)
+const fresh_straw = rgb(255, 226, 60)
+const old_straw = rgb(190, 184, 170)
+const straw_shadow = rgb(96, 66, 10)
 const paving = rgb(84, 78, 76)
 
 // What one square looks like.
@@ -58,6 +62,20 @@ fn road_tile(depth: Depth) -> Tile {
   Tile { ..sand_tile(depth), glyph: "──", ink: paving }
 }
 
+table stalks(height: Int) -> Str {
+  1    => "++"
+  2    => "#+"
+  else => "##"
+}
+
+fn straw_tile(straw: Straw, depth: Depth) -> Tile {
+  height = straw.height(depth)
+  bare = sand_tile(depth)
+  if height == 0 { return bare }
+  ink = if straw.is_rotting() { old_straw } else { fresh_straw }
+  Tile { glyph: stalks(height), ink, ground: bare.ground.toward(straw_shadow, 20 + 15 * height) }
+}
+
 fn tile(game: Game, spot: Spot) -> Tile {
   if spot == game.worker.spot {
     return Tile { glyph: "@ ", ink: white, ground: rgb(190, 30, 110), is_bold: true }
@@ -72,7 +90,8 @@ fn tile(game: Game, spot: Spot) -> Tile {
   }
 
   depth = game.land.depth(spot)
-  if road.has(spot) { road_tile(depth) } else { sand_tile(depth) }
+  if road.has(spot) { return road_tile(depth) }
+  if game.land.straws[spot] is some(straw) { straw_tile(straw, depth) } else { sand_tile(depth) }
 }
 
 pub fn draw(edit frame: Frame, game: Game) {

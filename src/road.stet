@@ -7,3 +7,6 @@ pub const halt: Spot = grid.at(36, row)
 
 // The well and the halt are the road's two ends, and aren't part of it.
 pub fn has(spot: Spot) -> Bool { well < spot < halt }
+
+// Nothing is pressed or planted on the road or its ends.
+pub fn is_paved(spot: Spot) -> Bool { well <= spot <= halt }

@@ -6,6 +6,7 @@ import ./game { Game }
 import ./grid { Direction }
 import ./map
 import ./weather { season_turns, spell_turns }
+import ./wind
 
 // The arrows, WASD and the keys of vi.
 const walking_keys: [(Direction, [Key; 3]); 4] = [
@@ -29,7 +30,7 @@ pub fn show(edit app: App) {
   pack(app.game)
   ui.label(ground_report(app.game))
   ui.label(app.message, style: Style { color: :yellow, bold: true })
-  ui.label("arrows walk  . wait  q quit", style: Style { dim: true })
+  ui.label("arrows walk  space straw  . wait  q quit", style: Style { dim: true })
   working_keys(edit app)
 }
 
@@ -40,6 +41,7 @@ fn working_keys(edit app: App) {
     }
   }
 
+  if ui.is_pressed(:char(' ')) { app.act(:press) }
   if ui.is_pressed(:char('.')) { app.act(:wait) }
   if ui.is_pressed(:char('q')) { ui.quit() }
 }
@@ -62,8 +64,15 @@ fn forecast(game: Game) -> Text {
 
 fn pack(game: Game) {
   water = game.worker.water
-  ui.label("Water {water}", style: Style { color: if water <= low_water { :red } else { :cyan } })
+  ui.row(gap: 3, () => {
+    ui.label("Water {water}", style: Style { color: if water <= low_water { :red } else { :cyan } })
+    ui.label("Straw {game.worker.bundles} (well {game.well_straw}, halt {game.halt_straw})")
+  })
 }
 
 // Describes the square that she's standing on.
-fn ground_report(game: Game) -> Text { "Here: sand {game.land.depth(game.worker.spot)}." }
+fn ground_report(game: Game) -> Text {
+  spot = game.worker.spot
+  force = wind.at(game.land.sand, game.weather(), spot)
+  "Here: sand {game.land.depth(spot)}, wind {force}, shelter {game.land.shelter(spot)}."
+}

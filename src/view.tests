@@ -26,3 +26,8 @@ test "a refusal is explained, until the next step" {
   expect screen_after("aaaa").contains("only more desert")
   expect not screen_after("aaaad").contains("only more desert")
 }
+
+test "space presses a grid around her" {
+  screen = screen_after("ww ")
+  expect screen.contains("##@ ##") and screen.contains("Straw 5") and screen.contains("shelter 7")
+}
