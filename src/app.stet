@@ -18,5 +18,6 @@ pub fn App.act(edit self, action: Action) {
 fn describe(news: News) -> Text {
   match news {
     :rescued => "Out of water! The carter found you and took you home."
+    :took_root => "A shrub has taken root."
   }
 }

@@ -13,17 +13,20 @@ const recovery_turns = 20
 // The water that a turn of work takes.
 const work_cost = 2
 
-pub type Action = walk(Direction) | wait | press
+pub type Action = walk(Direction) | wait | press | plant
 
 pub table Refusal | message: Str {
   off_map         | "There's only more desert that way."
   too_steep       | "That face is too steep to climb. Find a way around."
   no_straw        | "You have no straw. It's kept at the well and at the halt."
   already_gridded | "The straw here is still good."
+  no_seedlings    | "You have no seedlings. They're raised at the well."
+  unsheltered     | "A seedling needs shelter, from straw or a grown shrub."
+  already_planted | "Something is already growing here."
 }
 
 // Something that the player should hear about.
-pub type News = rescued
+pub type News = rescued | took_root
 
 pub type Game {
   pub readonly seed: u32,
@@ -51,10 +54,11 @@ pub fn Game.act(edit self, action: Action) -> List<News> fails Refusal {
     :walk(direction) => @walk(direction)
     :wait => @worker.drink(1)
     :press => @press()
+    :plant => @plant()
   }
 
   var news = List<News>()
-  @pass_turn()
+  @pass_turn(edit news)
   @restock()
   if @worker.water == 0 { @rescue(edit news) }
   news
@@ -78,10 +82,21 @@ fn Game.press(edit self) {
   @worker.drink(work_cost)
 }
 
+fn Game.plant(edit self) {
+  spot = @worker.spot
+  if @worker.seedlings == 0 { fail Refusal.no_seedlings }
+  if @land.plants[spot] is not none { fail Refusal.already_planted }
+  if @land.shelter(spot) == 0 { fail Refusal.unsheltered }
+  @land.plant(spot)
+  @worker.seedlings -= 1
+  @worker.drink(work_cost)
+}
+
 fn Game.restock(edit self) {
   if @worker.spot == road.halt { @worker.load_straw(edit @halt_straw) }
   if @worker.spot == road.well {
     @worker.water = worker.canteen_size
+    @worker.seedlings = worker.max_seedlings
     @worker.load_straw(edit @well_straw)
   }
 }
@@ -90,13 +105,15 @@ fn Game.restock(edit self) {
 fn Game.rescue(edit self, edit news: List<News>) {
   news.push(:rescued)
   @worker.spot = road.well
-  for _ in 0..recovery_turns { @pass_turn() }
+  for _ in 0..recovery_turns { @pass_turn(edit news) }
   @restock()
 }
 
-fn Game.pass_turn(edit self) {
+fn Game.pass_turn(edit self, edit news: List<News>) {
   // The weather takes the seed's streams from 0 up, so the turns take those below.
   var rng = random.stream(@seed, -1 - @turn)
+  shrubs = @land.shrub_count()
   _ = @land.blow(@weather(), @seed + 5 * (@turn / season_turns), edit rng)
   @turn += 1
+  if @land.shrub_count() > shrubs { news.push(:took_root) }
 }

@@ -15,8 +15,8 @@ fn Game.repeat(edit self, action: Action, count: Int) -> List<News> {
 }
 
 test "after two years, the sand still stands in dunes" {
-  var game = Game.new(each(1, 2, 3))
-  for _ in 0..8 * season_turns { game.pass_turn() }
+  var game = Game.new(each(1, 2, 3)), news = List<News>()
+  for _ in 0..8 * season_turns { game.pass_turn(edit news) }
   depths = game.land.sand.depths
   expect depths.count(depth => depth >= 4) >= 30 and depths.count(depth => depth == 0) >= 150
 }
@@ -69,4 +69,17 @@ test "with no straw she can't press, until she fetches some from the halt" {
   expect game.act(:press) fails :no_straw
   _ = game.act(:walk(:east))
   expect game.worker.bundles == 4 and game.halt_straw == 0
+}
+
+test "a seedling needs a free, sheltered square" {
+  var game = with_heaps([])
+  _ = game.repeat(:walk(:north), 2)
+  expect game.act(:plant) fails :unsheltered
+  _ = game.act(:press)
+  _ = game.act(:plant)
+  expect game.worker.seedlings == 5
+  expect game.act(:plant) fails :already_planted
+  expect game.repeat(:wait, 38) == [] and game.act(:wait) == [:took_root]
+  game.worker.seedlings = 0
+  expect game.act(:plant) fails :no_seedlings
 }

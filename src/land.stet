@@ -1,28 +1,70 @@
 // The ground and what covers it, and what one turn of wind does to them.
 import random { Rng }
 import ./grid { Spot }
+import ./plant { Plant, Seedling, roots_fairly }
 import ./road
 import ./sand { Depth, Move, Sand, net_gain }
 import ./straw { Straw }
 import ./weather { Weather }
 import ./wind { Shelter }
 
+// A shrub holds its own square against any wind, and a grown one shelters those around it.
+const shrub_shelter = 9
+const thicket_shelter = 4
+
+// In each turn, a shrub sprouts with one chance in this many. The same goes for its seed coming up
+// on a square of straw beside it.
+const sprouting_odds = 15
+const seeding_odds = 200
+
+type Plants = List<Plant?> where it.size == grid.area
 type Straws = List<Straw?> where it.size == grid.area
 
-pub type Land { pub readonly sand: Sand, pub readonly straws: Straws }
+pub type Land { pub readonly sand: Sand, pub readonly straws: Straws, pub readonly plants: Plants }
   // Only the wind moves sand.
   claim every method except [blow] { @sand == old @sand }
 
-pub fn Land.new(take sand: Sand) -> Land { Land { sand, straws: List.filled(grid.area, none) } }
+  // Only passing turns make a shrub, or add to a seedling's count.
+  claim every method except [blow] {
+    every spot in 0..grid.area {
+      @plants[spot] == old @plants[spot]
+        or (@plants[spot] is some(:seedling(new)) and new.stable_turns == 0)
+    }
+  }
+
+pub fn Land.new(take sand: Sand) -> Land {
+  Land { sand, straws: List.filled(grid.area, none), plants: List.filled(grid.area, none) }
+}
 
 pub fn Land.depth(self, spot: Spot) -> Depth { @sand.depth(spot) }
 
-pub fn Land.shelter(self, spot: Spot) -> Shelter {
+pub fn Land.has_shrub(self, spot: Spot) -> Bool { @plants[spot] is some(:shrub(_)) }
+
+pub fn Land.shrub_count(self) -> Int { @plants.count(living => living is some(:shrub(_))) }
+
+fn Land.is_beside_grown_shrub(self, spot: Spot) -> Bool {
+  grid.Direction.all.any(
+    way => grid.next(spot, way) is some(near)
+      and @plants[near] is some(:shrub(shrub))
+      and shrub.is_grown()
+  )
+}
+
+fn Land.straw_shelter(self, spot: Spot) -> Shelter {
   if @straws[spot] is some(straw) { straw.shelter(@depth(spot)) } else { 0 }
 }
 
+pub fn Land.shelter(self, spot: Spot) -> Shelter {
+  // Nothing that she does can keep the wind from sweeping the road.
+  claim if road.is_paved(spot) { result == 0 }
+
+  if road.is_paved(spot) { return 0 }
+  if @has_shrub(spot) { return shrub_shelter }
+  max(@straw_shelter(spot), if @is_beside_grown_shrub(spot) { thicket_shelter } else { 0 })
+}
+
 pub fn Land.wants_straw(self, spot: Spot) -> Bool {
-  if road.is_paved(spot) { return false }
+  if road.is_paved(spot) or @has_shrub(spot) { return false }
   if @straws[spot] is some(straw) { straw.needs_renewing(@depth(spot)) } else { true }
 }
 
@@ -31,6 +73,12 @@ pub fn Land.press_grid(edit self, center: Spot) {
   for spot in grid.around(center, 1) {
     if @wants_straw(spot) { @straws[spot] = Straw { base: @depth(spot) } }
   }
+}
+
+pub fn Land.plant(edit self, spot: Spot) {
+  require @plants[spot] is none and @shelter(spot) > 0
+
+  @plants[spot] = :seedling(Seedling { base: @depth(spot) })
 }
 
 // Blows for one turn, and returns the grains that moved.
@@ -52,11 +100,34 @@ pub fn Land.blow(edit self, weather: Weather, stream_offset: Size, edit rng: Rng
     if (old self).shelter(spot) > weather.force { @sand.depths[spot] >= old @sand.depths[spot] }
   }
 
+  claim every spot in 0..grid.area {
+    roots_fairly(old @plants[spot], @plants[spot], sand.is_stable(result, spot))
+  }
+
   shelters: wind.Shelters = List.filled_by(grid.area, spot => @shelter(spot))
   moves = @sand.carry(wind.moves(@sand, weather, shelters, stream_offset, edit rng))
   for spot, edit square in @straws {
     if square is some(straw) { square = straw.after_turn(@sand.depth(spot)) }
   }
 
+  var grown = List<Plant?>()
+  for spot in 0..grid.area { grown.push(@plant_after_turn(spot, moves, edit rng)) }
+  @plants = grown
   moves
+}
+
+fn Land.plant_after_turn(self, spot: Spot, moves: [Move], edit rng: Rng) -> Plant? {
+  claim roots_fairly(@plants[spot], result, sand.is_stable(moves, spot))
+
+  if @plants[spot] is some(living) {
+    sprouts = rng.below(sprouting_odds) == 0
+    return living.after_turn(@depth(spot), sand.is_stable(moves, spot), sprouts)
+  }
+
+  can_seed = @straw_shelter(spot) > 0 and @is_beside_grown_shrub(spot)
+  if can_seed and rng.below(seeding_odds) == 0 {
+    :seedling(Seedling { base: @depth(spot) })
+  } else {
+    none
+  }
 }

@@ -39,3 +39,35 @@ test "drifting sand buries a grid, and a new one can be pressed on top" {
   land.press_grid(in_stream)
   expect land.shelter(buried) == 7
 }
+
+const calm = Weather { source: :north, strength: :calm, force: 1 }
+
+test "a shrub roots, grows, shelters its neighbors and seeds the straw around it" {
+  var land = level(1)
+  land.press_grid(middle)
+  land.plant(middle)
+  land.endure(calm, 39)
+  expect not land.has_shrub(middle)
+  land.endure(calm, 1)
+  expect land.has_shrub(middle) and land.shelter(middle) == 9
+  land.endure(calm, straw.life_turns)
+  expect land.straw_count() == 0 and land.shelter(middle + 2) == 4 and land.shelter(middle + 3) == 0
+  expect grid.around(middle, 5).filter(spot => land.has_shrub(spot)) == grid.around(middle, 1)
+}
+
+// This keeps its own record of the ground, and doesn't read the seedlings' counts.
+test "no shrub appears on ground that has moved in the last 40 turns" {
+  var land = level(2), rng = random.new(each(0..8)), last_change = List.filled(grid.area, 0)
+  for column in 10..25 by 3 { land.press_grid(grid.at(column, 2)) }
+  for column in 10..22 { land.plant(grid.at(column, 1 + column % 3)) }
+  for turn in 1..=100 {
+    before = copy land
+    _ = land.blow(Weather { source: :north, strength: :fresh, force: 4 }, 0, edit rng)
+    for spot in 0..grid.area {
+      if land.depth(spot) != before.depth(spot) { last_change[spot] = turn }
+      if land.has_shrub(spot) and not before.has_shrub(spot) {
+        expect turn - last_change[spot] >= 40
+      }
+    }
+  }
+}

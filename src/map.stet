@@ -2,6 +2,7 @@
 import extra/tui { Color, Frame, Style }
 import ./game { Game }
 import ./grid { Spot }
+import ./plant { Plant }
 import ./road
 import ./sand { Depth }
 import ./straw { Straw }
@@ -33,6 +34,8 @@ const high_sand = rgb(255, 232, 170)
 const fresh_straw = rgb(255, 226, 60)
 const old_straw = rgb(190, 184, 170)
 const straw_shadow = rgb(96, 66, 10)
+const leaf = rgb(140, 240, 100)
+const thicket = rgb(28, 100, 44)
 const paving = rgb(84, 78, 76)
 
 // What one square looks like.
@@ -76,6 +79,23 @@ fn straw_tile(straw: Straw, depth: Depth) -> Tile {
   Tile { glyph: stalks(height), ink, ground: bare.ground.toward(straw_shadow, 20 + 15 * height) }
 }
 
+fn plant_tile(living: Plant, under: Tile) -> Tile {
+  match living {
+    :seedling(_) => Tile {
+      glyph: "v ",
+      ink: leaf,
+      ground: under.ground.toward(thicket, 40),
+      is_bold: true,
+    }
+    :shrub(shrub) if shrub.is_grown() => Tile {
+      glyph: "♣♣",
+      ink: leaf.toward(thicket, 30),
+      ground: under.ground.toward(thicket, 85),
+    }
+    :shrub(_) => Tile { glyph: "♣ ", ink: leaf, ground: under.ground.toward(thicket, 65) }
+  }
+}
+
 fn tile(game: Game, spot: Spot) -> Tile {
   if spot == game.worker.spot {
     return Tile { glyph: "@ ", ink: white, ground: rgb(190, 30, 110), is_bold: true }
@@ -91,7 +111,13 @@ fn tile(game: Game, spot: Spot) -> Tile {
 
   depth = game.land.depth(spot)
   if road.has(spot) { return road_tile(depth) }
-  if game.land.straws[spot] is some(straw) { straw_tile(straw, depth) } else { sand_tile(depth) }
+  under = if game.land.straws[spot] is some(straw) {
+    straw_tile(straw, depth)
+  } else {
+    sand_tile(depth)
+  }
+
+  if game.land.plants[spot] is some(living) { plant_tile(living, under) } else { under }
 }
 
 pub fn draw(edit frame: Frame, game: Game) {

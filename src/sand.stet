@@ -26,6 +26,13 @@ pub fn Move.leaving(from: Spot) -> Move {
   Move { from, to: none }
 }
 
+// A square is stable in a turn if no grain lands on it or leaves it.
+pub fn is_stable(moves: [Move], spot: Spot) -> Bool {
+  claim result == every move in moves { move.from != spot and move.to != spot }
+
+  not moves.any(move => move.from == spot or move.to == spot)
+}
+
 // How many more of these moves end at a place than start there. None is the world outside.
 pub spec fn net_gain(moves: [Move], place: Spot?) -> Int {
   moves.count(move => move.to == place) - moves.count(move => move.from == place)

@@ -5,6 +5,7 @@ import ./app { App }
 import ./game { Game }
 import ./grid { Direction }
 import ./map
+import ./plant
 import ./weather { season_turns, spell_turns }
 import ./wind
 
@@ -30,7 +31,7 @@ pub fn show(edit app: App) {
   pack(app.game)
   ui.label(ground_report(app.game))
   ui.label(app.message, style: Style { color: :yellow, bold: true })
-  ui.label("arrows walk  space straw  . wait  q quit", style: Style { dim: true })
+  ui.label("arrows walk  space straw  p plant  . wait  q quit", style: Style { dim: true })
   working_keys(edit app)
 }
 
@@ -42,6 +43,7 @@ fn working_keys(edit app: App) {
   }
 
   if ui.is_pressed(:char(' ')) { app.act(:press) }
+  if ui.is_pressed(:char('p')) { app.act(:plant) }
   if ui.is_pressed(:char('.')) { app.act(:wait) }
   if ui.is_pressed(:char('q')) { ui.quit() }
 }
@@ -67,6 +69,7 @@ fn pack(game: Game) {
   ui.row(gap: 3, () => {
     ui.label("Water {water}", style: Style { color: if water <= low_water { :red } else { :cyan } })
     ui.label("Straw {game.worker.bundles} (well {game.well_straw}, halt {game.halt_straw})")
+    ui.label("Seedlings {game.worker.seedlings}")
   })
 }
 
@@ -74,5 +77,12 @@ fn pack(game: Game) {
 fn ground_report(game: Game) -> Text {
   spot = game.worker.spot
   force = wind.at(game.land.sand, game.weather(), spot)
-  "Here: sand {game.land.depth(spot)}, wind {force}, shelter {game.land.shelter(spot)}."
+  growing: Text = match game.land.plants[spot] {
+    some(:seedling(seedling)) =>
+      " Seedling: stable for {seedling.stable_turns} of {plant.rooting_turns} turns."
+    some(:shrub(_)) => " A rooted shrub."
+    none => ""
+  }
+
+  "Here: sand {game.land.depth(spot)}, wind {force}, shelter {game.land.shelter(spot)}.{growing}"
 }

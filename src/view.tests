@@ -31,3 +31,8 @@ test "space presses a grid around her" {
   screen = screen_after("ww ")
   expect screen.contains("##@ ##") and screen.contains("Straw 5") and screen.contains("shelter 7")
 }
+
+test "p plants a seedling, which shows how long it has been stable" {
+  expect screen_after("ww p..").contains("stable for 3 of 40 turns")
+  expect screen_after("ww pd").contains("##v @\n")
+}

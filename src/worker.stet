@@ -5,14 +5,21 @@ import ./sand { Depth }
 
 pub const canteen_size = 100
 pub const max_bundles = 6
+pub const max_seedlings = 6
 
 // A face that rises by more than this is too loose to climb.
 const steepest_climb = 2
 
 pub type Water = Int where 0 <= it <= canteen_size
 pub type Bundles = Int where 0 <= it <= max_bundles
+pub type Seedlings = Int where 0 <= it <= max_seedlings
 
-pub data Worker { spot: Spot = road.well, water: Water = canteen_size, bundles: Bundles = 0 }
+pub data Worker {
+  spot: Spot = road.well,
+  water: Water = canteen_size,
+  bundles: Bundles = 0,
+  seedlings: Seedlings = max_seedlings,
+}
 
 // Returns the water that a step between these depths takes, or none if it's too steep.
 pub fn step_cost(from: Depth, to: Depth) -> Int? {
