@@ -1,5 +1,6 @@
 // The state of the interface, and what the player can do to it.
 import ./game { Action, Game, News }
+import ./road
 
 // `message` is what the last key led to.
 pub data App { game: Game, message: Text = "" }
@@ -19,5 +20,8 @@ fn describe(news: News) -> Text {
   match news {
     :rescued => "Out of water! The carter found you and took you home."
     :took_root => "A shrub has taken root."
+    :cart_passed => "The cart got through."
+    :cart_stopped(spot) =>
+      "The cart is stuck {(spot - road.well).with_noun("square", "squares")} from the well!"
   }
 }

@@ -1,6 +1,7 @@
 // A game's state and rules. This module knows nothing about the screen or about files.
 import random
-import ./grid { Direction }
+import ./corridor
+import ./grid { Direction, Spot }
 import ./land { Land }
 import ./road
 import ./survey
@@ -9,6 +10,12 @@ import ./worker { Worker }
 
 // The turns that she loses after her water runs out.
 const recovery_turns = 20
+
+// The water cart tries the road once in this many turns.
+pub const cart_turns = 40
+
+// The bundles that each cart brings back to the well.
+const cart_bundles = 1
 
 // The water that a turn of work takes.
 const work_cost = 2
@@ -26,7 +33,7 @@ pub table Refusal | message: Str {
 }
 
 // Something that the player should hear about.
-pub type News = rescued | took_root
+pub type News = rescued | took_root | cart_passed | cart_stopped(Spot)
 
 pub type Game {
   pub readonly seed: u32,
@@ -35,6 +42,7 @@ pub type Game {
   pub readonly worker: Worker = Worker { bundles: worker.max_bundles },
   pub readonly well_straw: Size = 6,
   pub readonly halt_straw: Size = 6,
+  pub readonly halt_has_water: Bool = true,
 }
 
 pub fn Game.new(seed: u32) -> Game {
@@ -93,7 +101,11 @@ fn Game.plant(edit self) {
 }
 
 fn Game.restock(edit self) {
-  if @worker.spot == road.halt { @worker.load_straw(edit @halt_straw) }
+  if @worker.spot == road.halt {
+    if @halt_has_water { @worker.water = worker.canteen_size }
+    @worker.load_straw(edit @halt_straw)
+  }
+
   if @worker.spot == road.well {
     @worker.water = worker.canteen_size
     @worker.seedlings = worker.max_seedlings
@@ -116,4 +128,14 @@ fn Game.pass_turn(edit self, edit news: List<News>) {
   _ = @land.blow(@weather(), @seed + 5 * (@turn / season_turns), edit rng)
   @turn += 1
   if @land.shrub_count() > shrubs { news.push(:took_root) }
+  if @turn % cart_turns == 0 { @send_cart(edit news) }
+}
+
+// The cart takes water to the halt, and comes back with straw.
+fn Game.send_cart(edit self, edit news: List<News>) {
+  drift = corridor.first_drift(@land)
+  @halt_has_water = drift is none
+  if drift is some(spot) { return news.push(:cart_stopped(spot)) }
+  @well_straw += cart_bundles
+  news.push(:cart_passed)
 }

@@ -1,11 +1,8 @@
-import ./grid { Spot }
-import ./sand { Depth, Sand }
+import ./fixtures
+import ./sand { Depth }
 
-// A game on bare ground, apart from these heaps.
 fn with_heaps(heaps: [(Spot, Depth)]) -> Game {
-  var depths: sand.Depths = List.filled(grid.area, 0)
-  for (spot, depth) in heaps { depths[spot] = depth }
-  Game { ..Game.new(1), land: Land.new(Sand.new(depths)) }
+  Game { ..Game.new(1), land: fixtures.land_with_heaps(heaps) }
 }
 
 fn Game.repeat(edit self, action: Action, count: Int) -> List<News> {
@@ -79,7 +76,21 @@ test "a seedling needs a free, sheltered square" {
   _ = game.act(:plant)
   expect game.worker.seedlings == 5
   expect game.act(:plant) fails :already_planted
-  expect game.repeat(:wait, 38) == [] and game.act(:wait) == [:took_root]
+  expect game.repeat(:wait, 38) == [:cart_passed] and game.act(:wait) == [:took_root]
   game.worker.seedlings = 0
   expect game.act(:plant) fails :no_seedlings
+}
+
+test "a cart that gets through brings straw to the well, and water to the halt" {
+  var game = Game { ..with_heaps([]), turn: 39, halt_has_water: false }
+  game.worker = Worker { spot: road.halt, water: 10 }
+  expect game.act(:wait) == [:cart_passed]
+  expect game.well_straw == 7 and game.worker.water == 100
+}
+
+test "a cart that's stopped brings neither" {
+  var game = Game { ..with_heaps([(road.well + 9, 6)]), turn: 39 }
+  game.worker = Worker { spot: road.halt, water: 10 }
+  expect game.act(:wait) == [:cart_stopped(road.well + 9)]
+  expect game.well_straw == 6 and game.worker.water == 9
 }

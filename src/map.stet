@@ -1,7 +1,9 @@
 // Draws the map. Each square is two columns wide, so that it looks square.
 import extra/tui { Color, Frame, Style }
+import ./corridor
 import ./game { Game }
 import ./grid { Spot }
+import ./land { Land }
 import ./plant { Plant }
 import ./road
 import ./sand { Depth }
@@ -36,6 +38,7 @@ const old_straw = rgb(190, 184, 170)
 const straw_shadow = rgb(96, 66, 10)
 const leaf = rgb(140, 240, 100)
 const thicket = rgb(28, 100, 44)
+const alarm = rgb(190, 0, 0)
 const paving = rgb(84, 78, 76)
 
 // What one square looks like.
@@ -57,12 +60,28 @@ fn sand_tile(depth: Depth) -> Tile {
   Tile { glyph: ripples(depth), ink: ground.toward(black, 22), ground }
 }
 
-fn road_tile(depth: Depth) -> Tile {
-  if depth == 0 {
-    return Tile { glyph: "──", ink: paving.toward(white, 45), ground: paving }
+// The line down the road shows which of its sides have shrubs.
+table road_line(north: Bool, south: Bool) -> Str {
+  false | false => "──"
+  true  | false => "┴┴"
+  false | true  => "┬┬"
+  true  | true  => "┼┼"
+}
+
+fn road_tile(land: Land, spot: Spot) -> Tile {
+  depth = land.depth(spot)
+  ground = if depth == 0 { paving } else { sand_tile(depth).ground.toward(paving, 30) }
+  if depth >= corridor.blocking_depth {
+    return Tile { glyph: "><", ink: alarm, ground, is_bold: true }
   }
 
-  Tile { ..sand_tile(depth), glyph: "──", ink: paving }
+  north = corridor.is_lined(land, spot, :north)
+  south = corridor.is_lined(land, spot, :south)
+  Tile {
+    glyph: road_line(north, south),
+    ink: if north or south { leaf } else { ground.toward(white, 50) },
+    ground,
+  }
 }
 
 table stalks(height: Int) -> Str {
@@ -110,7 +129,7 @@ fn tile(game: Game, spot: Spot) -> Tile {
   }
 
   depth = game.land.depth(spot)
-  if road.has(spot) { return road_tile(depth) }
+  if road.has(spot) { return road_tile(game.land, spot) }
   under = if game.land.straws[spot] is some(straw) {
     straw_tile(straw, depth)
   } else {

@@ -2,7 +2,8 @@
 import extra/term_ui as ui
 import extra/tui { Key, Style }
 import ./app { App }
-import ./game { Game }
+import ./corridor
+import ./game { Game, cart_turns }
 import ./grid { Direction }
 import ./map
 import ./plant
@@ -52,7 +53,18 @@ fn header(game: Game) {
   season = weather.season_at(game.turn).title
   turn = game.turn % season_turns + 1
   date = "{season}, year {weather.year_at(game.turn)}, turn {turn}/{season_turns}"
-  ui.label(date, style: Style { bold: true })
+  ui.row(gap: 3, () => {
+    ui.label(date, style: Style { bold: true })
+    if corridor.first_drift(game.land) is none {
+      ui.label("Road open")
+    } else {
+      ui.label("Road blocked", style: Style { color: :red, bold: true })
+    }
+
+    ui.label("Cart in {cart_turns - game.turn % cart_turns}")
+    ui.label("Green {corridor.green_percent(game.land)}%", style: Style { color: :green })
+  })
+
   ui.label(forecast(game))
 }
 

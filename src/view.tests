@@ -36,3 +36,8 @@ test "p plants a seedling, which shows how long it has been stable" {
   expect screen_after("ww p..").contains("stable for 3 of 40 turns")
   expect screen_after("ww pd").contains("##v @\n")
 }
+
+test "the cart is counted down, and reported" {
+  expect screen_after(".".repeat(39)).contains("Road open   Cart in 1   Green 0%")
+  expect screen_after(".".repeat(40)).contains("The cart got through.")
+}

@@ -1,0 +1,38 @@
+// Ground that tests in several modules start from.
+import random
+import ./grid { Spot }
+import ./land { Land }
+import ./plant
+import ./road
+import ./sand { Depth, Sand }
+import ./weather { Weather }
+
+// Bare ground, apart from these heaps.
+pub fn land_with_heaps(heaps: [(Spot, Depth)]) -> Land {
+  var depths: sand.Depths = List.filled(grid.area, 0)
+  for (spot, depth) in heaps { depths[spot] = depth }
+  Land.new(Sand.new(depths))
+}
+
+// Bare ground with a rooted shrub on each of these squares.
+pub fn land_with_shrubs(spots: [Spot]) -> Land {
+  var land = land_with_heaps([]), rng = random.new(1)
+  for spot in spots {
+    land.press_grid(spot)
+    land.plant(spot)
+  }
+
+  calm = Weather { source: :north, strength: :calm, force: 1 }
+  for _ in 0..plant.rooting_turns { _ = land.blow(calm, 0, edit rng) }
+  land
+}
+
+// The fewest shrubs that line the whole road.
+pub fn full_lining() -> List<Spot> {
+  var spots = List<Spot>()
+  for column in 5..36 by 3 {
+    spots.extend([grid.at(column, road.row - 3), grid.at(column, road.row + 1)])
+  }
+
+  spots
+}
