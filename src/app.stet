@@ -16,6 +16,14 @@ pub fn App.act(edit self, action: Action) {
   @message = news.map(item => describe(item)).join(" ")
 }
 
+pub fn App.begin_season(edit self) {
+  @game.begin_season()
+  @message = "The train has left {game.train_bundles} bundles of straw at the halt."
+}
+
+// Starts again in the next desert.
+pub fn App.start_over(edit self) { self = App.new(@game.seed +% 1) }
+
 fn describe(news: News) -> Text {
   match news {
     :rescued => "Out of water! The carter found you and took you home."

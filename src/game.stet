@@ -3,6 +3,7 @@ import random
 import ./corridor
 import ./grid { Direction, Spot }
 import ./land { Land }
+import ./logbook { Logbook }
 import ./road
 import ./survey
 import ./weather { Weather, season_turns }
@@ -17,12 +18,16 @@ pub const cart_turns = 40
 // The bundles that each cart brings back to the well.
 const cart_bundles = 1
 
+// The bundles that the train leaves at the halt before each new season.
+pub const train_bundles = 8
+
 // The water that a turn of work takes.
 const work_cost = 2
 
 pub type Action = walk(Direction) | wait | press | plant
 
 pub table Refusal | message: Str {
+  season_over     | "The season is over."
   off_map         | "There's only more desert that way."
   too_steep       | "That face is too steep to climb. Find a way around."
   no_straw        | "You have no straw. It's kept at the well and at the halt."
@@ -43,7 +48,11 @@ pub type Game {
   pub readonly well_straw: Size = 6,
   pub readonly halt_straw: Size = 6,
   pub readonly halt_has_water: Bool = true,
+  pub readonly logbook: Logbook = Logbook.new(),
+  pub readonly is_between_seasons: Bool = false,
 }
+  // A game can only be lost as a season ends, and then it doesn't go on.
+  claim if @logbook.is_lost() { @is_between_seasons }
 
 pub fn Game.new(seed: u32) -> Game {
   var rng = random.new(seed)
@@ -52,12 +61,21 @@ pub fn Game.new(seed: u32) -> Game {
 
 pub fn Game.weather(self) -> Weather { weather.at(@seed, @turn) }
 
+spec fn season_end(turn: Int) -> Int { turn - turn % season_turns + season_turns }
+
 // Does what the player asked, and then lets the wind have its turn.
 pub fn Game.act(edit self, action: Action) -> List<News> fails Refusal {
   // An action that's refused costs nothing, and any other takes time.
   claim if fails { identical(self, old self) }
   claim if succeeds { @turn > old @turn }
 
+  // She can always wait, and no action runs past the season's end, so every season gets there.
+  claim if action is :wait and not old @is_between_seasons { succeeds }
+  claim if succeeds {
+    @turn <= season_end(old @turn) and @is_between_seasons == (@turn == season_end(old @turn))
+  }
+
+  if @is_between_seasons { fail Refusal.season_over }
   match action {
     :walk(direction) => @walk(direction)
     :wait => @worker.drink(1)
@@ -69,7 +87,25 @@ pub fn Game.act(edit self, action: Action) -> List<News> fails Refusal {
   @pass_turn(edit news)
   @restock()
   if @worker.water == 0 { @rescue(edit news) }
+  if @turn % season_turns == 0 { @end_season() }
   news
+}
+
+fn Game.end_season(edit self) {
+  @is_between_seasons = true
+  is_open = corridor.first_drift(@land) is none
+  @logbook.end_season(@turn / season_turns, is_open, corridor.green_percent(@land) == 100)
+}
+
+// She starts each season at the well.
+pub fn Game.begin_season(edit self) {
+  require @is_between_seasons and not @logbook.is_lost()
+
+  @is_between_seasons = false
+  @logbook.begin_season()
+  @halt_straw += train_bundles
+  @worker.spot = road.well
+  @restock()
 }
 
 fn Game.walk(edit self, direction: Direction) {
@@ -117,7 +153,11 @@ fn Game.restock(edit self) {
 fn Game.rescue(edit self, edit news: List<News>) {
   news.push(:rescued)
   @worker.spot = road.well
-  for _ in 0..recovery_turns { @pass_turn(edit news) }
+  for _ in 0..recovery_turns {
+    if @turn % season_turns == 0 { break }
+    @pass_turn(edit news)
+  }
+
   @restock()
 }
 
@@ -137,5 +177,6 @@ fn Game.send_cart(edit self, edit news: List<News>) {
   @halt_has_water = drift is none
   if drift is some(spot) { return news.push(:cart_stopped(spot)) }
   @well_straw += cart_bundles
+  @logbook.note_cart()
   news.push(:cart_passed)
 }

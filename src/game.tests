@@ -94,3 +94,26 @@ test "a cart that's stopped brings neither" {
   expect game.act(:wait) == [:cart_stopped(road.well + 9)]
   expect game.well_straw == 6 and game.worker.water == 9
 }
+
+test "nothing happens between seasons, and the next starts at the well with new straw" {
+  var game = Game { ..with_heaps([]), turn: season_turns - 1 }
+  _ = game.act(:walk(:north))
+  expect game.is_between_seasons and game.logbook.carts == 1
+  expect game.act(:wait) fails :season_over
+  game.begin_season()
+  expect game.worker.spot == road.well and game.halt_straw == 14 and game.logbook.carts == 0
+}
+
+test "a rescue doesn't skip the season's end" {
+  var game = Game { ..with_heaps([]), turn: season_turns - each(1, 5) }
+  game.worker = Worker { spot: 0, water: 1 }
+  expect game.act(:wait).has(:rescued)
+  expect game.is_between_seasons and game.turn == season_turns
+}
+
+test "a season that ends with the road open and lined wins the game" {
+  land = fixtures.land_with_shrubs(fixtures.full_lining())
+  var game = Game { ..Game.new(1), land, turn: 2 * season_turns - 1 }
+  _ = game.act(:wait)
+  expect game.logbook.won_after == 2
+}

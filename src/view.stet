@@ -5,6 +5,7 @@ import ./app { App }
 import ./corridor
 import ./game { Game, cart_turns }
 import ./grid { Direction }
+import ./logbook
 import ./map
 import ./plant
 import ./weather { season_turns, spell_turns }
@@ -20,6 +21,9 @@ const walking_keys: [(Direction, [Key; 3]); 4] = [
 
 const low_water = 25
 
+const notice = Style { color: :yellow, bold: true }
+const hint = Style { dim: true }
+
 // This runs again after every key, so it changes the state only inside a key's handler.
 pub fn show(edit app: App) {
   header(app.game)
@@ -29,11 +33,47 @@ pub fn show(edit app: App) {
     (edit frame) => map.draw(edit frame, app.game),
   )
 
+  if app.game.is_between_seasons { between_seasons(edit app) } else { at_work(edit app) }
+}
+
+fn at_work(edit app: App) {
   pack(app.game)
   ui.label(ground_report(app.game))
-  ui.label(app.message, style: Style { color: :yellow, bold: true })
-  ui.label("arrows walk  space straw  p plant  . wait  q quit", style: Style { dim: true })
+  ui.label(app.message, style: notice)
+  ui.label("arrows walk  space straw  p plant  . wait  q quit", style: hint)
   working_keys(edit app)
+}
+
+// The report goes below the map, so that the player can look over the season's work.
+fn between_seasons(edit app: App) {
+  game = app.game
+  carts = "{game.logbook.carts} of {season_turns / cart_turns} carts got through."
+  ui.label("{carts} {game.land.shrub_count().with_noun("shrub stands", "shrubs stand")} rooted.")
+  ui.label(verdict(game), style: notice)
+  ui.label("")
+  if game.logbook.is_lost() {
+    ui.label("n new desert  q quit", style: hint)
+    if ui.is_pressed(:char('n')) { app.start_over() }
+  } else {
+    ui.label("enter next season  q quit", style: hint)
+    if ui.is_pressed(:enter) { app.begin_season() }
+  }
+
+  if ui.is_pressed(:char('q')) { ui.quit() }
+}
+
+fn verdict(game: Game) -> Text {
+  if game.logbook.won_after is some(seasons) {
+    return "You won! The green corridor took {seasons} seasons. Stay and tend it if you like."
+  }
+
+  if game.logbook.is_lost() {
+    return "A year without water. The railway has closed the halt."
+  }
+
+  if game.logbook.shut_seasons == 0 { return "The railway is content." }
+  left = logbook.patience_seasons - game.logbook.shut_seasons
+  "The railway will close the halt unless a cart comes within {left.with_noun("season", "seasons")}."
 }
 
 fn working_keys(edit app: App) {
@@ -50,11 +90,8 @@ fn working_keys(edit app: App) {
 }
 
 fn header(game: Game) {
-  season = weather.season_at(game.turn).title
-  turn = game.turn % season_turns + 1
-  date = "{season}, year {weather.year_at(game.turn)}, turn {turn}/{season_turns}"
   ui.row(gap: 3, () => {
-    ui.label(date, style: Style { bold: true })
+    ui.label(date(game), style: Style { bold: true })
     if corridor.first_drift(game.land) is none {
       ui.label("Road open")
     } else {
@@ -68,7 +105,14 @@ fn header(game: Game) {
   ui.label(forecast(game))
 }
 
+fn date(game: Game) -> Text {
+  season = "{weather.season_at(game.turn).title}, year {weather.year_at(game.turn)}"
+  if game.is_between_seasons { return "Before {season}" }
+  "{season}, turn {game.turn % season_turns + 1}/{season_turns}"
+}
+
 fn forecast(game: Game) -> Text {
+  if game.is_between_seasons { return "Outlook: {weather.season_at(game.turn).outlook}" }
   now = game.weather()
   wait = spell_turns - game.turn % spell_turns
   next = weather.at(game.seed, game.turn + wait)

@@ -41,3 +41,17 @@ test "the cart is counted down, and reported" {
   expect screen_after(".".repeat(39)).contains("Road open   Cart in 1   Green 0%")
   expect screen_after(".".repeat(40)).contains("The cart got through.")
 }
+
+const idle_season = ".".repeat(season_turns)
+
+test "a season ends with a report, and Enter begins the next" {
+  report = screen_after(idle_season + "...")
+  expect report.contains("Before Winter, year 1") and report.contains("of 4 carts got through")
+  expect screen_after(idle_season + "\r").contains("Winter, year 1, turn 1/160")
+}
+
+test "after a loss, n starts in another desert" {
+  lost = (idle_season + "\r").repeat(8)
+  expect screen_after(lost).contains("The railway has closed the halt.")
+  expect screen_after(lost + "n").contains("Autumn, year 1, turn 1/160")
+}
