@@ -26,8 +26,9 @@ pub fn App.start_over(edit self) { self = App.new(@game.seed +% 1) }
 
 fn describe(news: News) -> Text {
   match news {
-    :rescued => "Out of water! The carter found you and took you home."
+    :rescued => "Out of water! The carter found you and took you home, without your straw."
     :took_root => "A shrub has taken root."
+    :found_straw(count) => "You found {count.with_noun("lost bundle", "lost bundles")}."
     :cart_passed => "The cart got through."
     :cart_stopped(spot) =>
       "The cart is stuck {(spot - road.well).with_noun("square", "squares")} from the well!"

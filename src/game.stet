@@ -4,7 +4,9 @@ import ./corridor
 import ./grid { Direction, Spot }
 import ./land { Land }
 import ./logbook { Logbook }
+import ./marks { Marks }
 import ./road
+import ./supplies { Cache }
 import ./survey
 import ./weather { Weather, season_turns }
 import ./worker { Worker }
@@ -24,7 +26,7 @@ pub const train_bundles = 8
 // The water that a turn of work takes.
 const work_cost = 2
 
-pub type Action = walk(Direction) | wait | press | plant
+pub type Action = walk(Direction) | wait | press | plant | set_flag
 
 pub table Refusal | message: Str {
   season_over     | "The season is over."
@@ -35,15 +37,19 @@ pub table Refusal | message: Str {
   no_seedlings    | "You have no seedlings. They're raised at the well."
   unsheltered     | "A seedling needs shelter, from straw or a grown shrub."
   already_planted | "Something is already growing here."
+  no_flags        | "You have no flags. There are more at the well."
+  already_flagged | "A flag already stands here."
 }
 
 // Something that the player should hear about.
-pub type News = rescued | took_root | cart_passed | cart_stopped(Spot)
+pub type News = rescued | took_root | found_straw(Int) | cart_passed | cart_stopped(Spot)
 
 pub type Game {
   pub readonly seed: u32,
   pub readonly turn: Size = 0,
   pub readonly land: Land,
+  pub readonly caches: List<Cache>,
+  pub readonly marks: Marks = Marks.new(),
   pub readonly worker: Worker = Worker { bundles: worker.max_bundles },
   pub readonly well_straw: Size = 6,
   pub readonly halt_straw: Size = 6,
@@ -56,7 +62,8 @@ pub type Game {
 
 pub fn Game.new(seed: u32) -> Game {
   var rng = random.new(seed)
-  Game { seed, land: Land.new(survey.first_sand(edit rng)) }
+  sand = survey.first_sand(edit rng)
+  Game { seed, land: Land.new(sand), caches: survey.first_caches(sand, edit rng) }
 }
 
 pub fn Game.weather(self) -> Weather { weather.at(@seed, @turn) }
@@ -81,10 +88,13 @@ pub fn Game.act(edit self, action: Action) -> List<News> fails Refusal {
     :wait => @worker.drink(1)
     :press => @press()
     :plant => @plant()
+    :set_flag => @set_flag()
   }
 
   var news = List<News>()
   @pass_turn(edit news)
+  found = supplies.gather(edit @caches, @land.sand, edit @worker)
+  if found > 0 { news.push(:found_straw(found)) }
   @restock()
   if @worker.water == 0 { @rescue(edit news) }
   if @turn % season_turns == 0 { @end_season() }
@@ -111,6 +121,7 @@ pub fn Game.begin_season(edit self) {
 fn Game.walk(edit self, direction: Direction) {
   to = grid.next(@worker.spot, direction) else fail Refusal.off_map
   cost = worker.step_cost(@land.depth(@worker.spot), @land.depth(to)) else fail Refusal.too_steep
+  @marks.tread(@land.sand, @worker.spot)
   @worker.spot = to
   @worker.drink(cost)
 }
@@ -136,6 +147,14 @@ fn Game.plant(edit self) {
   @worker.drink(work_cost)
 }
 
+fn Game.set_flag(edit self) {
+  if @worker.flags == 0 { fail Refusal.no_flags }
+  if @marks.has_flag(@land.sand, @worker.spot) { fail Refusal.already_flagged }
+  @marks.set_flag(@land.sand, @worker.spot)
+  @worker.flags -= 1
+  @worker.drink(1)
+}
+
 fn Game.restock(edit self) {
   if @worker.spot == road.halt {
     if @halt_has_water { @worker.water = worker.canteen_size }
@@ -145,13 +164,20 @@ fn Game.restock(edit self) {
   if @worker.spot == road.well {
     @worker.water = worker.canteen_size
     @worker.seedlings = worker.max_seedlings
+    @worker.flags = worker.max_flags
     @worker.load_straw(edit @well_straw)
   }
 }
 
-// The carter finds her, and takes her home.
+// The carter finds her, and takes her home. Her straw stays where she fell.
 fn Game.rescue(edit self, edit news: List<News>) {
   news.push(:rescued)
+  spot = @worker.spot
+  if @worker.bundles > 0 {
+    @caches.push(Cache { spot, base: @land.depth(spot), bundles: @worker.bundles })
+  }
+
+  @worker.bundles = 0
   @worker.spot = road.well
   for _ in 0..recovery_turns {
     if @turn % season_turns == 0 { break }
@@ -165,7 +191,9 @@ fn Game.pass_turn(edit self, edit news: List<News>) {
   // The weather takes the seed's streams from 0 up, so the turns take those below.
   var rng = random.stream(@seed, -1 - @turn)
   shrubs = @land.shrub_count()
-  _ = @land.blow(@weather(), @seed + 5 * (@turn / season_turns), edit rng)
+  moves = @land.blow(@weather(), @seed + 5 * (@turn / season_turns), edit rng)
+  @marks.wear(@land.sand, moves)
+  supplies.settle(edit @caches, @land.sand)
   @turn += 1
   if @land.shrub_count() > shrubs { news.push(:took_root) }
   if @turn % cart_turns == 0 { @send_cart(edit news) }

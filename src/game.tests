@@ -2,7 +2,7 @@ import ./fixtures
 import ./sand { Depth }
 
 fn with_heaps(heaps: [(Spot, Depth)]) -> Game {
-  Game { ..Game.new(1), land: fixtures.land_with_heaps(heaps) }
+  Game { ..Game.new(1), land: fixtures.land_with_heaps(heaps), caches: [] }
 }
 
 fn Game.repeat(edit self, action: Action, count: Int) -> List<News> {
@@ -116,4 +116,37 @@ test "a season that ends with the road open and lined wins the game" {
   var game = Game { ..Game.new(1), land, turn: 2 * season_turns - 1 }
   _ = game.act(:wait)
   expect game.logbook.won_after == 2
+}
+
+test "she drops her straw where she falls, and can fetch what she has room for" {
+  var game = Game { ..with_heaps([]), well_straw: 2 }
+  game.worker = Worker { spot: road.well + 1, water: 1, bundles: 5 }
+  _ = game.act(:wait)
+  expect game.worker.bundles == 2
+  expect game.act(:walk(:east)) == [:found_straw(4)]
+  expect game.caches == [Cache { spot: road.well + 1, base: 0, bundles: 1 }]
+}
+
+test "buried straw can't be taken until the wind uncovers it" {
+  spot = grid.at(10, 5)
+  var game = Game { ..with_heaps([(spot, 2)]), caches: [Cache { spot, base: 0, bundles: 3 }] }
+  game.worker = Worker { spot }
+  while game.land.depth(spot) > 0 {
+    expect game.worker.bundles == 0
+    _ = game.act(:wait)
+  }
+
+  expect game.worker.bundles == 3 and game.caches.is_empty()
+}
+
+test "she has three flags, for three different squares" {
+  var game = with_heaps([])
+  for _ in 0..3 {
+    _ = game.act(:walk(:east))
+    _ = game.act(:set_flag)
+    if game.worker.flags > 0 { expect game.act(:set_flag) fails :already_flagged }
+  }
+
+  _ = game.act(:walk(:east))
+  expect game.act(:set_flag) fails :no_flags
 }

@@ -39,6 +39,7 @@ const straw_shadow = rgb(96, 66, 10)
 const leaf = rgb(140, 240, 100)
 const thicket = rgb(28, 100, 44)
 const alarm = rgb(190, 0, 0)
+const flag_cloth = rgb(225, 80, 20)
 const paving = rgb(84, 78, 76)
 
 // What one square looks like.
@@ -93,7 +94,6 @@ table stalks(height: Int) -> Str {
 fn straw_tile(straw: Straw, depth: Depth) -> Tile {
   height = straw.height(depth)
   bare = sand_tile(depth)
-  if height == 0 { return bare }
   ink = if straw.is_rotting() { old_straw } else { fresh_straw }
   Tile { glyph: stalks(height), ink, ground: bare.ground.toward(straw_shadow, 20 + 15 * height) }
 }
@@ -128,15 +128,28 @@ fn tile(game: Game, spot: Spot) -> Tile {
     return Tile { glyph: "╥╥", ink: white, ground: rgb(140, 50, 40), is_bold: true }
   }
 
-  depth = game.land.depth(spot)
-  if road.has(spot) { return road_tile(game.land, spot) }
-  under = if game.land.straws[spot] is some(straw) {
-    straw_tile(straw, depth)
-  } else {
-    sand_tile(depth)
+  under = ground_tile(game, spot)
+  if game.caches.any(cache => cache.spot == spot and cache.is_uncovered(game.land.sand)) {
+    return Tile { glyph: "[]", ink: black, ground: fresh_straw, is_bold: true }
+  }
+
+  if game.marks.has_flag(game.land.sand, spot) {
+    return Tile { glyph: "|>", ink: white, ground: flag_cloth, is_bold: true }
   }
 
   if game.land.plants[spot] is some(living) { plant_tile(living, under) } else { under }
+}
+
+fn ground_tile(game: Game, spot: Spot) -> Tile {
+  depth = game.land.depth(spot)
+  if road.has(spot) { return road_tile(game.land, spot) }
+  if game.land.straws[spot] is some(straw) and straw.height(depth) > 0 {
+    return straw_tile(straw, depth)
+  }
+
+  bare = sand_tile(depth)
+  if game.marks.showing(game.land.sand, spot) is not some(:footprints) { return bare }
+  Tile { ..bare, glyph: "',", ink: bare.ground.toward(black, 70) }
 }
 
 pub fn draw(edit frame: Frame, game: Game) {

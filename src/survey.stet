@@ -3,6 +3,10 @@ import random { Rng }
 import ./grid { Spot }
 import ./road
 import ./sand { Sand }
+import ./supplies { Cache }
+
+const cache_count = 8
+const cache_bundles = 3
 
 // A crescent dune, which is highest at `crest`.
 type Dune { crest: Spot, peak: Int }
@@ -35,6 +39,13 @@ pub fn first_sand(edit rng: Rng) -> Sand {
 
     depth
   }))
+}
+
+// Earlier crews left straw behind, which now lies just under the dunes.
+pub fn first_caches(sand: Sand, edit rng: Rng) -> List<Cache> {
+  deep = List.filled_by(grid.area, spot => spot).filter(spot => sand.depth(spot) >= 3)
+  rng.sample(deep, cache_count)
+    .map(spot => Cache { spot, base: sand.depth(spot) - 2, bundles: cache_bundles })
 }
 
 test "every desert starts with a clear road, and dunes on both sides" (seed: u32) {

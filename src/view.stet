@@ -40,7 +40,7 @@ fn at_work(edit app: App) {
   pack(app.game)
   ui.label(ground_report(app.game))
   ui.label(app.message, style: notice)
-  ui.label("arrows walk  space straw  p plant  . wait  q quit", style: hint)
+  ui.label("arrows walk  space straw  p plant  f flag  . wait  q quit", style: hint)
   working_keys(edit app)
 }
 
@@ -85,6 +85,7 @@ fn working_keys(edit app: App) {
 
   if ui.is_pressed(:char(' ')) { app.act(:press) }
   if ui.is_pressed(:char('p')) { app.act(:plant) }
+  if ui.is_pressed(:char('f')) { app.act(:set_flag) }
   if ui.is_pressed(:char('.')) { app.act(:wait) }
   if ui.is_pressed(:char('q')) { ui.quit() }
 }
@@ -126,6 +127,7 @@ fn pack(game: Game) {
     ui.label("Water {water}", style: Style { color: if water <= low_water { :red } else { :cyan } })
     ui.label("Straw {game.worker.bundles} (well {game.well_straw}, halt {game.halt_straw})")
     ui.label("Seedlings {game.worker.seedlings}")
+    ui.label("Flags {game.worker.flags}")
   })
 }
 

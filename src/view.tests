@@ -55,3 +55,7 @@ test "after a loss, n starts in another desert" {
   expect screen_after(lost).contains("The railway has closed the halt.")
   expect screen_after(lost + "n").contains("Autumn, year 1, turn 1/160")
 }
+
+test "f sets a flag" {
+  expect screen_after("wfd").contains("|>@") and screen_after("wfd").contains("Flags 2")
+}

@@ -6,6 +6,7 @@ import ./sand { Depth }
 pub const canteen_size = 100
 pub const max_bundles = 6
 pub const max_seedlings = 6
+pub const max_flags = 3
 
 // A face that rises by more than this is too loose to climb.
 const steepest_climb = 2
@@ -13,12 +14,14 @@ const steepest_climb = 2
 pub type Water = Int where 0 <= it <= canteen_size
 pub type Bundles = Int where 0 <= it <= max_bundles
 pub type Seedlings = Int where 0 <= it <= max_seedlings
+pub type Flags = Int where 0 <= it <= max_flags
 
 pub data Worker {
   spot: Spot = road.well,
   water: Water = canteen_size,
   bundles: Bundles = 0,
   seedlings: Seedlings = max_seedlings,
+  flags: Flags = max_flags,
 }
 
 // Returns the water that a step between these depths takes, or none if it's too steep.
