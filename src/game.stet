@@ -1,5 +1,6 @@
 // A game's state and rules. This module knows nothing about the screen or about files.
 import random
+import ./chart { Chart, Scene }
 import ./corridor
 import ./grid { Direction, Spot }
 import ./land { Land }
@@ -50,6 +51,7 @@ pub type Game {
   pub readonly land: Land,
   pub readonly caches: List<Cache>,
   pub readonly marks: Marks = Marks.new(),
+  pub readonly chart: Chart = chart.blank(),
   pub readonly worker: Worker = Worker { bundles: worker.max_bundles },
   pub readonly well_straw: Size = 6,
   pub readonly halt_straw: Size = 6,
@@ -63,10 +65,40 @@ pub type Game {
 pub fn Game.new(seed: u32) -> Game {
   var rng = random.new(seed)
   sand = survey.first_sand(edit rng)
-  Game { seed, land: Land.new(sand), caches: survey.first_caches(sand, edit rng) }
+  var game = Game { seed, land: Land.new(sand), caches: survey.first_caches(sand, edit rng) }
+  game.chart = List.filled_by(grid.area, spot => game.scene(spot))
+  game
 }
 
 pub fn Game.weather(self) -> Weather { weather.at(@seed, @turn) }
+
+// Says of each square whether she can see it now. Between seasons she walks the whole map.
+pub fn Game.in_view(self) -> List<Bool> {
+  var in_view = List.filled(grid.area, @is_between_seasons)
+  chart.light(edit in_view, @worker.spot, chart.sight(@weather().strength))
+  for spot in 0..grid.area {
+    if @marks.has_flag(@land.sand, spot) { chart.light(edit in_view, spot, chart.flag_sight) }
+  }
+
+  in_view
+}
+
+fn Game.scene(self, spot: Spot) -> Scene {
+  depth = @land.depth(spot)
+  Scene {
+    depth,
+    straw: if @land.straws[spot] is some(straw) and straw.height(depth) > 0 { straw } else { none },
+    plant: @land.plants[spot],
+    mark: @marks.showing(@land.sand, spot),
+    has_cache: @caches.any(cache => cache.spot == spot and cache.is_uncovered(@land.sand)),
+  }
+}
+
+fn Game.look_around(edit self) {
+  for spot, is_in_view in @in_view() {
+    if is_in_view { @chart[spot] = @scene(spot) }
+  }
+}
 
 spec fn season_end(turn: Int) -> Int { turn - turn % season_turns + season_turns }
 
@@ -98,6 +130,7 @@ pub fn Game.act(edit self, action: Action) -> List<News> fails Refusal {
   @restock()
   if @worker.water == 0 { @rescue(edit news) }
   if @turn % season_turns == 0 { @end_season() }
+  @look_around()
   news
 }
 
@@ -199,9 +232,10 @@ fn Game.pass_turn(edit self, edit news: List<News>) {
   if @turn % cart_turns == 0 { @send_cart(edit news) }
 }
 
-// The cart takes water to the halt, and comes back with straw.
+// The cart takes water to the halt, and comes back with straw and with word of the road.
 fn Game.send_cart(edit self, edit news: List<News>) {
   drift = corridor.first_drift(@land)
+  for spot in road.well..=(drift else road.halt) { @chart[spot] = @scene(spot) }
   @halt_has_water = drift is none
   if drift is some(spot) { return news.push(:cart_stopped(spot)) }
   @well_straw += cart_bundles

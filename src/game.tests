@@ -150,3 +150,34 @@ test "she has three flags, for three different squares" {
   _ = game.act(:walk(:east))
   expect game.act(:set_flag) fails :no_flags
 }
+
+test "a far square stays as she last saw it, unless a flag stands near it" {
+  far = grid.at(30, 4)
+  has_flag = each(false, true)
+  var game = with_heaps([(far, 2)])
+  game.chart = chart.blank()
+  if has_flag { game.marks.set_flag(game.land.sand, far + 2) }
+  _ = game.act(:wait)
+  expect game.land.depth(far) == 2 and game.chart[far].depth == if has_flag { 2 } else { 0 }
+}
+
+test "in a sandstorm she sees only two squares" {
+  var game = Game.new(1)
+  while game.weather().strength != :storm { game.turn += weather.spell_turns }
+  expect game.in_view().count(is_in_view => is_in_view) == 21
+}
+
+test "the carter tells her of the drift that stopped him" {
+  drift = road.halt - 1
+  var game = Game { ..with_heaps([(drift, 6)]), turn: 39, chart: chart.blank() }
+  _ = game.act(:wait)
+  expect game.chart[drift].depth >= 5
+}
+
+test "the whole chart is brought up to date between seasons" {
+  var game = Game.new(1)
+  _ = game.repeat(:wait, season_turns - 1)
+  expect game.chart.map(scene => scene.depth) != game.land.sand.depths
+  _ = game.act(:wait)
+  expect game.chart.map(scene => scene.depth) == game.land.sand.depths
+}

@@ -1,5 +1,6 @@
 // Draws the map. Each square is two columns wide, so that it looks square.
 import extra/tui { Color, Frame, Style }
+import ./chart { Chart, Scene }
 import ./corridor
 import ./game { Game }
 import ./grid { Spot }
@@ -40,6 +41,8 @@ const leaf = rgb(140, 240, 100)
 const thicket = rgb(28, 100, 44)
 const alarm = rgb(190, 0, 0)
 const flag_cloth = rgb(225, 80, 20)
+const shade = rgb(70, 40, 50)
+const haze = rgb(60, 56, 66)
 const paving = rgb(84, 78, 76)
 
 // What one square looks like.
@@ -69,8 +72,7 @@ table road_line(north: Bool, south: Bool) -> Str {
   true  | true  => "┼┼"
 }
 
-fn road_tile(land: Land, spot: Spot) -> Tile {
-  depth = land.depth(spot)
+fn road_tile(land: Land, spot: Spot, depth: Depth) -> Tile {
   ground = if depth == 0 { paving } else { sand_tile(depth).ground.toward(paving, 30) }
   if depth >= corridor.blocking_depth {
     return Tile { glyph: "><", ink: alarm, ground, is_bold: true }
@@ -128,33 +130,49 @@ fn tile(game: Game, spot: Spot) -> Tile {
     return Tile { glyph: "╥╥", ink: white, ground: rgb(140, 50, 40), is_bold: true }
   }
 
-  under = ground_tile(game, spot)
-  if game.caches.any(cache => cache.spot == spot and cache.is_uncovered(game.land.sand)) {
+  scene = game.chart[spot]
+  if scene.has_cache {
     return Tile { glyph: "[]", ink: black, ground: fresh_straw, is_bold: true }
   }
 
-  if game.marks.has_flag(game.land.sand, spot) {
+  if scene.mark is some(:flag(_)) {
     return Tile { glyph: "|>", ink: white, ground: flag_cloth, is_bold: true }
   }
 
-  if game.land.plants[spot] is some(living) { plant_tile(living, under) } else { under }
+  if road.has(spot) { return road_tile(game.land, spot, scene.depth) }
+  under = ground_tile(scene)
+  if scene.plant is some(living) { plant_tile(living, under) } else { under }
 }
 
-fn ground_tile(game: Game, spot: Spot) -> Tile {
-  depth = game.land.depth(spot)
-  if road.has(spot) { return road_tile(game.land, spot) }
-  if game.land.straws[spot] is some(straw) and straw.height(depth) > 0 {
-    return straw_tile(straw, depth)
-  }
-
-  bare = sand_tile(depth)
-  if game.marks.showing(game.land.sand, spot) is not some(:footprints) { return bare }
+fn ground_tile(scene: Scene) -> Tile {
+  if scene.straw is some(straw) { return straw_tile(straw, scene.depth) }
+  bare = sand_tile(scene.depth)
+  if scene.mark is not some(:footprints) { return bare }
   Tile { ..bare, glyph: "',", ink: bare.ground.toward(black, 70) }
 }
 
+// The sun is in the north-west, so a slope that falls away from it is in shade.
+fn Tile.sunlit(self, chart: Chart, spot: Spot) -> Tile {
+  sunward = grid.next(spot, :north_west) else return self
+  rise = chart[spot].depth - chart[sunward].depth
+  Tile {
+    ..self,
+    ground: if rise < 0 {
+      @ground.toward(shade, -7 * rise)
+    } else {
+      @ground.toward(white, 2 * rise)
+    },
+  }
+}
+
+fn Tile.remembered(self) -> Tile {
+  Tile { ..self, ink: @ink.toward(haze, 45), ground: @ground.toward(haze, 45) }
+}
+
 pub fn draw(edit frame: Frame, game: Game) {
-  for spot in 0..grid.area {
-    look = tile(game, spot)
+  for spot, is_in_view in game.in_view() {
+    var look = tile(game, spot).sunlit(game.chart, spot)
+    if not is_in_view { look = look.remembered() }
     style = Style { color: look.ink.color(), background: look.ground.color(), bold: look.is_bold }
     frame.put(2 * grid.column(spot), grid.row(spot), look.glyph, style)
   }
