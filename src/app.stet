@@ -1,9 +1,13 @@
 // The state of the interface, and what the player can do to it.
 import ./game { Action, Game, News }
 import ./road
+import ./route { Route }
+
+// She's warned when she has no more than this to spare on the way home.
+const water_margin = 12
 
 // `message` is what the last key led to.
-pub data App { game: Game, message: Text = "" }
+pub data App { game: Game, message: Text = "", is_heading_home: Bool = false }
 
 pub fn App.new(seed: u32) -> App { App { game: Game.new(seed) } }
 
@@ -13,7 +17,13 @@ pub fn App.act(edit self, action: Action) {
     return
   }
 
+  @is_heading_home = action is :head_home
   @message = news.map(item => describe(item)).join(" ")
+}
+
+pub fn App.is_short_of_water(self, way_home: Route?) -> Bool {
+  way = way_home else return true
+  @game.worker.water <= way.water + water_margin
 }
 
 pub fn App.begin_season(edit self) {

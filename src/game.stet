@@ -7,6 +7,7 @@ import ./land { Land }
 import ./logbook { Logbook }
 import ./marks { Marks }
 import ./road
+import ./route { Route }
 import ./supplies { Cache }
 import ./survey
 import ./weather { Weather, season_turns }
@@ -27,7 +28,7 @@ pub const train_bundles = 8
 // The water that a turn of work takes.
 const work_cost = 2
 
-pub type Action = walk(Direction) | wait | press | plant | set_flag
+pub type Action = walk(Direction) | wait | press | plant | set_flag | head_home
 
 pub table Refusal | message: Str {
   season_over     | "The season is over."
@@ -40,6 +41,8 @@ pub table Refusal | message: Str {
   already_planted | "Something is already growing here."
   no_flags        | "You have no flags. There are more at the well."
   already_flagged | "A flag already stands here."
+  already_home    | "You're at the well."
+  no_way_home     | "You know of no way home from here. The sand may open one."
 }
 
 // Something that the player should hear about.
@@ -100,6 +103,11 @@ fn Game.look_around(edit self) {
   }
 }
 
+// The way back to the well by her chart, which the dunes may have changed since she saw them.
+pub fn Game.way_home(self) -> Route? {
+  route.find(@chart.map(scene => scene.depth), @worker.spot, road.well)
+}
+
 spec fn season_end(turn: Int) -> Int { turn - turn % season_turns + season_turns }
 
 // Does what the player asked, and then lets the wind have its turn.
@@ -121,6 +129,7 @@ pub fn Game.act(edit self, action: Action) -> List<News> fails Refusal {
     :press => @press()
     :plant => @plant()
     :set_flag => @set_flag()
+    :head_home => @head_home()
   }
 
   var news = List<News>()
@@ -157,6 +166,11 @@ fn Game.walk(edit self, direction: Direction) {
   @marks.tread(@land.sand, @worker.spot)
   @worker.spot = to
   @worker.drink(cost)
+}
+
+fn Game.head_home(edit self) {
+  way = @way_home() else fail Refusal.no_way_home
+  @walk(way.steps.first() else fail Refusal.already_home)
 }
 
 fn Game.press(edit self) {

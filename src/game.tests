@@ -181,3 +181,22 @@ test "the whole chart is brought up to date between seasons" {
   _ = game.act(:wait)
   expect game.chart.map(scene => scene.depth) == game.land.sand.depths
 }
+
+test "heading home goes around a drift that has come up behind her" {
+  var game = with_heaps(grid.around(road.well + 20, 1).map(spot => (spot, Depth(9))))
+  game.chart = chart.blank()
+  game.worker = Worker { spot: road.halt }
+  expect game.way_home()?.water == 33
+  while game.worker.spot != road.well { expect not game.act(:head_home).has(:rescued) }
+  expect game.turn > 33
+  expect game.act(:head_home) fails :already_home
+}
+
+test "there's no way home from a pit" {
+  pit = grid.at(20, 5)
+  var game =
+    with_heaps(grid.around(pit, 1).filter(spot => spot != pit).map(spot => (spot, Depth(9))))
+  game.worker = Worker { spot: pit }
+  game.look_around()
+  expect game.act(:head_home) fails :no_way_home
+}

@@ -43,6 +43,7 @@ const alarm = rgb(190, 0, 0)
 const flag_cloth = rgb(225, 80, 20)
 const shade = rgb(70, 40, 50)
 const haze = rgb(60, 56, 66)
+const water = rgb(110, 225, 255)
 const paving = rgb(84, 78, 76)
 
 // What one square looks like.
@@ -169,10 +170,15 @@ fn Tile.remembered(self) -> Tile {
   Tile { ..self, ink: @ink.toward(haze, 45), ground: @ground.toward(haze, 45) }
 }
 
-pub fn draw(edit frame: Frame, game: Game) {
+// `trail` is the part of the way home that's to be shown.
+pub fn draw(edit frame: Frame, game: Game, trail: [Spot]) {
   for spot, is_in_view in game.in_view() {
     var look = tile(game, spot).sunlit(game.chart, spot)
     if not is_in_view { look = look.remembered() }
+    if spot != road.well and trail.has(spot) {
+      look = Tile { ..look, glyph: "o ", ink: water, is_bold: true }
+    }
+
     style = Style { color: look.ink.color(), background: look.ground.color(), bold: look.is_bold }
     frame.put(2 * grid.column(spot), grid.row(spot), look.glyph, style)
   }

@@ -4,10 +4,11 @@ import extra/tui { Key, Style }
 import ./app { App }
 import ./corridor
 import ./game { Game, cart_turns }
-import ./grid { Direction }
+import ./grid { Direction, Spot }
 import ./logbook
 import ./map
 import ./plant
+import ./route { Route }
 import ./weather { season_turns, spell_turns }
 import ./wind
 
@@ -19,28 +20,30 @@ const walking_keys: [(Direction, [Key; 3]); 4] = [
   (:east, [:right, :char('d'), :char('l')]),
 ]
 
-const low_water = 25
-
 const notice = Style { color: :yellow, bold: true }
 const hint = Style { dim: true }
 
 // This runs again after every key, so it changes the state only inside a key's handler.
 pub fn show(edit app: App) {
+  way_home = app.game.way_home()
+  shows_way =
+    not app.game.is_between_seasons and (app.is_heading_home or app.is_short_of_water(way_home))
+  trail: List<Spot> = if shows_way and way_home is some(way) { way.spots } else { [] }
   header(app.game)
   ui.canvas(
     width: :fixed(map.columns),
     height: :fixed(grid.height),
-    (edit frame) => map.draw(edit frame, app.game),
+    (edit frame) => map.draw(edit frame, app.game, trail),
   )
 
-  if app.game.is_between_seasons { between_seasons(edit app) } else { at_work(edit app) }
+  if app.game.is_between_seasons { between_seasons(edit app) } else { at_work(edit app, way_home) }
 }
 
-fn at_work(edit app: App) {
-  pack(app.game)
+fn at_work(edit app: App, way_home: Route?) {
+  pack(app, way_home)
   ui.label(ground_report(app.game))
   ui.label(app.message, style: notice)
-  ui.label("arrows walk  space straw  p plant  f flag  . wait  q quit", style: hint)
+  ui.label("arrows walk  space straw  p plant  f flag  r home  . wait  q quit", style: hint)
   working_keys(edit app)
 }
 
@@ -86,6 +89,7 @@ fn working_keys(edit app: App) {
   if ui.is_pressed(:char(' ')) { app.act(:press) }
   if ui.is_pressed(:char('p')) { app.act(:plant) }
   if ui.is_pressed(:char('f')) { app.act(:set_flag) }
+  if ui.is_pressed(:char('r')) { app.act(:head_home) }
   if ui.is_pressed(:char('.')) { app.act(:wait) }
   if ui.is_pressed(:char('q')) { ui.quit() }
 }
@@ -121,10 +125,12 @@ fn forecast(game: Game) -> Text {
   "Wind {now.force} from the {now.source.title}. In {wait.with_noun("turn", "turns")}, {coming}."
 }
 
-fn pack(game: Game) {
-  water = game.worker.water
+fn pack(app: App, way_home: Route?) {
+  game = app.game
+  home: Text = if way_home is some(way) { "{way.water} to get home" } else { "cut off" }
+  color: tui.Color = if app.is_short_of_water(way_home) { :red } else { :cyan }
   ui.row(gap: 3, () => {
-    ui.label("Water {water}", style: Style { color: if water <= low_water { :red } else { :cyan } })
+    ui.label("Water {game.worker.water} ({home})", style: Style { color })
     ui.label("Straw {game.worker.bundles} (well {game.well_straw}, halt {game.halt_straw})")
     ui.label("Seedlings {game.worker.seedlings}")
     ui.label("Flags {game.worker.flags}")

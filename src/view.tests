@@ -59,3 +59,9 @@ test "after a loss, n starts in another desert" {
 test "f sets a flag" {
   expect screen_after("wfd").contains("|>@") and screen_after("wfd").contains("Flags 2")
 }
+
+test "the way home is shown while she follows it, and when her water is low" {
+  expect screen_after("dddd").contains("Water 96 (4 to get home)")
+  expect screen_after("dddd").contains("()──────@") and screen_after("ddddr").contains("()o o @")
+  expect screen_after("dddd" + ".".repeat(80)).contains("()o o o @")
+}
