@@ -23,7 +23,7 @@ pub const cart_turns = 40
 const cart_bundles = 1
 
 // The bundles that the train leaves at the halt before each new season.
-pub const train_bundles = 8
+pub const train_bundles = 4
 
 // The water that a turn of work takes.
 const work_cost = 2
@@ -57,7 +57,7 @@ pub type Game {
   pub readonly chart: Chart = chart.blank(),
   pub readonly worker: Worker = Worker { bundles: worker.max_bundles },
   pub readonly well_straw: Size = 6,
-  pub readonly halt_straw: Size = 6,
+  pub readonly halt_straw: Size = 4,
   pub readonly halt_has_water: Bool = true,
   pub readonly logbook: Logbook = Logbook.new(),
   pub readonly is_between_seasons: Bool = false,

@@ -101,7 +101,7 @@ test "nothing happens between seasons, and the next starts at the well with new 
   expect game.is_between_seasons and game.logbook.carts == 1
   expect game.act(:wait) fails :season_over
   game.begin_season()
-  expect game.worker.spot == road.well and game.halt_straw == 14 and game.logbook.carts == 0
+  expect game.worker.spot == road.well and game.halt_straw == 8 and game.logbook.carts == 0
 }
 
 test "a rescue doesn't skip the season's end" {

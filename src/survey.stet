@@ -30,7 +30,7 @@ fn dune_chain(edit rng: Rng, count: Int, first_row: Int, last_row: Int) -> List<
 
 // The road starts out clear, with dunes on both sides of it.
 pub fn first_sand(edit rng: Rng) -> Sand {
-  dunes = dune_chain(edit rng, 4, 2, 4) + dune_chain(edit rng, 3, 14, 15)
+  dunes = dune_chain(edit rng, 4, 2, 3) + dune_chain(edit rng, 3, 15, 16)
   Sand.new(List.filled_by(grid.area, spot => {
     var depth = 0
     if grid.row(spot) != road.row {

@@ -1,6 +1,7 @@
 // The wind near the ground, and the grains that it moves in one turn.
 import random { Rng }
 import ./grid { Direction, Spot }
+import ./road
 import ./sand { Move, Sand }
 import ./weather { Weather }
 
@@ -21,7 +22,11 @@ const steepest_rest = 2
 const longest_hop = 4
 
 // A lee needs a drop of two units, or of one for each square that it reaches.
+//
+// The wind funnels along the road, so that has no lee. Otherwise a drift between two banks of
+// shrubs could never be cleared.
 fn is_in_lee(sand: Sand, source: Direction, spot: Spot) -> Bool {
+  if road.is_paved(spot) { return false }
   var upwind = spot
   for distance in 1..=lee_length {
     upwind = grid.next(upwind, source) else return false

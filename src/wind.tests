@@ -52,3 +52,7 @@ test "sand comes in on the upwind side" {
   expect not wanted.is_empty()
   expect wanted.all(move => move.to is some(spot) and grid.row(spot) == row)
 }
+
+test "the road has no lee" {
+  expect at(heap(9, road.well + 5 - grid.width), north_wind, road.well + 5) == 5
+}
