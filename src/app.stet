@@ -7,9 +7,14 @@ import ./route { Route }
 const water_margin = 12
 
 // `message` is what the last key led to.
-pub data App { game: Game, message: Text = "", is_heading_home: Bool = false }
+pub data App {
+  game: Game,
+  message: Text = "",
+  is_heading_home: Bool = false,
+  is_confirming_quit: Bool = false,
+}
 
-pub fn App.new(seed: u32) -> App { App { game: Game.new(seed) } }
+pub fn App.new(take game: Game) -> App { App { game } }
 
 pub fn App.act(edit self, action: Action) {
   news = @game.act(action) catch refusal {
@@ -26,13 +31,20 @@ pub fn App.is_short_of_water(self, way_home: Route?) -> Bool {
   @game.worker.water <= way.water + water_margin
 }
 
+// `store` returns why it couldn't save the game, or none if it did.
+pub fn App.save(edit self, store: fn(Game) -> Text?) -> Bool {
+  problem = store(@game) else return true
+  @message = "Not saved: {problem}"
+  false
+}
+
 pub fn App.begin_season(edit self) {
   @game.begin_season()
   @message = "The train has left {game.train_bundles} bundles of straw at the halt."
 }
 
 // Starts again in the next desert.
-pub fn App.start_over(edit self) { self = App.new(@game.seed +% 1) }
+pub fn App.start_over(edit self) { self = App.new(Game.new(@game.seed +% 1)) }
 
 fn describe(news: News) -> Text {
   match news {

@@ -1,4 +1,5 @@
 // A game's state and rules. This module knows nothing about the screen or about files.
+import bytes { Bytes }
 import random
 import ./chart { Chart, Scene }
 import ./corridor
@@ -64,6 +65,9 @@ pub type Game {
 }
   // A game can only be lost as a season ends, and then it doesn't go on.
   claim if @logbook.is_lost() { @is_between_seasons }
+  claim if @is_between_seasons { @turn % season_turns == 0 }
+
+pub Game is Bytes { is_saved = true }
 
 pub fn Game.new(seed: u32) -> Game {
   var rng = random.new(seed)
@@ -144,14 +148,19 @@ pub fn Game.act(edit self, action: Action) -> List<News> fails Refusal {
 }
 
 fn Game.end_season(edit self) {
+  proved require @turn % season_turns == 0
+
   @is_between_seasons = true
   is_open = corridor.first_drift(@land) is none
   @logbook.end_season(@turn / season_turns, is_open, corridor.green_percent(@land) == 100)
 }
 
+// Whether a new season can begin, which is also when the game can be saved.
+pub fn Game.can_go_on(self) -> Bool { @is_between_seasons and not @logbook.is_lost() }
+
 // She starts each season at the well.
 pub fn Game.begin_season(edit self) {
-  require @is_between_seasons and not @logbook.is_lost()
+  require @can_go_on()
 
   @is_between_seasons = false
   @logbook.begin_season()
@@ -218,6 +227,8 @@ fn Game.restock(edit self) {
 
 // The carter finds her, and takes her home. Her straw stays where she fell.
 fn Game.rescue(edit self, edit news: List<News>) {
+  proved require not @is_between_seasons
+
   news.push(:rescued)
   spot = @worker.spot
   if @worker.bundles > 0 {
@@ -235,6 +246,8 @@ fn Game.rescue(edit self, edit news: List<News>) {
 }
 
 fn Game.pass_turn(edit self, edit news: List<News>) {
+  proved require not @is_between_seasons
+
   // The weather takes the seed's streams from 0 up, so the turns take those below.
   var rng = random.stream(@seed, -1 - @turn)
   shrubs = @land.shrub_count()

@@ -1,4 +1,5 @@
 // The ground and what covers it, and what one turn of wind does to them.
+import bytes { Bytes }
 import random { Rng }
 import ./grid { Spot }
 import ./plant { Plant, Seedling, roots_fairly }
@@ -31,6 +32,8 @@ pub type Land { pub readonly sand: Sand, pub readonly straws: Straws, pub readon
         or (@plants[spot] is some(:seedling(new)) and new.stable_turns == 0)
     }
   }
+
+pub Land is Bytes
 
 pub fn Land.new(take sand: Sand) -> Land {
   Land { sand, straws: List.filled(grid.area, none), plants: List.filled(grid.area, none) }

@@ -1,4 +1,5 @@
 // The railway's record of the road, which decides whether the game is won or lost.
+import bytes { Bytes }
 
 // The railway closes the halt after this many seasons in a row without a cart.
 pub const patience_seasons = 4
@@ -13,6 +14,8 @@ pub type Logbook {
   // How many seasons it took to finish the corridor.
   pub readonly won_after: Size? = none,
 }
+
+pub Logbook is Bytes
 
 pub fn Logbook.new() -> Logbook { Logbook {} }
 

@@ -1,4 +1,4 @@
-// straw [--seed N]
+// straw [FILE] [--seed N]
 //
 // Straw Against the Dune, a game for a full-screen terminal.
 import cli
@@ -7,23 +7,42 @@ import screen_io { ScreenIo }
 import terminal
 import extra/term_ui as ui
 import ./app { App }
+import ./game { Game }
+import ./save { Slot }
 import ./view
 
-// Keep a desert road open with straw and shrubs.
+// Keep a desert road open with straw and shrubs. The game is saved in FILE, or else in straw.save,
+// and carries on from that file if it's there.
 data Options {
-  seed: u32?,  // the desert to start in, which is otherwise a random one
+  file: cli.File?,
+  seed: u32?,  // the desert for a new game, which is otherwise a random one
 }
 
-Options is cli.Cli { seed as "--seed N" }
+Options is cli.Cli { file as "FILE", seed as "--seed N" }
 
 // How long the program has to finish after a signal such as SIGTERM.
 const time_to_stop = 5s
 
+type State { app: App, slot: Slot }
+
+// Returns why the game couldn't be saved, or none if it was.
+fn try_to_save(edit slot: Slot, path: Path, game: Game) -> Text? {
+  slot.store(path, game) catch e {
+    return match e {
+      save.Problem(problem) => "{problem.message}"
+      io.Error(error) => "{error}"
+    }
+  }
+
+  none
+}
+
 // Takes over the terminal, runs the view until it ends, and then puts the terminal back.
-fn run_on_screen(edit app: App) -> ui.Ending {
+fn run_on_screen(edit state: State, path: Path) -> ui.Ending {
+  options = ui.Options { uses_mouse: false, uses_alt: false }
   (ending, received) = terminal.full_screen(time_to_stop, screen => with ScreenIo = screen.io() {
-    ui.run(edit app, (edit draft, edit provider) => with ui.View = edit provider {
-      view.show(edit draft)
+    ui.run(edit state, options, (edit draft, edit provider) => with ui.View = edit provider {
+      view.show(edit draft.app, game => try_to_save(edit draft.slot, path, game))
     })
   })
 
@@ -34,8 +53,21 @@ fn run_on_screen(edit app: App) -> ui.Ending {
 
 fn main() -> u8 {
   options = cli.read<Options>("straw") catch e { return cli.report(e) }
-  var app = App.new(options.seed else u32(Random.below(1_000_000)))
-  ending = run_on_screen(edit app) catch e {
+  path: Path = if options.file is some(file) { file.path() } else { "straw.save" }
+  (slot, saved) = save.open(path) catch e {
+    return match e {
+      save.Problem(problem) => io.report(1, "straw: can't load {path.display()}: {problem.message}")
+      io.Error(error) => io.report(1, "straw: can't load {error}")
+    }
+  }
+
+  if saved is not none and options.seed is not none {
+    return io.report(2, "straw: --seed is for a new game, so name a FILE that isn't there yet")
+  }
+
+  game = saved else Game.new(options.seed else u32(Random.below(1_000_000)))
+  var state = State { app: App.new(game), slot }
+  ending = run_on_screen(edit state, path) catch e {
     return io.report(1, "straw: can't use the terminal: {e}")
   }
 

@@ -1,9 +1,10 @@
 // These tests run the real main on a fake terminal. Time is simulated, so waiting takes no time.
 import sockets { FakeSignals }
-import system { FakeEnv, FakeLog, FakeStdin, FakeStdout }
+import system { FakeDisk, FakeEnv, FakeLog, FakeStdin, FakeStdout }
 import unix { FakeTerminal }
 
 with Env = FakeEnv.new(),
+  Fs, Disk, FileInfo, FileControl = FakeDisk.new(),
   Log = FakeLog.new(),
   Signals = FakeSignals.new(),
   Stdin = FakeStdin { input: [], stays_open: true },
@@ -13,7 +14,7 @@ with Env = FakeEnv.new(),
 test "q quits, and the terminal is put back" {
   // If the q were lost, the program would rightly keep running.
   run_as_written()
-  Stdin.after(2s, "q")
+  Stdin.after(2s, "qy")
   expect main() == 0 and Terminal.mode is :normal
   expect Stdout.out.contains("Autumn, year 1")
 }
@@ -34,4 +35,46 @@ test "the terminal is put back after SIGTERM" {
 test "it says so if there's no terminal" {
   Terminal.attached = false
   expect main() == 1 and Log.lines.any(line => line.contains("can't use the terminal"))
+}
+
+const idle_season = ".".repeat(160)
+
+fn saved_turn(path: Path) -> Size? { save.open(path).1?.turn }
+
+test "a game is saved between seasons, and the next run carries on from there" {
+  run_as_written()
+  Stdin.after(1s, idle_season + "\r" + "dddqy")
+  expect main() == 0 and saved_turn("straw.save") == 160
+  Stdin.after(1s, "\r" + idle_season + "q")
+  expect main() == 0 and saved_turn("straw.save") == 320
+}
+
+test "c goes on without saving" {
+  run_as_written()
+  Stdin.after(1s, idle_season + "cqy")
+  expect main() == 0 and Fs.files.is_empty()
+}
+
+test "if the save fails, it says so and doesn't quit" {
+  run_as_written()
+  Fs.free_bytes = 0
+  Stdin.after(1s, idle_season + each("q", "\r"))
+  Stdin.after(5s, "\x03")
+  expect main() == 130 and Stdout.out.contains("Not saved")
+}
+
+test "a file that isn't a saved game is left alone" {
+  run_as_written()
+  Env.arguments = ["list"]
+  Fs.files["list"] = copy "shopping list".bytes
+  expect main() == 1 and Fs.files["list"] == "shopping list"
+  expect Log.lines.any(line => line.contains("doesn't hold a saved game"))
+}
+
+test "a seed chooses a new game's desert, and is refused for a saved one" {
+  run_as_written()
+  Env.arguments = ["mine", "--seed", "7"]
+  Stdin.after(1s, idle_season + "q")
+  expect main() == 0 and save.open("mine").1?.seed == 7
+  expect main() == 2
 }

@@ -1,4 +1,5 @@
 // The flags and footprints that she leaves behind her, and what the sand does to them.
+import bytes { Bytes }
 import ./grid { Spot }
 import ./sand { Depth, Move, Sand }
 
@@ -12,6 +13,8 @@ pub type Mark = footprints | flag(Depth)
 type Squares = List<Mark?> where it.size == grid.area
 
 pub type Marks { squares: Squares }
+
+pub Marks is Bytes
 
 pub fn Marks.new() -> Marks { Marks { squares: List.filled(grid.area, none) } }
 

@@ -1,4 +1,5 @@
 // How deep the sand lies on each square. It only ever changes by whole grains that move.
+import bytes { Bytes }
 import ./grid { Spot }
 
 pub const max_depth = 9
@@ -39,6 +40,8 @@ pub spec fn net_gain(moves: [Move], place: Spot?) -> Int {
 }
 
 pub type Sand { pub readonly depths: Depths }
+
+pub Sand is Bytes
 
 pub fn Sand.new(take depths: Depths) -> Sand { Sand { depths } }
 

@@ -23,8 +23,9 @@ const walking_keys: [(Direction, [Key; 3]); 4] = [
 const notice = Style { color: :yellow, bold: true }
 const hint = Style { dim: true }
 
-// This runs again after every key, so it changes the state only inside a key's handler.
-pub fn show(edit app: App) {
+// This runs again after every key, so it changes the state only inside a key's handler. `store`
+// saves a game, or returns why it couldn't.
+pub fn show(edit app: App, store: fn(Game) -> Text?) {
   way_home = app.game.way_home()
   shows_way =
     not app.game.is_between_seasons and (app.is_heading_home or app.is_short_of_water(way_home))
@@ -36,7 +37,11 @@ pub fn show(edit app: App) {
     (edit frame) => map.draw(edit frame, app.game, trail),
   )
 
-  if app.game.is_between_seasons { between_seasons(edit app) } else { at_work(edit app, way_home) }
+  if app.game.is_between_seasons {
+    between_seasons(edit app, store)
+  } else {
+    at_work(edit app, way_home)
+  }
 }
 
 fn at_work(edit app: App, way_home: Route?) {
@@ -45,24 +50,29 @@ fn at_work(edit app: App, way_home: Route?) {
   ui.label(app.message, style: notice)
   ui.label("arrows walk  space straw  p plant  f flag  r home  . wait  q quit", style: hint)
   working_keys(edit app)
+  if app.is_confirming_quit { quit_dialog(edit app) }
 }
 
 // The report goes below the map, so that the player can look over the season's work.
-fn between_seasons(edit app: App) {
+fn between_seasons(edit app: App, store: fn(Game) -> Text?) {
   game = app.game
   carts = "{game.logbook.carts} of {season_turns / cart_turns} carts got through."
   ui.label("{carts} {game.land.shrub_count().with_noun("shrub stands", "shrubs stand")} rooted.")
   ui.label(verdict(game), style: notice)
-  ui.label("")
+  ui.label(app.message)
   if game.logbook.is_lost() {
-    ui.label("n new desert  q quit", style: hint)
+    ui.label("n new desert, whose first save replaces this game's  q quit", style: hint)
     if ui.is_pressed(:char('n')) { app.start_over() }
+    if ui.is_pressed(:char('q')) { ui.quit() }
   } else {
-    ui.label("enter next season  q quit", style: hint)
-    if ui.is_pressed(:enter) { app.begin_season() }
+    ui.label(
+      "enter save and go on  c go on unsaved  q save and quit  ctrl-c quit unsaved",
+      style: hint,
+    )
+    if ui.is_pressed(:enter) and app.save(store) { return app.begin_season() }
+    if ui.is_pressed(:char('c')) { return app.begin_season() }
+    if ui.is_pressed(:char('q')) and app.save(store) { ui.quit() }
   }
-
-  if ui.is_pressed(:char('q')) { ui.quit() }
 }
 
 fn verdict(game: Game) -> Text {
@@ -91,7 +101,19 @@ fn working_keys(edit app: App) {
   if ui.is_pressed(:char('f')) { app.act(:set_flag) }
   if ui.is_pressed(:char('r')) { app.act(:head_home) }
   if ui.is_pressed(:char('.')) { app.act(:wait) }
-  if ui.is_pressed(:char('q')) { ui.quit() }
+  if ui.is_pressed(:char('q')) { app.is_confirming_quit = true }
+}
+
+fn quit_dialog(edit app: App) {
+  ui.dialog("quit", "Quit?", () => {
+    ui.text("The game is only saved between seasons, so this season's work would be lost.")
+    if ui.is_pressed(:char('y'), help: "quit") { ui.quit() }
+    if ui.is_pressed(:char('n'), help: "keep working") or ui.is_pressed(:escape) {
+      app.is_confirming_quit = false
+    }
+
+    ui.key_help()
+  })
 }
 
 fn header(game: Game) {

@@ -2,9 +2,10 @@
 
 // Returns the text on the screen after these keys are typed.
 fn screen_after(keys: Str) -> Text {
-  var app = App.new(1), session = ui.Session.new((80, 24))
+  var app = App.new(Game.new(1)), session = ui.Session.new((80, 24))
   session.send_keys(keys)
-  frame = session.render((edit provider) => with ui.View = edit provider { show(edit app) })
+  frame =
+    session.render((edit provider) => with ui.View = edit provider { show(edit app, _ => none) })
   frame.text()
 }
 
@@ -64,4 +65,9 @@ test "the way home is shown while she follows it, and when her water is low" {
   expect screen_after("dddd").contains("Water 96 (4 to get home)")
   expect screen_after("dddd").contains("()──────@") and screen_after("ddddr").contains("()o o @")
   expect screen_after("dddd" + ".".repeat(80)).contains("()o o o @")
+}
+
+test "quitting in the middle of a season asks first, and no turn passes meanwhile" {
+  expect screen_after("q..").contains("work would be lost")
+  expect screen_after("q..n") == screen_after("")
 }

@@ -1,0 +1,46 @@
+// The file that keeps a game between seasons.
+import bytes
+import io
+import ./game { Game }
+
+pub table Problem | message: LogLine {
+  not_a_save      | "the file doesn't hold a saved game"
+  changed         | "something else has changed the file"
+}
+
+pub fn encode(game: Game) -> List<u8> { bytes.encode(game) }
+
+pub fn decode(contents: [u8]) -> Game? {
+  game = try bytes.try_decode<Game>(contents)
+  if game.can_go_on() { game } else { none }
+}
+
+pub proof fn comes_back_the_same(game: Game) {
+  require game.can_go_on()
+  claim decode(encode(game)) == game
+}
+
+// What this run has read from the file or tried to write there. Anything else in it is another
+// run's game, which mustn't be overwritten. A write that fails may still have reached the file, so
+// there can be several.
+pub type Slot { known: List<List<u8>> = [] }
+
+// Returns the game that's saved at this path, which is none if there's no file yet.
+pub fn open(path: Path) -> (Slot, Game?) {
+  contents = io.read(path) catch io.Error { reason: :missing, .. } { return (Slot {}, none) }
+  game = decode(contents) else fail Problem.not_a_save
+  (Slot { known: [contents] }, game)
+}
+
+pub fn Slot.store(edit self, path: Path, game: Game) {
+  require game.can_go_on()
+
+  contents = encode(game)
+  @known.push_unique(contents)
+  io.update(path, wait: 2s, present => {
+    if present is some(found) and not @known.any(known => known == found) { fail Problem.changed }
+    copy contents
+  })
+
+  @known = [contents]
+}

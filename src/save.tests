@@ -1,0 +1,63 @@
+import system { FakeDisk }
+import tasks
+import ./player
+
+with Fs, Disk, FileInfo, FileControl = FakeDisk.new()
+
+fn after_one_season(seed: u32) -> Game {
+  var game = Game.new(seed)
+  while not game.is_between_seasons { _ = game.act(:wait) }
+  game
+}
+
+test "a game that's saved and loaded plays on just as it would have" {
+  var game = Game.new(1), slot = open("game").0
+  for _ in 0..2 { player.play_season(edit game) }
+  slot.store("game", game)
+  var loaded = open("game").1 else panic("it wasn't saved")
+  player.play_season(edit game)
+  player.play_season(edit loaded)
+  expect loaded == game
+}
+
+test "a save that's cut short, or is from the middle of a season, is refused" {
+  contents = encode(after_one_season(1))
+  for size in 0..contents.size by 97 { expect decode(contents[..size]) is none }
+  expect decode(encode(Game.new(1))) is none
+}
+
+test "a full disk leaves the last save, and the next try works" {
+  (first, second) = (after_one_season(1), after_one_season(2))
+  var slot = open("game").0
+  slot.store("game", first)
+  Fs.free_bytes = 0
+  expect slot.store("game", second) fails io.Error { reason: :full, .. }
+  expect open("game").1 == first
+  Fs.free_bytes = 1 << 30
+  slot.store("game", second)
+  expect open("game").1 == second
+}
+
+test "a power cut during a save leaves the old game or the new one" {
+  (first, second) = (after_one_season(1), after_one_season(2))
+  var slot = open("game").0, is_saved = true
+  slot.store("game", first)
+  Disk.power_loss_after = each(0..10)
+  slot.store("game", second) catch _ { is_saved = false }
+  Disk.restart(each(0..4))
+  found = open("game").1
+  expect found == second or (found == first and not is_saved)
+}
+
+test "of two runs that save at once, one is told, and the other's game is kept" {
+  games = [after_one_season(1), after_one_season(2)]
+  slots = [open("game").0, open("game").0]
+  saved = tasks.map([0, 1], index => {
+    var slot = copy slots[index]
+    slot.store("game", games[index]) catch Problem(_) { return false }
+    true
+  })
+
+  expect saved[0] != saved[1]
+  expect open("game").1 == games[if saved[0] { 0 } else { 1 }]
+}
