@@ -2,6 +2,7 @@
 import ./game { Action, Game, News }
 import ./road
 import ./route { Route }
+import ./weather { spell_turns }
 
 // She's warned when she has no more than this to spare on the way home.
 const water_margin = 12
@@ -24,6 +25,17 @@ pub fn App.act(edit self, action: Action) {
 
   @is_heading_home = action is :head_home
   @message = news.map(item => describe(item)).join(" ")
+}
+
+// Waits until the wind changes. It stops early if there's news, or if she'd be short of water.
+pub fn App.rest(edit self) {
+  loop {
+    @act(:wait)
+    has_wind_changed = @game.turn % spell_turns == 0
+    if has_wind_changed or not @message.is_empty() or @is_short_of_water(@game.way_home()) {
+      return
+    }
+  }
 }
 
 pub fn App.is_short_of_water(self, way_home: Route?) -> Bool {

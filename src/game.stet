@@ -55,6 +55,8 @@ pub type Game {
   pub readonly land: Land,
   pub readonly caches: List<Cache>,
   pub readonly marks: Marks = Marks.new(),
+  // Where grains came down in the last turn.
+  pub readonly landings: List<Spot> = [],
   pub readonly chart: Chart = chart.blank(),
   pub readonly worker: Worker = Worker { bundles: worker.max_bundles },
   pub readonly well_straw: Size = 6,
@@ -252,6 +254,7 @@ fn Game.pass_turn(edit self, edit news: List<News>) {
   var rng = random.stream(@seed, -1 - @turn)
   shrubs = @land.shrub_count()
   moves = @land.blow(@weather(), @seed + 5 * (@turn / season_turns), edit rng)
+  @landings = moves.filter_map(move => move.to)
   @marks.wear(@land.sand, moves)
   supplies.settle(edit @caches, @land.sand)
   @turn += 1

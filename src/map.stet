@@ -3,7 +3,7 @@ import extra/tui { Color, Frame, Style }
 import ./chart { Chart, Scene }
 import ./corridor
 import ./game { Game }
-import ./grid { Spot }
+import ./grid { Direction, Spot }
 import ./land { Land }
 import ./plant { Plant }
 import ./road
@@ -170,11 +170,32 @@ fn Tile.remembered(self) -> Tile {
   Tile { ..self, ink: @ink.toward(haze, 45), ground: @ground.toward(haze, 45) }
 }
 
+table streak(source: Direction) -> Str {
+  :north or :south           => "¦ "
+  :north_east or :south_west => "/ "
+  :north_west or :south_east => "\\ "
+  :east or :west             => "- "
+}
+
+// A grain that lands is drawn as a streak, but only where that hides nothing.
+fn is_open_drift(game: Game, spot: Spot) -> Bool {
+  scene = game.chart[spot]
+  game.landings.has(spot)
+    and not game.is_between_seasons
+    and scene == Scene { depth: scene.depth }
+    and not road.is_paved(spot)
+    and spot != game.worker.spot
+}
+
 // `trail` is the part of the way home that's to be shown.
 pub fn draw(edit frame: Frame, game: Game, trail: [Spot]) {
   for spot, is_in_view in game.in_view() {
     var look = tile(game, spot).sunlit(game.chart, spot)
     if not is_in_view { look = look.remembered() }
+    if is_in_view and is_open_drift(game, spot) {
+      look = Tile { ..look, glyph: streak(game.weather().source), ink: high_sand.toward(white, 50) }
+    }
+
     if spot != road.well and trail.has(spot) {
       look = Tile { ..look, glyph: "o ", ink: water, is_bold: true }
     }

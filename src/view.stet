@@ -48,7 +48,7 @@ fn at_work(edit app: App, way_home: Route?) {
   pack(app, way_home)
   ui.label(ground_report(app.game))
   ui.label(app.message, style: notice)
-  ui.label("arrows walk  space straw  p plant  f flag  r home  . wait  q quit", style: hint)
+  ui.label("arrows walk  space straw  p plant  f flag  r home  . wait  z rest  q quit", style: hint)
   working_keys(edit app)
   if app.is_confirming_quit { quit_dialog(edit app) }
 }
@@ -100,6 +100,7 @@ fn working_keys(edit app: App) {
   if ui.is_pressed(:char('p')) { app.act(:plant) }
   if ui.is_pressed(:char('f')) { app.act(:set_flag) }
   if ui.is_pressed(:char('r')) { app.act(:head_home) }
+  if ui.is_pressed(:char('z')) { app.rest() }
   if ui.is_pressed(:char('.')) { app.act(:wait) }
   if ui.is_pressed(:char('q')) { app.is_confirming_quit = true }
 }

@@ -71,3 +71,12 @@ test "quitting in the middle of a season asks first, and no turn passes meanwhil
   expect screen_after("q..").contains("work would be lost")
   expect screen_after("q..n") == screen_after("")
 }
+
+test "z rests until the wind changes, but leaves her enough water to get home" {
+  expect screen_after("..z").contains("turn 21/160")
+  expect screen_after("ddddzzzzz").contains("Water 16 (4 to get home)")
+}
+
+test "hopping sand is drawn along the wind" {
+  expect not screen_after("").contains("¦") and screen_after("zdddddddddd").contains("¦")
+}
