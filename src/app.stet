@@ -12,10 +12,12 @@ pub data App {
   game: Game,
   message: Text = "",
   is_heading_home: Bool = false,
+  is_reading_help: Bool = false,
   is_confirming_quit: Bool = false,
 }
 
-pub fn App.new(take game: Game) -> App { App { game } }
+// A new game opens with the help page.
+pub fn App.new(take game: Game) -> App { App { game, is_reading_help: game.turn == 0 } }
 
 pub fn App.act(edit self, action: Action) {
   news = @game.act(action) catch refusal {
@@ -56,7 +58,7 @@ pub fn App.begin_season(edit self) {
 }
 
 // Starts again in the next desert.
-pub fn App.start_over(edit self) { self = App.new(Game.new(@game.seed +% 1)) }
+pub fn App.start_over(edit self) { self = App { game: Game.new(@game.seed +% 1) } }
 
 fn describe(news: News) -> Text {
   match news {

@@ -14,6 +14,7 @@ with Env = FakeEnv.new(),
 test "q quits, and the terminal is put back" {
   // If the q were lost, the program would rightly keep running.
   run_as_written()
+  Stdin.after(1s, "\r")
   Stdin.after(2s, "qy")
   expect main() == 0 and Terminal.mode is :normal
   expect Stdout.out.contains("Autumn, year 1")
@@ -43,7 +44,7 @@ fn saved_turn(path: Path) -> Size? { save.open(path).1?.turn }
 
 test "a game is saved between seasons, and the next run carries on from there" {
   run_as_written()
-  Stdin.after(1s, idle_season + "\r" + "dddqy")
+  Stdin.after(1s, "\r" + idle_season + "\r" + "dddqy")
   expect main() == 0 and saved_turn("straw.save") == 160
   Stdin.after(1s, "\r" + idle_season + "q")
   expect main() == 0 and saved_turn("straw.save") == 320
@@ -51,14 +52,14 @@ test "a game is saved between seasons, and the next run carries on from there" {
 
 test "c goes on without saving" {
   run_as_written()
-  Stdin.after(1s, idle_season + "cqy")
+  Stdin.after(1s, "\r" + idle_season + "cqy")
   expect main() == 0 and Fs.files.is_empty()
 }
 
 test "if the save fails, it says so and doesn't quit" {
   run_as_written()
   Fs.free_bytes = 0
-  Stdin.after(1s, idle_season + each("q", "\r"))
+  Stdin.after(1s, "\r" + idle_season + each("q", "\r"))
   Stdin.after(5s, "\x03")
   expect main() == 130 and Stdout.out.contains("Not saved")
 }
@@ -74,7 +75,7 @@ test "a file that isn't a saved game is left alone" {
 test "a seed chooses a new game's desert, and is refused for a saved one" {
   run_as_written()
   Env.arguments = ["mine", "--seed", "7"]
-  Stdin.after(1s, idle_season + "q")
+  Stdin.after(1s, "\r" + idle_season + "q")
   expect main() == 0 and save.open("mine").1?.seed == 7
   expect main() == 2
 }

@@ -40,7 +40,6 @@ const straw_shadow = rgb(96, 66, 10)
 const leaf = rgb(140, 240, 100)
 const thicket = rgb(28, 100, 44)
 const alarm = rgb(190, 0, 0)
-const flag_cloth = rgb(225, 80, 20)
 const shade = rgb(70, 40, 50)
 const haze = rgb(60, 56, 66)
 const water = rgb(110, 225, 255)
@@ -48,6 +47,20 @@ const paving = rgb(84, 78, 76)
 
 // What one square looks like.
 data Tile { glyph: Str, ink: Rgb, ground: Rgb, is_bold: Bool = false }
+
+const worker_tile = Tile { glyph: "@ ", ink: white, ground: rgb(190, 30, 110), is_bold: true }
+const well_tile = Tile { glyph: "()", ink: white, ground: rgb(30, 110, 190), is_bold: true }
+const halt_tile = Tile { glyph: "╥╥", ink: white, ground: rgb(140, 50, 40), is_bold: true }
+const cache_tile = Tile { glyph: "[]", ink: black, ground: fresh_straw, is_bold: true }
+const flag_tile = Tile { glyph: "|>", ink: white, ground: rgb(225, 80, 20), is_bold: true }
+
+fn Tile.put(self, edit frame: Frame, column: Int, row: Int) {
+  frame.put(column, row, @glyph, Style {
+    color: @ink.color(),
+    background: @ground.color(),
+    bold: @is_bold,
+  })
+}
 
 // The marks get denser as the sand gets deeper, so that dunes can be read without color too.
 table ripples(depth: Depth) -> Str {
@@ -73,11 +86,11 @@ table road_line(north: Bool, south: Bool) -> Str {
   true  | true  => "┼┼"
 }
 
+fn drift_tile(ground: Rgb) -> Tile { Tile { glyph: "><", ink: alarm, ground, is_bold: true } }
+
 fn road_tile(land: Land, spot: Spot, depth: Depth) -> Tile {
   ground = if depth == 0 { paving } else { sand_tile(depth).ground.toward(paving, 30) }
-  if depth >= corridor.blocking_depth {
-    return Tile { glyph: "><", ink: alarm, ground, is_bold: true }
-  }
+  if depth >= corridor.blocking_depth { return drift_tile(ground) }
 
   north = corridor.is_lined(land, spot, :north)
   south = corridor.is_lined(land, spot, :south)
@@ -119,27 +132,12 @@ fn plant_tile(living: Plant, under: Tile) -> Tile {
 }
 
 fn tile(game: Game, spot: Spot) -> Tile {
-  if spot == game.worker.spot {
-    return Tile { glyph: "@ ", ink: white, ground: rgb(190, 30, 110), is_bold: true }
-  }
-
-  if spot == road.well {
-    return Tile { glyph: "()", ink: white, ground: rgb(30, 110, 190), is_bold: true }
-  }
-
-  if spot == road.halt {
-    return Tile { glyph: "╥╥", ink: white, ground: rgb(140, 50, 40), is_bold: true }
-  }
-
+  if spot == game.worker.spot { return worker_tile }
+  if spot == road.well { return well_tile }
+  if spot == road.halt { return halt_tile }
   scene = game.chart[spot]
-  if scene.has_cache {
-    return Tile { glyph: "[]", ink: black, ground: fresh_straw, is_bold: true }
-  }
-
-  if scene.mark is some(:flag(_)) {
-    return Tile { glyph: "|>", ink: white, ground: flag_cloth, is_bold: true }
-  }
-
+  if scene.has_cache { return cache_tile }
+  if scene.mark is some(:flag(_)) { return flag_tile }
   if road.has(spot) { return road_tile(game.land, spot, scene.depth) }
   under = ground_tile(scene)
   if scene.plant is some(living) { plant_tile(living, under) } else { under }
@@ -165,6 +163,8 @@ fn Tile.sunlit(self, chart: Chart, spot: Spot) -> Tile {
     },
   }
 }
+
+fn Tile.on_trail(self) -> Tile { Tile { ..self, glyph: "o ", ink: water, is_bold: true } }
 
 fn Tile.remembered(self) -> Tile {
   Tile { ..self, ink: @ink.toward(haze, 45), ground: @ground.toward(haze, 45) }
@@ -196,11 +196,38 @@ pub fn draw(edit frame: Frame, game: Game, trail: [Spot]) {
       look = Tile { ..look, glyph: streak(game.weather().source), ink: high_sand.toward(white, 50) }
     }
 
-    if spot != road.well and trail.has(spot) {
-      look = Tile { ..look, glyph: "o ", ink: water, is_bold: true }
-    }
+    if spot != road.well and trail.has(spot) { look = look.on_trail() }
 
-    style = Style { color: look.ink.color(), background: look.ground.color(), bold: look.is_bold }
-    frame.put(2 * grid.column(spot), grid.row(spot), look.glyph, style)
+    look.put(edit frame, 2 * grid.column(spot), grid.row(spot))
+  }
+}
+
+pub const legend_rows = 4
+
+pub fn draw_legend(edit frame: Frame) {
+  sand = sand_tile(2)
+  entries: List<(Tile, Str)> = [
+    (worker_tile, "you"),
+    (well_tile, "well"),
+    (halt_tile, "halt"),
+    (drift_tile(sand_tile(3).ground), "blocked road"),
+    (sand_tile(1), "thin sand"),
+    (sand_tile(8), "high dune"),
+    (ground_tile(Scene { depth: 2, mark: :footprints }), "footprints"),
+    (flag_tile, "flag"),
+    (straw_tile(Straw { base: 2 }, 2), "fresh straw"),
+    (straw_tile(Straw { base: 0 }, 2), "almost buried"),
+    (cache_tile, "lost bundles"),
+    (sand.on_trail(), "way home"),
+    (plant_tile(:seedling(plant.Seedling { base: 2 }), sand), "seedling"),
+    (plant_tile(:shrub(plant.Shrub { top: 5 }), sand), "shrub"),
+    (Tile { glyph: road_line(true, false), ink: leaf, ground: paving }, "one side lined"),
+    (Tile { glyph: road_line(true, true), ink: leaf, ground: paving }, "both sides lined"),
+  ]
+
+  for index, (look, name) in entries {
+    (column, row) = (20 * (index % 4), index / 4)
+    look.put(edit frame, column, row)
+    frame.put(column + 3, row, name, Style {})
   }
 }

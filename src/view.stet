@@ -5,6 +5,7 @@ import ./app { App }
 import ./corridor
 import ./game { Game, cart_turns }
 import ./grid { Direction, Spot }
+import ./help
 import ./logbook
 import ./map
 import ./plant
@@ -20,12 +21,36 @@ const walking_keys: [(Direction, [Key; 3]); 4] = [
   (:east, [:right, :char('d'), :char('l')]),
 ]
 
+const screen_rows = 24
+
 const notice = Style { color: :yellow, bold: true }
 const hint = Style { dim: true }
 
 // This runs again after every key, so it changes the state only inside a key's handler. `store`
 // saves a game, or returns why it couldn't.
 pub fn show(edit app: App, store: fn(Game) -> Text?) {
+  ui.with_size((columns, rows) => {
+    if columns < map.columns or rows < screen_rows {
+      ui.text(
+        "The game needs a window of {map.columns} by {screen_rows}. Enlarge it, or press Ctrl-C to quit."
+      )
+    } else if app.is_reading_help {
+      help_page(edit app)
+    } else {
+      desert(edit app, store)
+    }
+  })
+}
+
+fn help_page(edit app: App) {
+  help.show()
+  for key in [Key.enter, :escape, :char(' '), :char('?'), :char('q')] {
+    if ui.is_pressed(key) { app.is_reading_help = false }
+  }
+}
+
+fn desert(edit app: App, store: fn(Game) -> Text?) {
+  if ui.is_pressed(:char('?')) { app.is_reading_help = true }
   way_home = app.game.way_home()
   shows_way =
     not app.game.is_between_seasons and (app.is_heading_home or app.is_short_of_water(way_home))
@@ -48,7 +73,7 @@ fn at_work(edit app: App, way_home: Route?) {
   pack(app, way_home)
   ui.label(ground_report(app.game))
   ui.label(app.message, style: notice)
-  ui.label("arrows walk  space straw  p plant  f flag  r home  . wait  z rest  q quit", style: hint)
+  ui.label("arrows walk  space straw  p plant  f flag  r home  z rest  ? help  q quit", style: hint)
   working_keys(edit app)
   if app.is_confirming_quit { quit_dialog(edit app) }
 }

@@ -1,13 +1,15 @@
 // A Session runs the view with no terminal.
 
-// Returns the text on the screen after these keys are typed.
-fn screen_after(keys: Str) -> Text {
-  var app = App.new(Game.new(1)), session = ui.Session.new((80, 24))
+fn first_screen_after(keys: Str, size: (Int, Int)) -> Text {
+  var app = App.new(Game.new(1)), session = ui.Session.new(size)
   session.send_keys(keys)
   frame =
     session.render((edit provider) => with ui.View = edit provider { show(edit app, _ => none) })
   frame.text()
 }
+
+// Returns the text on the screen after the help page is closed and these keys are typed.
+fn screen_after(keys: Str) -> Text { first_screen_after("\r{keys}", (80, 24)) }
 
 test "the road runs from the well to the halt" {
   expect screen_after("a").contains("@ (){"──".repeat(32)}╥╥")
@@ -79,4 +81,14 @@ test "z rests until the wind changes, but leaves her enough water to get home" {
 
 test "hopping sand is drawn along the wind" {
   expect not screen_after("").contains("¦") and screen_after("zdddddddddd").contains("¦")
+}
+
+test "a new game opens with the whole help page, and ? brings it back" {
+  page = first_screen_after("", (80, 24))
+  expect page.contains("Keep the road open") and page.contains("Press Enter to play.")
+  expect screen_after("dd?") == page and screen_after("dd?dd?") == screen_after("dd")
+}
+
+test "a window that's too small says so" {
+  expect first_screen_after("\r", each((79, 24), (80, 23))).contains("needs a window of 80 by 24")
 }
