@@ -7,9 +7,10 @@ import ./weather { spell_turns }
 // She's warned when she has no more than this to spare on the way home.
 const water_margin = 12
 
-// `message` is what the last key led to.
+// `news` and `message` are what the last key led to.
 pub data App {
   game: Game,
+  news: List<News> = [],
   message: Text = "",
   is_heading_home: Bool = false,
   is_reading_help: Bool = false,
@@ -20,23 +21,28 @@ pub data App {
 pub fn App.new(take game: Game) -> App { App { game, is_reading_help: game.turn == 0 } }
 
 pub fn App.act(edit self, action: Action) {
-  news = @game.act(action) catch refusal {
-    @message = refusal.message
+  @news = @game.act(action) catch refusal {
+    (@news, @message) = ([], refusal.message)
     return
   }
 
   @is_heading_home = action is :head_home
-  @message = news.map(item => describe(item)).join(" ")
+
+  // Shrubs root so often late in a game that they'd crowd out the other news.
+  shown = if @has_urgent_news() { @news.filter(item => item is not :took_root) } else { copy @news }
+  @message = shown.map(item => describe(item)).join(" ")
 }
 
-// Waits until the wind changes. It stops early if there's news, or if she'd be short of water.
+fn App.has_urgent_news(self) -> Bool { @news.any(item => item is not :took_root) }
+
+// Waits until the wind changes. It stops early for urgent news, or if she'd be short of water.
 pub fn App.rest(edit self) {
+  require not @game.is_between_seasons
+
   loop {
     @act(:wait)
     has_wind_changed = @game.turn % spell_turns == 0
-    if has_wind_changed or not @message.is_empty() or @is_short_of_water(@game.way_home()) {
-      return
-    }
+    if has_wind_changed or @has_urgent_news() or @is_short_of_water(@game.way_home()) { return }
   }
 }
 
@@ -54,6 +60,7 @@ pub fn App.save(edit self, store: fn(Game) -> Text?) -> Bool {
 
 pub fn App.begin_season(edit self) {
   @game.begin_season()
+  @is_heading_home = false
   @message = "The train has left {game.train_bundles} bundles of straw at the halt."
 }
 
@@ -62,7 +69,7 @@ pub fn App.start_over(edit self) { self = App { game: Game.new(@game.seed +% 1) 
 
 fn describe(news: News) -> Text {
   match news {
-    :rescued => "Out of water! The carter found you and took you home, without your straw."
+    :rescued => "Out of water! The carter took you home."
     :took_root => "A shrub has taken root."
     :found_straw(count) => "You found {count.with_noun("lost bundle", "lost bundles")}."
     :cart_passed => "The cart got through."

@@ -83,7 +83,7 @@ table road_line(north: Bool, south: Bool) -> Str {
   false | false => "──"
   true  | false => "┴┴"
   false | true  => "┬┬"
-  true  | true  => "┼┼"
+  true  | true  => "══"
 }
 
 fn drift_tile(ground: Rgb) -> Tile { Tile { glyph: "><", ink: alarm, ground, is_bold: true } }
@@ -125,7 +125,7 @@ fn plant_tile(living: Plant, under: Tile) -> Tile {
     :shrub(shrub) if shrub.is_grown() => Tile {
       glyph: "♣♣",
       ink: leaf.toward(thicket, 30),
-      ground: under.ground.toward(thicket, 85),
+      ground: under.ground.toward(thicket, 75),
     }
     :shrub(_) => Tile { glyph: "♣ ", ink: leaf, ground: under.ground.toward(thicket, 65) }
   }

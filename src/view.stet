@@ -81,7 +81,8 @@ fn at_work(edit app: App, way_home: Route?) {
 // The report goes below the map, so that the player can look over the season's work.
 fn between_seasons(edit app: App, store: fn(Game) -> Text?) {
   game = app.game
-  carts = "{game.logbook.carts} of {season_turns / cart_turns} carts got through."
+  carts =
+    "Desert {game.seed}: {game.logbook.carts} of {season_turns / cart_turns} carts got through."
   ui.label("{carts} {game.land.shrub_count().with_noun("shrub stands", "shrubs stand")} rooted.")
   ui.label(verdict(game), style: notice)
   ui.label(app.message)
@@ -177,7 +178,7 @@ fn pack(app: App, way_home: Route?) {
   game = app.game
   home: Text = if way_home is some(way) { "{way.water} to get home" } else { "cut off" }
   color: tui.Color = if app.is_short_of_water(way_home) { :red } else { :cyan }
-  ui.row(gap: 3, () => {
+  ui.row(gap: 2, () => {
     ui.label("Water {game.worker.water} ({home})", style: Style { color })
     ui.label("Straw {game.worker.bundles} (well {game.well_straw}, halt {game.halt_straw})")
     ui.label("Seedlings {game.worker.seedlings}")

@@ -92,3 +92,8 @@ test "a new game opens with the whole help page, and ? brings it back" {
 test "a window that's too small says so" {
   expect first_screen_after("\r", each((79, 24), (80, 23))).contains("needs a window of 80 by 24")
 }
+
+test "a shrub that takes root doesn't end a rest" {
+  expect screen_after("ww p" + ".".repeat(39)).contains("A shrub has taken root.")
+  expect screen_after("ww pzzz").contains("turn 61/160")
+}

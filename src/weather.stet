@@ -11,7 +11,7 @@ pub const spell_turns = 20
 pub type Force = Int where 0 <= it <= 8
 
 pub table Strength | force: Force | title: Str {
-  calm             | 1            | "calm"
+  calm             | 1            | "a faint wind"
   breeze           | 2            | "a breeze"
   fresh            | 3            | "a fresh wind"
   strong           | 5            | "a strong wind"
