@@ -1,5 +1,6 @@
 import ./fixtures
 import ./sand { Depth }
+import ./wind
 
 fn with_heaps(heaps: [(Spot, Depth)]) -> Game {
   Game { ..Game.new(1), land: fixtures.land_with_heaps(heaps), caches: [] }
@@ -199,4 +200,44 @@ test "there's no way home from a pit" {
   game.worker = Worker { spot: pit }
   game.look_around()
   expect game.act(:head_home) fails :no_way_home
+}
+
+// A key that's held down for up to 16 turns.
+type Burst { action: Action, count: Int where 1 <= it <= 16 }
+
+// Every bundle that hasn't been pressed yet.
+fn Game.loose_straw(self) -> Int {
+  @worker.bundles + @well_straw + @halt_straw + @caches.sum(cache => cache.bundles)
+}
+
+fn lost_only_exposed_sand(before: Game, after: Game) -> Bool {
+  every spot in 0..grid.area {
+    after.land.depth(spot) >= before.land.depth(spot)
+      or wind.at(before.land.sand, before.weather(), spot) > before.land.shelter(spot)
+  }
+}
+
+test "whatever she does, straw and sheltered sand stay, and she sees her ground" (
+  seed: u32,
+  bursts: [Burst; 12],
+) {
+  var game = Game.new(seed)
+  for burst in bursts {
+    for _ in 0..burst.count {
+      if game.is_between_seasons { game.begin_season() }
+      before = copy game
+      news = game.act(burst.action) catch _ {
+        expect game == before
+        break
+      }
+
+      used = if burst.action is :press { 1 } else { 0 }
+      delivered = news.count(item => item is :cart_passed)
+      expect game.loose_straw() == before.loose_straw() - used + delivered
+      expect game.worker.water > 0
+      if game.turn == before.turn + 1 { expect lost_only_exposed_sand(before, game) }
+      expect grid.around(game.worker.spot, 1)
+        .all(spot => game.chart[spot].depth == game.land.depth(spot))
+    }
+  }
 }

@@ -103,6 +103,14 @@ pub fn Land.blow(edit self, weather: Weather, stream_offset: Size, edit rng: Rng
     if (old self).shelter(spot) > weather.force { @sand.depths[spot] >= old @sand.depths[spot] }
   }
 
+  // The sand that a shrub holds is never taken, even by a sandstorm.
+  claim every spot in 0..grid.area {
+    if (old self).has_shrub(spot) and not road.is_paved(spot) {
+      @sand.depths[spot] >= old @sand.depths[spot]
+    }
+  }
+
+  // Shrubs take root only after the ground has stayed stable for the required turns.
   claim every spot in 0..grid.area {
     roots_fairly(old @plants[spot], @plants[spot], sand.is_stable(result, spot))
   }

@@ -97,3 +97,17 @@ test "a shrub that takes root doesn't end a rest" {
   expect screen_after("ww p" + ".".repeat(39)).contains("A shrub has taken root.")
   expect screen_after("ww pzzz").contains("turn 61/160")
 }
+
+// A panic in the view would only undo the key, so a player might never report one.
+test "no run of keys breaks the screen" (choices: [u8; 40]) {
+  var app = App.new(Game.new(2)), session = ui.Session.new((80, 24))
+  for choice in choices {
+    frame = session.render((edit provider) => with ui.View = edit provider {
+      show(edit app, _ => "no room")
+    })
+
+    expect not frame.text().contains("…")
+    events = session.active_events()
+    session.send_event(events[choice % events.size])
+  }
+}

@@ -1,6 +1,6 @@
 // Types into the built program, PROGRAM, on a terminal of its own, and checks what it draws.
 //
-// Keep this to starting, a key or two and quitting. Test whole screens with a ui.Session.
+// It plays a season, saves, and carries on in a second run. Whole screens are tested in src/.
 import exec
 import net
 import settings
@@ -15,7 +15,8 @@ fn wait_for(terminal: net.Conn, edit screen: tui.Pane, text: Str) {
   }
 }
 
-fn main() {
+// Runs the program once. Each step is keys to type, and the text to wait for after them.
+fn play(steps: [(Str, Str)], last_keys: Str) {
   program = settings.program("PROGRAM") else panic("PROGRAM isn't set")
   options = exec.Start {
     input: :terminal,
@@ -28,14 +29,27 @@ fn main() {
   :started(child) = exec.start(program, options) else panic("it didn't start")
   terminal = Exec.stream(child, :input) else panic("it has no terminal")
   var screen = tui.Pane.new(80, 24, 0)
-  wait_for(terminal, edit screen, "Press Enter to play.")
-  terminal.add("\r".bytes)
-  wait_for(terminal, edit screen, "turn 1/160")
-  terminal.add("d".bytes)
-  wait_for(terminal, edit screen, "turn 2/160")
-  terminal.add("qy".bytes)
+  for (keys, text) in steps {
+    terminal.add(keys.bytes)
+    wait_for(terminal, edit screen, text)
+  }
+
+  terminal.add(last_keys.bytes)
 
   // Read to the end, since it can't end while the terminal's buffer is full.
   while tasks.limit_waits(10s, () => terminal.next()) is not none {}
   if not exec.wait_for_end(child) is :exited(0) { panic("it didn't end cleanly") }
+}
+
+fn main() {
+  play(
+    [
+      ("", "Press Enter to play."),
+      ("\r", "turn 1/160"),
+      ("ww ", "Straw 5"),
+      ("z".repeat(160), "Before Winter, year 1"),
+    ],
+    "q",
+  )
+  play([("", "Before Winter, year 1"), ("\r", "Winter, year 1, turn 1/160")], "qy")
 }
