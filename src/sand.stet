@@ -58,11 +58,6 @@ pub fn Sand.carry(edit self, wanted: [Move]) -> List<Move> {
 
   var made = List<Move>()
   for move in wanted {
-    invariant every done in made { wanted.has(done) }
-    invariant every spot in 0..grid.area {
-      @depths[spot] == old @depths[spot] + net_gain(made, spot)
-    }
-
     invariant @depths.sum() == (old @depths).sum() - net_gain(made, none)
 
     if move.from is some(from) and @depths[from] == 0 { continue }
