@@ -15,3 +15,45 @@
 5. I'm never stuck in the dunes. Whatever the sand does, the season comes to its end.
 6. A saved game comes back just as I left it, and a failed save never spoils the last one.
 7. Good work can win the game, and doing nothing loses it.
+
+## Other rules
+### Wind and sand
+- The wind's force is from 1 to 8. It's one more on sand that's 6 or deeper, and 1 in a dune's lee.
+  It changes every 20 turns, and the same seed always gives the same weather.
+- The road has no lee and no shelter, so the wind can always get at a drift on it.
+- Sand is at most 9 deep, and a grain that would land on a full square stays where it was.
+- New sand comes over the north or the south edge, whichever is upwind. It leaves by any edge.
+- Sand slips when it stands more than 2 above a neighbor.
+
+### Straw and shrubs
+- Fresh straw gives a shelter of 7, which falls to 5, 3 and 0 as three units of sand bury it.
+- Straw blows away if its sand falls by 2, and rots after six seasons. It turns gray for the last.
+- A grid skips the road, the well, the halt, shrubs, and straw that's still good. If that leaves no
+  square, the bundle isn't used.
+- A seedling dies if its sand gets 2 above or below where it was planted.
+- A shrub's own shelter is 9. After 80 turns it gives the eight squares around it a shelter of 4,
+  and seeds those that have straw showing. It dies if the sand rises faster than it can grow.
+- A shrub lines three squares of road on its own side, from up to three rows away.
+
+### The worker
+- She carries 100 water, 6 bundles, 6 seedlings and 3 flags, and loads up by standing at a supply.
+- A step takes 1 water and 1 more for each unit climbed, and she can't climb more than 2. Pressing
+  and planting take 2, and waiting or setting a flag takes 1.
+- When her water runs out, her straw stays where she fell. She wakes at the well 20 turns later, or
+  at the season's end if that's sooner.
+- She sees 11 squares, or 6 in a strong wind and 2 in a sandstorm, and 3 around a standing flag.
+  Between seasons she sees everything, and she starts the next at the well.
+- A flag is hidden by 2 units of new sand, and falls if its sand drops by 2.
+- The line at the top and the green marks on the road are always current, even out of her sight.
+
+### The railway
+- A cart that gets through leaves one bundle at the well. The halt has water only while the last
+  cart got through. A train leaves four bundles at the halt before each new season.
+- A game that has been won can't be lost.
+
+### Saving
+- Nothing is saved during a season, by Ctrl-C, or once the game is lost.
+- After a loss, `n` starts in the next seed's desert, and its first save replaces the old game's.
+- A file that doesn't hold a saved game is refused, and left alone. So is one that another run has
+  changed since this run last read or wrote it.
+- `--seed` is refused if the file already holds a game.
