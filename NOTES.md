@@ -20,6 +20,8 @@
 ### Wind and sand
 - The wind's force is from 1 to 8. It's one more on sand that's 6 or deeper, and 1 in a dune's lee.
   It changes every 20 turns, and the same seed always gives the same weather.
+- A square is in a lee if the sand stands at least 2 higher one or two squares upwind, or at least 3
+  higher three squares upwind. Only a sandstorm has a force of more than 6.
 - The road has no lee and no shelter, so the wind can always get at a drift on it.
 - Sand is at most 9 deep, and a grain that would land on a full square stays where it was.
 - New sand comes over the north or the south edge, whichever is upwind. It leaves by any edge.

@@ -1,4 +1,5 @@
 // The map's squares, and the ways from one to another.
+import ./rulebook
 
 pub const width = 40
 pub const height = 18
@@ -38,6 +39,7 @@ pub fn Direction.opposite(self) -> Direction { Direction.all[(Int(self) + 4) % 8
 
 // Returns the next square in this direction, or none if that's off the map.
 pub fn next(spot: Spot, direction: Direction) -> Spot? {
+  claim result == rulebook.toward(spot, direction, 1)
   claim if result is none { is_edge(spot) }
 
   x = column(spot) + direction.east_by

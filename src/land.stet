@@ -4,6 +4,7 @@ import random { Rng }
 import ./grid { Spot }
 import ./plant { Plant, Seedling, roots_fairly }
 import ./road
+import ./rulebook
 import ./sand { Depth, Move, Sand, net_gain }
 import ./straw { Straw }
 import ./weather { Weather }
@@ -46,6 +47,8 @@ pub fn Land.has_shrub(self, spot: Spot) -> Bool { @plants[spot] is some(:shrub(_
 pub fn Land.shrub_count(self) -> Int { @plants.count(living => living is some(:shrub(_))) }
 
 fn Land.is_beside_grown_shrub(self, spot: Spot) -> Bool {
+  claim result == rulebook.is_beside_grown_shrub(self, spot)
+
   grid.Direction.all.any(
     way => grid.next(spot, way) is some(near)
       and @plants[near] is some(:shrub(shrub))
@@ -58,6 +61,8 @@ fn Land.straw_shelter(self, spot: Spot) -> Shelter {
 }
 
 pub fn Land.shelter(self, spot: Spot) -> Shelter {
+  claim result == rulebook.shelter(self, spot)
+
   // Nothing that she does can keep the wind from sweeping the road.
   claim if road.is_paved(spot) { result == 0 }
 
@@ -95,7 +100,9 @@ pub fn Land.blow(edit self, weather: Weather, stream_offset: Size, edit rng: Rng
 
   // No grain leaves a square unless the wind there beats its shelter.
   claim every move in result {
-    if move.from is some(from) { wind.at(old @sand, weather, from) > (old self).shelter(from) }
+    if move.from is some(from) {
+      rulebook.wind(old @sand, weather, from) > rulebook.shelter(old self, from)
+    }
   }
 
   // So a square that's sheltered from the whole of this wind never gets shallower.
@@ -106,6 +113,25 @@ pub fn Land.blow(edit self, weather: Weather, stream_offset: Size, edit rng: Rng
   // The sand that a shrub holds is never taken, even by a sandstorm.
   claim every spot in 0..grid.area {
     if (old self).has_shrub(spot) and not road.is_paved(spot) {
+      @sand.depths[spot] >= old @sand.depths[spot]
+    }
+  }
+
+  // Her work isn't wasted: straw that isn't buried holds its sand in anything but a sandstorm.
+  claim every spot in 0..grid.area {
+    if old @straws[spot] is some(straw)
+        and old @sand.depths[spot] <= straw.base
+        and not road.is_paved(spot)
+        and weather.force <= 6 {
+      @sand.depths[spot] >= old @sand.depths[spot]
+    }
+  }
+
+  // Behind a dune, any straw that shows is enough, even in a sandstorm.
+  claim every spot in 0..grid.area {
+    if old @straws[spot] is some(straw)
+        and straw.height(old @sand.depths[spot]) > 0
+        and rulebook.is_in_lee(old @sand, weather.source, spot) {
       @sand.depths[spot] >= old @sand.depths[spot]
     }
   }

@@ -48,6 +48,10 @@ pub fn season_at(turn: Size) -> Season { Season.all[turn / season_turns % 4] }
 pub fn year_at(turn: Size) -> Int { turn / season_turns / 4 + 1 }
 
 pub fn at(seed: u32, turn: Size) -> Weather {
+  // There's always some wind, and only a sandstorm blows harder than 6.
+  claim 1 <= result.force <= 8
+  claim (result.force > 6) == (result.strength is :storm)
+
   var rng = random.stream(seed, turn / spell_turns)
   source = usual_sources(season_at(turn))[rng.below(4)]
   strength = usual_strengths(season_at(turn))[rng.below(4)]

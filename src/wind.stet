@@ -2,6 +2,7 @@
 import random { Rng }
 import ./grid { Direction, Spot }
 import ./road
+import ./rulebook
 import ./sand { Move, Sand }
 import ./weather { Weather }
 
@@ -26,6 +27,8 @@ const longest_hop = 4
 // The wind funnels along the road, so that has no lee. Otherwise a drift between two banks of
 // shrubs could never be cleared.
 fn is_in_lee(sand: Sand, source: Direction, spot: Spot) -> Bool {
+  claim result == rulebook.is_in_lee(sand, source, spot)
+
   if road.is_paved(spot) { return false }
   var upwind = spot
   for distance in 1..=lee_length {
@@ -38,6 +41,7 @@ fn is_in_lee(sand: Sand, source: Direction, spot: Spot) -> Bool {
 
 // The wind that a square's shelter has to stand.
 pub fn at(sand: Sand, weather: Weather, spot: Spot) -> Int {
+  claim result == rulebook.wind(sand, weather, spot)
   claim 0 <= result <= weather.force + 1
 
   if is_in_lee(sand, weather.source, spot) { return min(weather.force, lee_force) }

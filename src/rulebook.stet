@@ -1,0 +1,68 @@
+// The rules of NOTES.md, for claims to hold the code to.
+//
+// The numbers are written out here on purpose, and nothing here calls the code that it judges.
+// Otherwise one slip would change both.
+import ./grid { Direction, Spot }
+import ./land { Land }
+import ./sand { Sand }
+import ./weather { Weather }
+
+// The square that's this far east and south of another, or none if that's off the map.
+pub spec fn offset(spot: Spot, east: Int, south: Int) -> Spot? {
+  is_on_map = 0 <= spot % 40 + east < 40 and 0 <= spot / 40 + south < 18
+  if is_on_map { spot + east + 40 * south } else { none }
+}
+
+pub spec fn toward(spot: Spot, direction: Direction, squares: Int) -> Spot? {
+  match direction {
+    :north => offset(spot, 0, -squares)
+    :north_east => offset(spot, squares, -squares)
+    :east => offset(spot, squares, 0)
+    :south_east => offset(spot, squares, squares)
+    :south => offset(spot, 0, squares)
+    :south_west => offset(spot, -squares, squares)
+    :west => offset(spot, -squares, 0)
+    :north_west => offset(spot, -squares, -squares)
+  }
+}
+
+// The well and the halt are included.
+pub spec fn is_road(spot: Spot) -> Bool { spot / 40 == 10 and 3 <= spot % 40 <= 36 }
+
+// How much higher the sand stands this many squares upwind.
+spec fn rise_upwind(sand: Sand, source: Direction, spot: Spot, squares: Int) -> Int {
+  upwind = toward(spot, source, squares) else return 0
+  sand.depths[upwind] - sand.depths[spot]
+}
+
+pub spec fn is_in_lee(sand: Sand, source: Direction, spot: Spot) -> Bool {
+  if is_road(spot) { return false }
+  rise_upwind(sand, source, spot, 1) >= 2
+    or rise_upwind(sand, source, spot, 2) >= 2
+    or rise_upwind(sand, source, spot, 3) >= 3
+}
+
+pub spec fn wind(sand: Sand, weather: Weather, spot: Spot) -> Int {
+  if is_in_lee(sand, weather.source, spot) { return min(weather.force, 1) }
+  if sand.depths[spot] >= 6 { weather.force + 1 } else { weather.force }
+}
+
+pub spec fn straw_shelter(land: Land, spot: Spot) -> Int {
+  straw = land.straws[spot] else return 0
+  buried = land.sand.depths[spot] - straw.base
+  if buried <= 0 { 7 } else if buried == 1 { 5 } else if buried == 2 { 3 } else { 0 }
+}
+
+pub spec fn is_beside_grown_shrub(land: Land, spot: Spot) -> Bool {
+  any way: Direction {
+    toward(spot, way, 1) is some(near)
+      and land.plants[near] is some(:shrub(shrub))
+      and shrub.growth == 80
+  }
+}
+
+pub spec fn shelter(land: Land, spot: Spot) -> Int {
+  if is_road(spot) { return 0 }
+  if land.plants[spot] is some(:shrub(_)) { return 9 }
+  max(straw_shelter(land, spot), if is_beside_grown_shrub(land, spot) { 4 } else { 0 })
+}
