@@ -72,6 +72,9 @@ pub type Game {
 pub Game is Bytes { is_saved = true }
 
 pub fn Game.new(seed: u32) -> Game {
+  // Every shrub has to start as a seedling.
+  claim every living in result.land.plants { living is none }
+
   var rng = random.new(seed)
   sand = survey.first_sand(edit rng)
   var game = Game { seed, land: Land.new(sand), caches: survey.first_caches(sand, edit rng) }

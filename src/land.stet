@@ -2,9 +2,9 @@
 import bytes { Bytes }
 import random { Rng }
 import ./grid { Spot }
-import ./plant { Plant, Seedling, roots_fairly }
+import ./plant { Plant, Seedling }
 import ./road
-import ./rulebook
+import ./rulebook { roots_fairly }
 import ./sand { Depth, Move, Sand, net_gain }
 import ./straw { Straw }
 import ./weather { Weather }

@@ -70,4 +70,6 @@ test "no shrub appears on ground that has moved in the last 40 turns" {
       }
     }
   }
+
+  expect land.shrub_count() > 0
 }

@@ -1,4 +1,5 @@
 // A seedling, and the shrub that it becomes if its ground stays stable.
+import ./rulebook { roots_fairly }
 import ./sand { Depth }
 
 // A seedling takes root after this many stable turns in a row.
@@ -26,18 +27,6 @@ pub data Shrub { top: Top, growth: Growth = 0 }
 pub type Plant = seedling(Seedling) | shrub(Shrub)
 
 pub fn Shrub.is_grown(self) -> Bool { @growth == growing_turns }
-
-// The rule for one square over one turn. A seedling's count only goes up by one, in a stable turn.
-// A shrub only comes from a seedling that has reached the full count, and such a one always roots.
-pub spec fn roots_fairly(before: Plant?, after: Plant?, is_stable: Bool) -> Bool {
-  if before is some(:shrub(_)) { return after is not some(:seedling(_)) }
-  count = if before is some(:seedling(was)) and is_stable { was.stable_turns + 1 } else { 0 }
-  match after {
-    some(:shrub(_)) => count == rooting_turns
-    some(:seedling(now)) => now.stable_turns == count
-    none => count == 0
-  }
-}
 
 // Returns it one turn later, or none if it has died. A shrub climbs with the sand, but only in a
 // turn when it `sprouts`, so a fast drift can still smother it.

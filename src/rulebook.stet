@@ -4,6 +4,7 @@
 // Otherwise one slip would change both.
 import ./grid { Direction, Spot }
 import ./land { Land }
+import ./plant { Plant }
 import ./sand { Sand }
 import ./weather { Weather }
 
@@ -65,4 +66,39 @@ pub spec fn shelter(land: Land, spot: Spot) -> Int {
   if is_road(spot) { return 0 }
   if land.plants[spot] is some(:shrub(_)) { return 9 }
   max(straw_shelter(land, spot), if is_beside_grown_shrub(land, spot) { 4 } else { 0 })
+}
+
+// The rule for one square over one turn. A seedling's count only goes up by one, in a stable turn.
+// A shrub only comes from a seedling that has reached the full count, and such a one always roots.
+pub spec fn roots_fairly(before: Plant?, after: Plant?, is_stable: Bool) -> Bool {
+  if before is some(:shrub(_)) { return after is not some(:seedling(_)) }
+  count = if before is some(:seedling(was)) and is_stable { was.stable_turns + 1 } else { 0 }
+  match after {
+    some(:shrub(_)) => count == 40
+    some(:seedling(now)) => now.stable_turns == count
+    none => count == 0
+  }
+}
+
+// The same rule over many turns, with no word of a seedling's count. `history` is what a square
+// held after each turn, starting from when it was bare or newly planted.
+pub proof fn roots_only_after_forty_stable_turns(history: [Plant?], was_stable: [Bool]) {
+  require history.size == was_stable.size + 1
+  require history[0] is none or (history[0] is some(:seedling(new)) and new.stable_turns == 0)
+  require every turn, is_stable in was_stable {
+    roots_fairly(history[turn], history[turn + 1], is_stable)
+  }
+
+  claim every turn in 1..history.size {
+    if history[turn] is some(:shrub(_)) and history[turn - 1] is not some(:shrub(_)) {
+      turn >= 40 and every earlier in turn - 40..turn { was_stable[earlier] }
+    }
+  }
+
+  prove every turn in 0..history.size {
+    if history[turn] is some(:seedling(seedling)) {
+      seedling.stable_turns <= turn
+        and every earlier in turn - seedling.stable_turns..turn { was_stable[earlier] }
+    }
+  }
 }
