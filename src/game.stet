@@ -9,6 +9,7 @@ import ./logbook { Logbook }
 import ./marks { Marks }
 import ./road
 import ./route { Route }
+import ./rulebook
 import ./supplies { Cache }
 import ./survey
 import ./weather { Weather, season_turns }
@@ -69,6 +70,10 @@ pub type Game {
   claim if @logbook.is_lost() { @is_between_seasons }
   claim if @is_between_seasons { @turn % season_turns == 0 }
 
+  // Only an action changes the land or passes a turn, and nothing changes the weather that's due.
+  claim every pub method except [act] { @land == old @land and @turn == old @turn }
+  claim every pub method { @seed == old @seed }
+
 pub Game is Bytes { is_saved = true }
 
 pub fn Game.new(seed: u32) -> Game {
@@ -119,6 +124,10 @@ pub fn Game.way_home(self) -> Route? {
 
 spec fn season_end(turn: Int) -> Int { turn - turn % season_turns + season_turns }
 
+spec fn is_as_the_wind_left_it(land: Land) -> Bool {
+  last Land.blow(left, _, _, _) returned _ and left == land
+}
+
 // Does what the player asked, and then lets the wind have its turn.
 pub fn Game.act(edit self, action: Action) -> List<News> fails Refusal {
   // An action that's refused costs nothing, and any other takes time.
@@ -130,6 +139,23 @@ pub fn Game.act(edit self, action: Action) -> List<News> fails Refusal {
   claim if succeeds {
     @turn <= season_end(old @turn) and @is_between_seasons == (@turn == season_end(old @turn))
   }
+
+  // The wind blows once for each turn, in that turn's weather, even while she's being rescued.
+  claim if succeeds { Land.blow.calls.size == @turn - old @turn }
+  claim before Land.blow(_, blowing, _, _) {
+    blowing == weather.at(old @seed, old @turn + Land.blow.calls.size)
+  }
+
+  // Apart from her own work before the first of those, the land changes in no other way.
+  claim before Land.blow(found, _, _, _) {
+    if Land.blow.calls.size == 0 {
+      rulebook.is_handiwork(old @land, found) and (action is :press | :plant or found == old @land)
+    } else {
+      is_as_the_wind_left_it(found)
+    }
+  }
+
+  claim if succeeds { is_as_the_wind_left_it(@land) }
 
   if @is_between_seasons { fail Refusal.season_over }
   match action {

@@ -217,11 +217,36 @@ fn lost_only_exposed_sand(before: Game, after: Game) -> Bool {
   }
 }
 
+// One action takes many turns if she's rescued. To see each of them, this plays them again with a
+// canteen that never runs dry.
+fn expect_fair_turns(before: Game, action: Action, after: Game) {
+  var twin = copy before
+  while twin.turn < after.turn {
+    twin.worker.water = worker.canteen_size
+    earlier = copy twin
+    _ = twin.act(if twin.turn == before.turn { action } else { :wait })
+    expect twin.turn == earlier.turn + 1 and lost_only_exposed_sand(earlier, twin)
+  }
+
+  expect twin.land == after.land
+}
+
+test "while she's being rescued, the sand moves just as if she had waited" {
+  var game = Game { ..Game.new(3), turn: each(15, 150, 2 * season_turns + 30) }
+  game.worker = Worker { spot: grid.at(15, 3), water: 1, bundles: 2 }
+  action = each(Action.press, Action.wait)
+  before = copy game
+  expect game.act(action).has(:rescued) and game.land.sand != before.land.sand
+  expect_fair_turns(before, action, game)
+}
+
 test "whatever she does, straw and sheltered sand stay, and she sees her ground" (
   seed: u32,
   bursts: [Burst; 12],
+  start: Worker?,  // Starting far out and short of water makes rescues common.
 ) {
   var game = Game.new(seed)
+  if start is some(placed) { game.worker = placed }
   for burst in bursts {
     for _ in 0..burst.count {
       if game.is_between_seasons { game.begin_season() }
@@ -235,7 +260,7 @@ test "whatever she does, straw and sheltered sand stay, and she sees her ground"
       delivered = news.count(item => item is :cart_passed)
       expect game.loose_straw() == before.loose_straw() - used + delivered
       expect game.worker.water > 0
-      if game.turn == before.turn + 1 { expect lost_only_exposed_sand(before, game) }
+      expect_fair_turns(before, burst.action, game)
       expect grid.around(game.worker.spot, 1)
         .all(spot => game.chart[spot].depth == game.land.depth(spot))
     }

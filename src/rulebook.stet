@@ -102,3 +102,14 @@ pub proof fn roots_only_after_forty_stable_turns(history: [Plant?], was_stable: 
     }
   }
 }
+
+// All that her own hands can do to the land. She moves no sand, makes no shrub, and can't add to a
+// seedling's count.
+pub spec fn is_handiwork(before: Land, after: Land) -> Bool {
+  after.sand == before.sand and every spot in 0..grid.area {
+    after.plants[spot] == before.plants[spot]
+      or (before.plants[spot] is none
+        and after.plants[spot] is some(:seedling(new))
+        and new.stable_turns == 0)
+  }
+}
