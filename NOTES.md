@@ -25,6 +25,7 @@
 - The road has no lee and no shelter, so the wind can always get at a drift on it.
 - Sand is at most 9 deep, and a grain that would land on a full square stays where it was.
 - New sand comes over the north or the south edge, whichever is upwind. It leaves by any edge.
+- It comes three times as fast while the map holds fewer than 600 units, so the dunes never run out.
 - Sand slips when it stands more than 2 above a neighbor.
 
 ### Straw and shrubs

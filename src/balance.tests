@@ -22,6 +22,21 @@ test "doing nothing loses within three years, though the first cart gets through
   }
 }
 
+fn is_lost_by_idling(seed: u32, years: Int) -> Bool {
+  var game = Game.new(seed)
+  while not game.logbook.is_lost() and game.turn < years * 4 * 160 {
+    if game.is_between_seasons { game.begin_season() }
+    _ = game.act(:wait)
+  }
+
+  game.logbook.is_lost()
+}
+
+// In each of these, the first dunes used to blow away without closing the road, and no more came.
+test "doing nothing loses even in a desert that starts with little sand" {
+  expect is_lost_by_idling(each(1838, 3322, 3397, 3400, 6273, 6986, 7056, 9070), 3)
+}
+
 test "a finished corridor keeps the road open after its straw has rotted" {
   var game = Game.new(1)
   for _ in 0..8 { player.play_season(edit game) }

@@ -22,6 +22,12 @@ const steepest_rest = 2
 
 const longest_hop = 4
 
+// While the map holds less sand than this, which is about the least that a new desert has, new sand
+// comes this many times as fast. The usual streams only feed dunes that are already there, so a
+// desert that had once blown bare would leave the road open for good.
+const scarce_sand = 600
+const surge = 3
+
 // A lee needs a drop of two units, or of one for each square that it reaches.
 //
 // The wind funnels along the road, so that has no lee. Otherwise a drift between two banks of
@@ -107,16 +113,15 @@ fn hop_percent(excess: Int) -> Int { 2 * (excess - 1) }
 
 // Sand comes in over the north or the south edge, whichever is upwind. It comes in streams, which
 // build new dunes. `stream_offset` shifts them along the edge.
-fn arrivals(weather: Weather, stream_offset: Size, edit rng: Rng) -> List<Move> {
+fn arrivals(sand: Sand, weather: Weather, stream_offset: Size, edit rng: Rng) -> List<Move> {
   claim every move in result { move.from is none }
 
   row = if weather.source.south_by < 0 { 0 } else { grid.height - 1 }
+  percent = hop_percent(weather.force) * if sand.depths.sum() < scarce_sand { surge } else { 1 }
   var moves = List<Move>()
   for column in 0..grid.width {
     is_in_stream = (column + stream_offset) % 13 < 5
-    if is_in_stream and rng.below(100) < hop_percent(weather.force) {
-      moves.push(Move.entering(grid.at(column, row)))
-    }
+    if is_in_stream and rng.below(100) < percent { moves.push(Move.entering(grid.at(column, row))) }
   }
 
   moves
@@ -134,7 +139,7 @@ pub fn moves(
     if move.from is some(from) { at(sand, weather, from) > shelters[from] }
   }
 
-  var wanted = arrivals(weather, stream_offset, edit rng)
+  var wanted = arrivals(sand, weather, stream_offset, edit rng)
   for spot in 0..grid.area {
     if departure(sand, weather, shelters, spot, edit rng) is some(move) { wanted.push(move) }
   }

@@ -53,6 +53,16 @@ test "sand comes in on the upwind side" {
   expect wanted.all(move => move.to is some(spot) and grid.row(spot) == row)
 }
 
+// How many grains come in, over 200 tries, when the map holds this many.
+fn arrival_count(grains: Int) -> Int {
+  ground = Sand.new(List.filled_by(grid.area, spot => if spot < grains { 1 } else { 0 }))
+  tried_moves(ground, north_wind, everywhere(9)).size
+}
+
+test "sand comes about three times as fast while the map has fewer than 600 grains" {
+  expect 200 < arrival_count(600) < 280 and 640 < arrival_count(599) < 800
+}
+
 test "the road has no lee" {
   expect at(heap(9, road.well + 5 - grid.width), north_wind, road.well + 5) == 5
 }
