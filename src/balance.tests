@@ -3,23 +3,16 @@ import ./corridor
 import ./game { Game }
 import ./player
 
-test "steady work wins within two years, though not in the first two seasons" {
-  var game = Game.new(u32(each(1..=6)))
-  for _ in 0..8 {
-    if game.logbook.won_after is none { player.play_season(edit game) }
+// Returns how many seasons the player takes to win, or none if these years aren't enough.
+fn seasons_to_win(seed: u32, years: Int) -> Int? {
+  var game = Game.new(seed)
+  while game.logbook.won_after is none
+      and not game.logbook.is_lost()
+      and game.turn < years * 4 * 160 {
+    player.play_season(edit game)
   }
 
-  expect game.logbook.won_after is some(seasons) and seasons > 2
-}
-
-test "doing nothing loses within three years, though the first cart gets through" {
-  var game = Game.new(u32(each(1..=6)))
-  while not game.logbook.is_lost() {
-    expect game.turn < 12 * 160
-    if game.is_between_seasons { game.begin_season() }
-    _ = game.act(:wait)
-    if game.turn == 40 { expect game.logbook.carts == 1 }
-  }
+  game.logbook.won_after
 }
 
 fn is_lost_by_idling(seed: u32, years: Int) -> Bool {
@@ -30,6 +23,32 @@ fn is_lost_by_idling(seed: u32, years: Int) -> Bool {
   }
 
   game.logbook.is_lost()
+}
+
+test "steady work wins within two years, though not in the first two seasons" {
+  set_time_limit(120s)
+  expect seasons_to_win(u32(each(1..=40)), 2) is some(seasons) and seasons > 2
+}
+
+test "steady work wins where the shrubs leave one narrow gap" {
+  expect seasons_to_win(each(4133, 5144, 5243, 9194, 17754, 19917), 2) is not none
+}
+
+// To search more deserts, run `stet test src/balance.tests --for 10m`.
+test "in any desert, steady work wins and doing nothing loses" (seed: u32) {
+  set_time_limit(120s)
+  expect seasons_to_win(seed, 3) is not none
+  expect is_lost_by_idling(seed, 6)
+}
+
+test "doing nothing loses within three years, though the first cart gets through" {
+  var game = Game.new(u32(each(1..=6)))
+  while not game.logbook.is_lost() {
+    expect game.turn < 12 * 160
+    if game.is_between_seasons { game.begin_season() }
+    _ = game.act(:wait)
+    if game.turn == 40 { expect game.logbook.carts == 1 }
+  }
 }
 
 // In each of these, the first dunes used to blow away without closing the road, and no more came.
