@@ -72,6 +72,16 @@ test "a file that isn't a saved game is left alone" {
   expect Log.lines.any(line => line.contains("doesn't hold a saved game"))
 }
 
+test "a damaged save is refused, and left alone" {
+  run_as_written()
+  Stdin.after(1s, "\r" + idle_season + "q")
+  expect main() == 0
+  Fs.files["straw.save"][3000] ^= 1
+  damaged = copy Fs.files["straw.save"]
+  expect main() == 1 and Fs.files["straw.save"] == damaged
+  expect Log.lines.any(line => line.contains("is damaged"))
+}
+
 test "a seed chooses a new game's desert, and is refused for a saved one" {
   run_as_written()
   Env.arguments = ["mine", "--seed", "7"]

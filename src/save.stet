@@ -1,23 +1,39 @@
 // The file that keeps a game between seasons.
 import bytes
 import io
+import ./envelope
 import ./game { Game }
 
 pub table Problem | message: LogLine {
-  not_a_save      | "the file doesn't hold a saved game"
+  not_a_save      | "the file doesn't hold a saved game, or is damaged"
   changed         | "something else has changed the file"
 }
 
-pub fn encode(game: Game) -> List<u8> { bytes.encode(game) }
+pub fn encode(game: Game) -> List<u8> { envelope.seal(bytes.encode(game)) }
 
 pub fn decode(contents: [u8]) -> Game? {
-  game = try bytes.try_decode<Game>(contents)
+  game = try bytes.try_decode<Game>(try envelope.unseal(contents))
   if game.can_go_on() { game } else { none }
 }
 
 pub proof fn comes_back_the_same(game: Game) {
   require game.can_go_on()
   claim decode(encode(game)) == game
+}
+
+// If any one byte of a save changes, it's refused, and never comes back as some other game.
+pub proof fn damage_is_refused(game: Game, damaged: [u8], at: Size, byte: u8) {
+  claim if encode(game) returns saved {
+    if at < saved.size and byte != saved[at] and damaged == saved.with_item_at(at, byte) {
+      decode(damaged) is none
+    }
+  }
+
+  if encode(game) returns saved {
+    if at < saved.size and byte != saved[at] and damaged == saved.with_item_at(at, byte) {
+      envelope.shows_damage(saved, bytes.encode(game), damaged, at, byte)
+    }
+  }
 }
 
 // What this run has read from the file or tried to write there. Anything else in it is another

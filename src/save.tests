@@ -26,6 +26,45 @@ test "a save that's cut short, or is from the middle of a season, is refused" {
   expect decode(encode(Game.new(1))) is none
 }
 
+test "a save with any one bit changed is refused" {
+  var contents = encode(after_one_season(1))
+  bit = u8(1) << each(0..8)
+  for at in 0..contents.size {
+    contents[at] ^= bit
+    expect decode(contents) is none
+    contents[at] ^= bit
+  }
+}
+
+test "a save is refused if a sector of it is wiped, or something is added to it" {
+  contents = encode(after_one_season(1))
+  for start in 0..contents.size by 512 {
+    wiped = List.filled_by(contents.size, at => if start <= at < start + 512 {
+      u8(0)
+    } else {
+      contents[at]
+    })
+
+    expect wiped == contents or decode(wiped) is none
+  }
+
+  expect decode(contents + [each(0, '\n')]) is none
+}
+
+// The program wrote this before saves had a checksum. Players have such files, so don't remake it.
+const first_save: [u8] = embed "golden/desert-7.bytes"
+
+test "a save from an earlier release still loads, with a checksum or without" {
+  header: List<u8> = each([], ['D', 'U', 'N', 'E', 0x1, 0xd0, 0xe3, 0x8])
+  Fs.files["game"] = header + first_save
+  var (slot, found) = open("game")
+  game = found else panic("it wasn't found")
+  expect (game.seed, game.turn, game.land.sand.depths.sum(), game.land.shrub_count())
+    == (7, 160, 1018, 2)
+  slot.store("game", game)
+  expect Fs.files["game"].starts_with("DUNE") and open("game").1 == game
+}
+
 test "a full disk leaves the last save, and the next try works" {
   (first, second) = (after_one_season(1), after_one_season(2))
   var slot = open("game").0
