@@ -23,6 +23,9 @@ Options is cli.Cli { file as "FILE", seed as "--seed N" }
 // How long the program has to finish after a signal such as SIGTERM.
 const time_to_stop = 5s
 
+// Nothing else can spoil a save.
+claim never uses files except [files.read, Slot.store]
+
 type State { app: App, slot: Slot }
 
 // Returns why the game couldn't be saved, or none if it was.

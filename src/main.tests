@@ -82,6 +82,12 @@ test "a damaged save is refused, and left alone" {
   expect Log.lines.any(line => line.contains("is damaged"))
 }
 
+test "a file that can't be read doesn't start a new game" {
+  run_as_written()
+  io.make_folders("straw.save")
+  expect main() == 1 and Log.lines.any(line => line.contains("can't load"))
+}
+
 test "a seed chooses a new game's desert, and is refused for a saved one" {
   run_as_written()
   Env.arguments = ["mine", "--seed", "7"]

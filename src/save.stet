@@ -43,6 +43,15 @@ pub type Slot { known: List<List<u8>> = [] }
 
 // Returns the game that's saved at this path, which is none if there's no file yet.
 pub fn open(path: Path) -> (Slot, Game?) {
+  // A game is the one that the file holds, and only a missing file means that there's none.
+  claim if succeeds and result.1 is some(found) {
+    any io.read(from, _) returned saved { from == path and decode(saved) == found }
+  }
+
+  claim if succeeds and result.1 is none {
+    any io.read(_, _) failed error { error.reason is :missing }
+  }
+
   contents = io.read(path) catch io.Error { reason: :missing, .. } { return (Slot {}, none) }
   game = decode(contents) else fail Problem.not_a_save
   (Slot { known: [contents] }, game)
@@ -51,9 +60,20 @@ pub fn open(path: Path) -> (Slot, Game?) {
 pub fn Slot.store(edit self, path: Path, game: Game) {
   require game.can_go_on()
 
+  // The file is only ever replaced whole and in one step, so a failure can't leave half a save.
+  claim never uses files except [io.update]
+  claim io.update.calls.size <= 1
+  claim if succeeds { io.update(path: path) returned _ }
+
   contents = encode(game)
   @known.push_unique(contents)
   io.update(path, wait: 2s, present => {
+    // It's this game that's written, and never over one that this run doesn't know.
+    claim if succeeds { result == contents }
+    claim if succeeds and present is some(found) {
+      any known in @known { known == found }
+    }
+
     if present is some(found) and not @known.any(known => known == found) { fail Problem.changed }
     copy contents
   })

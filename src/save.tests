@@ -1,3 +1,4 @@
+import sim
 import system { FakeDisk }
 import tasks
 import ./player
@@ -88,14 +89,34 @@ test "a power cut during a save leaves the old game or the new one" {
   expect found == second or (found == first and not is_saved)
 }
 
+// These are played once, as the tests are built, which leaves a simulation time for more faults.
+const games: List<Game> = [1, 2, 3, 4].map(seed => after_one_season(u32(seed)))
+
+test "whatever the disk does, a failed save spoils nothing, and can be tried again" {
+  var slot = open("game").0, last_saved = 0
+  slot.store("game", games[0])
+  simulate(
+    () => for index in 1..=2 {
+      slot.store("game", games[index]) catch io.Error(_) { continue }
+      last_saved = index
+    }
+  )
+
+  Disk.restart(Sim.below(9))
+  found = open("game").1
+  expect games[last_saved..3].any(game => found == game)
+  slot.store("game", games[3])
+  expect open("game").1 == games[3]
+}
+
 test "of two runs that save at once, one is told, and the other's game is kept" {
-  games = [after_one_season(1), after_one_season(2)]
+  if each(false, true) { Fs.files["game"] = copy first_save }
   slots = [open("game").0, open("game").0]
-  saved = tasks.map([0, 1], index => {
+  saved = simulate(only: [], () => tasks.map([0, 1], index => {
     var slot = copy slots[index]
     slot.store("game", games[index]) catch Problem(_) { return false }
     true
-  })
+  }))
 
   expect saved[0] != saved[1]
   expect open("game").1 == games[if saved[0] { 0 } else { 1 }]
