@@ -2,7 +2,7 @@
 import ./game { Action, Game, News }
 import ./road
 import ./route { Route }
-import ./weather { spell_turns }
+import ./weather { season_turns, spell_turns }
 
 // She's warned when she has no more than this to spare on the way home.
 const water_margin = 12
@@ -21,6 +21,10 @@ pub data App {
 pub fn App.new(take game: Game) -> App { App { game, is_reading_help: game.turn == 0 } }
 
 pub fn App.act(edit self, action: Action) {
+  // A key is one action, and one that's refused costs nothing.
+  claim Game.act.calls.size == 1 and Game.act(action: action) called
+  claim if Game.act failed _ { identical(@game, old @game) }
+
   @news = @game.act(action) catch refusal {
     (@news, @message) = ([], refusal.message)
     return
@@ -38,8 +42,13 @@ fn App.has_urgent_news(self) -> Bool { @news.any(item => item is not :took_root)
 // Waits until the wind changes. It stops early for urgent news, or if she'd be short of water.
 pub fn App.rest(edit self) {
   require not @game.is_between_seasons
+  claim terminates
+  claim @game.turn > old @game.turn
 
   loop {
+    invariant not @game.is_between_seasons
+    decreases season_turns - @game.turn % season_turns
+
     @act(:wait)
     has_wind_changed = @game.turn % spell_turns == 0
     if has_wind_changed or @has_urgent_news() or @is_short_of_water(@game.way_home()) { return }

@@ -135,6 +135,8 @@ pub fn Game.act(edit self, action: Action) -> List<News> fails Refusal {
   claim if succeeds { @turn > old @turn }
 
   // She can always wait, and no action runs past the season's end, so every season gets there.
+  claim terminates
+  claim never panics except [count_up, Logbook.note_cart]
   claim if action is :wait and not old @is_between_seasons { succeeds }
   claim if succeeds {
     @turn <= season_end(old @turn) and @is_between_seasons == (@turn == season_end(old @turn))
@@ -192,6 +194,7 @@ pub fn Game.can_go_on(self) -> Bool { @is_between_seasons and not @logbook.is_lo
 // She starts each season at the well.
 pub fn Game.begin_season(edit self) {
   require @can_go_on()
+  claim not @is_between_seasons and @worker.spot == road.well and @worker.water == 100
 
   @is_between_seasons = false
   @logbook.begin_season()
@@ -276,6 +279,9 @@ fn Game.rescue(edit self, edit news: List<News>) {
   @restock()
 }
 
+// This would panic past 2^56, which no game lasts long enough to reach.
+fn count_up(edit count: Size, more: Size) { count += more }
+
 fn Game.pass_turn(edit self, edit news: List<News>) {
   proved require not @is_between_seasons
 
@@ -286,7 +292,7 @@ fn Game.pass_turn(edit self, edit news: List<News>) {
   @landings = moves.filter_map(move => move.to)
   @marks.wear(@land.sand, moves)
   supplies.settle(edit @caches, @land.sand)
-  @turn += 1
+  count_up(edit @turn, 1)
   if @land.shrub_count() > shrubs { news.push(:took_root) }
   if @turn % cart_turns == 0 { @send_cart(edit news) }
 }
@@ -297,7 +303,7 @@ fn Game.send_cart(edit self, edit news: List<News>) {
   for spot in road.well..=(drift else road.halt) { @chart[spot] = @scene(spot) }
   @halt_has_water = drift is none
   if drift is some(spot) { return news.push(:cart_stopped(spot)) }
-  @well_straw += cart_bundles
+  count_up(edit @well_straw, cart_bundles)
   @logbook.note_cart()
   news.push(:cart_passed)
 }
