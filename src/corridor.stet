@@ -2,6 +2,7 @@
 import ./grid { Spot }
 import ./land { Land }
 import ./road
+import ./rulebook
 
 // Sand this deep stops the cart.
 pub const blocking_depth = 3
@@ -28,6 +29,7 @@ pub fn first_drift(land: Land) -> Spot? {
 
 pub fn is_lined(land: Land, stretch: Spot, side: Side) -> Bool {
   require road.has(stretch)
+  claim result == rulebook.is_lined(land, stretch, if side is :north { -1 } else { 1 })
 
   for distance in 1..=verge_rows {
     across = stretch + side.south_by * distance * grid.width
@@ -39,10 +41,16 @@ pub fn is_lined(land: Land, stretch: Spot, side: Side) -> Bool {
   false
 }
 
-// It's 100 only when both sides of every stretch are lined.
 pub fn green_percent(land: Land) -> Int {
+  claim (result == 100) == rulebook.is_road_lined(land)
+
   var lined = 0
   for stretch in road.well + 1..road.halt {
+    invariant 0 <= lined <= 2 * (stretch - road.well - 1)
+    invariant (lined == 2 * (stretch - road.well - 1)) == every done in road.well + 1..stretch {
+      rulebook.is_lined(land, done, -1) and rulebook.is_lined(land, done, 1)
+    }
+
     lined += Side.all.count(side => is_lined(land, stretch, side))
   }
 

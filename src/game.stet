@@ -159,6 +159,25 @@ pub fn Game.act(edit self, action: Action) -> List<News> fails Refusal {
 
   claim if succeeds { is_as_the_wind_left_it(@land) }
 
+  // She wins just when a season ends with the road open and lined, and a win stands.
+  claim if succeeds {
+    (@logbook.won_after is not none)
+      == (old @logbook.won_after is not none
+        or (@is_between_seasons and rulebook.is_road_open(@land) and rulebook.is_road_lined(@land)))
+  }
+
+  // She loses just when a fourth season in a row ends without a cart, unless she has won.
+  claim if succeeds {
+    @logbook.is_lost()
+      == (@is_between_seasons
+        and old @logbook.shut_seasons == 3
+        and @logbook.carts == 0
+        and @logbook.won_after is none)
+  }
+
+  // Whatever came before, she never loses with the road open.
+  claim if succeeds and rulebook.is_road_open(@land) { not @logbook.is_lost() }
+
   if @is_between_seasons { fail Refusal.season_over }
   match action {
     :walk(direction) => @walk(direction)
@@ -259,9 +278,15 @@ fn Game.restock(edit self) {
   }
 }
 
+// If a cart was due in the last turn and the road was open, it's in the logbook.
+spec fn Game.has_counted_cart(self) -> Bool {
+  @turn % cart_turns != 0 or not rulebook.is_road_open(@land) or @logbook.carts > 0
+}
+
 // The carter finds her, and takes her home. Her straw stays where she fell.
 fn Game.rescue(edit self, edit news: List<News>) {
-  proved require not @is_between_seasons
+  proved require not @is_between_seasons and @has_counted_cart()
+  claim @has_counted_cart()
 
   news.push(:rescued)
   spot = @worker.spot
@@ -272,6 +297,8 @@ fn Game.rescue(edit self, edit news: List<News>) {
   @worker.bundles = 0
   @worker.spot = road.well
   for _ in 0..recovery_turns {
+    invariant @has_counted_cart()
+
     if @turn % season_turns == 0 { break }
     @pass_turn(edit news)
   }
@@ -284,6 +311,7 @@ fn count_up(edit count: Size, more: Size) { count += more }
 
 fn Game.pass_turn(edit self, edit news: List<News>) {
   proved require not @is_between_seasons
+  claim @has_counted_cart()
 
   // The weather takes the seed's streams from 0 up, so the turns take those below.
   var rng = random.stream(@seed, -1 - @turn)

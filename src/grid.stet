@@ -49,9 +49,19 @@ pub fn next(spot: Spot, direction: Direction) -> Spot? {
 
 // Returns the squares that are at most `reach` rows and columns from this one, itself included.
 pub fn around(center: Spot, reach: u8) -> List<Spot> {
+  claim every spot in 0..area { result.has(spot) == rulebook.is_within(spot, center, reach) }
+
   var spots = List<Spot>()
   for y in max(row(center) - reach, 0)..min(row(center) + reach + 1, height) {
+    invariant every spot in 0..area {
+      spots.has(spot) == (rulebook.is_within(spot, center, reach) and spot < y * width)
+    }
+
     for x in max(column(center) - reach, 0)..min(column(center) + reach + 1, width) {
+      invariant every spot in 0..area {
+        spots.has(spot) == (rulebook.is_within(spot, center, reach) and spot < y * width + x)
+      }
+
       spots.push(at(x, y))
     }
   }

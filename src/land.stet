@@ -78,6 +78,15 @@ pub fn Land.wants_straw(self, spot: Spot) -> Bool {
 
 // One bundle makes a grid of three squares by three.
 pub fn Land.press_grid(edit self, center: Spot) {
+  // All of it is then as sheltered as fresh straw makes it, apart from the road.
+  claim every spot in 0..grid.area {
+    if rulebook.is_within(spot, center, 1) and not rulebook.is_road(spot) {
+      rulebook.shelter(self, spot) >= 7
+    } else {
+      @straws[spot] == old @straws[spot]
+    }
+  }
+
   for spot in grid.around(center, 1) {
     if @wants_straw(spot) { @straws[spot] = Straw { base: @depth(spot) } }
   }
@@ -141,6 +150,17 @@ pub fn Land.blow(edit self, weather: Weather, stream_offset: Size, edit rng: Rng
     roots_fairly(old @plants[spot], @plants[spot], sand.is_stable(result, spot))
   }
 
+  // The wind lays no straw, and a seed only comes up on straw that shows beside a grown shrub.
+  claim every spot in 0..grid.area {
+    if old @straws[spot] is none { @straws[spot] is none }
+  }
+
+  claim every spot in 0..grid.area {
+    if old @plants[spot] is none and @plants[spot] is not none {
+      rulebook.straw_shelter(self, spot) > 0 and rulebook.is_beside_grown_shrub(old self, spot)
+    }
+  }
+
   shelters: wind.Shelters = List.filled_by(grid.area, spot => @shelter(spot))
   moves = @sand.carry(wind.moves(@sand, weather, shelters, stream_offset, edit rng))
   for spot, edit square in @straws {
@@ -155,6 +175,9 @@ pub fn Land.blow(edit self, weather: Weather, stream_offset: Size, edit rng: Rng
 
 fn Land.plant_after_turn(self, spot: Spot, moves: [Move], edit rng: Rng) -> Plant? {
   claim roots_fairly(@plants[spot], result, sand.is_stable(moves, spot))
+  claim if @plants[spot] is none and result is not none {
+    rulebook.straw_shelter(self, spot) > 0 and rulebook.is_beside_grown_shrub(self, spot)
+  }
 
   if @plants[spot] is some(living) {
     sprouts = rng.below(sprouting_odds) == 0

@@ -30,6 +30,9 @@ pub fn Logbook.end_season(edit self, seasons: Size, is_open: Bool, is_lined: Boo
   require not @is_lost()
   claim (@won_after is not none) == (old @won_after is not none or (is_open and is_lined))
   claim if @carts > 0 or @won_after is not none { not @is_lost() }
+  claim if @won_after is none {
+    @shut_seasons == if @carts > 0 { 0 } else { old @shut_seasons + 1 }
+  }
 
   if @won_after is none and is_open and is_lined { @won_after = seasons }
   @shut_seasons = if @carts > 0 or @won_after is not none { 0 } else { @shut_seasons + 1 }

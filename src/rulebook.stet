@@ -27,6 +27,10 @@ pub spec fn toward(spot: Spot, direction: Direction, squares: Int) -> Spot? {
   }
 }
 
+pub spec fn is_within(spot: Spot, center: Spot, reach: Int) -> Bool {
+  (spot % 40 - center % 40).abs() <= reach and (spot / 40 - center / 40).abs() <= reach
+}
+
 // The well and the halt are included.
 pub spec fn is_road(spot: Spot) -> Bool { spot / 40 == 10 and 3 <= spot % 40 <= 36 }
 
@@ -46,6 +50,12 @@ pub spec fn is_in_lee(sand: Sand, source: Direction, spot: Spot) -> Bool {
 pub spec fn wind(sand: Sand, weather: Weather, spot: Spot) -> Int {
   if is_in_lee(sand, weather.source, spot) { return min(weather.force, 1) }
   if sand.depths[spot] >= 6 { weather.force + 1 } else { weather.force }
+}
+
+pub spec fn is_steep(sand: Sand, spot: Spot) -> Bool {
+  any way in [Direction.north, :east, :south, :west] {
+    toward(spot, way, 1) is some(near) and sand.depths[spot] - sand.depths[near] > 2
+  }
 }
 
 pub spec fn straw_shelter(land: Land, spot: Spot) -> Int {
@@ -104,12 +114,35 @@ pub proof fn roots_only_after_forty_stable_turns(history: [Plant?], was_stable: 
 }
 
 // All that her own hands can do to the land. She moves no sand, makes no shrub, and can't add to a
-// seedling's count.
+// seedling's count. She can only plant where there's shelter.
 pub spec fn is_handiwork(before: Land, after: Land) -> Bool {
   after.sand == before.sand and every spot in 0..grid.area {
     after.plants[spot] == before.plants[spot]
       or (before.plants[spot] is none
+        and shelter(before, spot) > 0
         and after.plants[spot] is some(:seedling(new))
         and new.stable_turns == 0)
+  }
+}
+
+// No sand is 3 deep between the well and the halt.
+pub spec fn is_road_open(land: Land) -> Bool {
+  every stretch in 10 * 40 + 4..10 * 40 + 36 { land.sand.depths[stretch] < 3 }
+}
+
+// A shrub lines three squares of road on its own side, from up to three rows away.
+pub spec fn is_lined(land: Land, stretch: Int, south_by: Int) -> Bool {
+  has_shrub_near(land, stretch + 40 * south_by)
+    or has_shrub_near(land, stretch + 80 * south_by)
+    or has_shrub_near(land, stretch + 120 * south_by)
+}
+
+spec fn has_shrub_near(land: Land, middle: Int) -> Bool {
+  any spot in middle - 1..middle + 2 { land.plants.get(spot) is some(some(:shrub(_))) }
+}
+
+pub spec fn is_road_lined(land: Land) -> Bool {
+  every stretch in 10 * 40 + 4..10 * 40 + 36 {
+    is_lined(land, stretch, -1) and is_lined(land, stretch, 1)
   }
 }

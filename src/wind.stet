@@ -100,6 +100,11 @@ fn departure(sand: Sand, weather: Weather, shelters: Shelters, spot: Spot, edit 
     move.from == spot and at(sand, weather, spot) > shelters[spot]
   }
 
+  // A steep face always slips, if the wind beats its shelter.
+  claim if rulebook.is_steep(sand, spot) and at(sand, weather, spot) > shelters[spot] {
+    result is some(move) and move.to is some(below) and sand.depth(spot) - sand.depth(below) > 2
+  }
+
   excess = at(sand, weather, spot) - shelters[spot]
   if excess <= 0 or sand.depth(spot) == 0 { return none }
   if slip_target(sand, spot) is some(below) { return Move.between(spot, below) }
