@@ -202,6 +202,66 @@ test "there's no way home from a pit" {
   expect game.act(:head_home) fails :no_way_home
 }
 
+test "planting takes 2 water and a flag takes 1, and the well replaces them all" {
+  var game = with_heaps([])
+  for (action, water) in [(Action.walk(:north), 99), (:press, 97), (:plant, 95), (:set_flag, 94)] {
+    _ = game.act(action)
+    expect game.worker.water == water
+  }
+
+  _ = game.act(:walk(:south))
+  expect game.worker == Worker { spot: road.well, water: 100, bundles: 6, seedlings: 6, flags: 3 }
+}
+
+test "her footprints and her flag go with the sand that they stood on" {
+  spot = grid.at(10, 5)
+  has_flag = each(false, true)
+  var game = with_heaps([(spot, 2)])
+  game.worker = Worker { spot }
+  if has_flag { _ = game.act(:set_flag) }
+  _ = game.act(:walk(:east))
+  expect game.chart[spot].mark == if has_flag { marks.Mark.flag(2) } else { :footprints }
+  while game.land.depth(spot) > 0 { _ = game.act(:wait) }
+  expect game.scene(spot).mark is none
+}
+
+test "straw that she drops lies on top of the sand, and sinks with it" {
+  spot = grid.at(10, 5)
+  var game = Game { ..with_heaps([(spot, 2)]), turn: season_turns - 1 }
+  game.worker = Worker { spot, water: 1, bundles: 5 }
+  _ = game.act(:wait)
+  expect game.caches == [Cache { spot, base: 2, bundles: 5 }] and game.chart[spot].has_cache
+  game.begin_season()
+  while game.land.depth(spot) > 0 { _ = game.act(:wait) }
+  expect game.caches == [Cache { spot, base: 0, bundles: 5 }]
+}
+
+test "the chart doesn't give away what the sand has buried" {
+  var game = Game.new(1)
+  expect game.caches.size == 8 and not game.chart.any(scene => scene.has_cache)
+  for column in 1..grid.width by 3 { game.land.press_grid(grid.at(column, 7)) }
+  _ = game.repeat(:wait, season_turns)
+  var buried = 0
+  for spot, pressed in game.land.straws {
+    straw = pressed else continue
+    is_buried = game.land.depth(spot) >= straw.base + 3
+    expect (game.chart[spot].straw is none) == is_buried
+    if is_buried { buried += 1 }
+  }
+
+  expect buried > 0
+}
+
+test "she sees 11 squares, or 6 in a strong wind, and 3 around a flag" {
+  (strength, reach) = each((weather.Strength.fresh, 11), (weather.Strength.strong, 6))
+  var game = Game.new(1)
+  while game.weather().strength != strength { game.turn += weather.spell_turns }
+  game.marks.set_flag(game.land.sand, road.halt)
+  in_view = game.in_view()
+  expect in_view[road.well + reach] and not in_view[road.well + reach + 1]
+  expect in_view[road.halt - 3] and not in_view[road.halt - 4]
+}
+
 // A key that's held down for up to 16 turns.
 type Burst { action: Action, count: Int where 1 <= it <= 16 }
 

@@ -55,6 +55,26 @@ test "a shrub roots, grows, shelters its neighbors and seeds the straw around it
   expect grid.around(middle, 5).filter(spot => land.has_shrub(spot)) == grid.around(middle, 1)
 }
 
+test "straw can be renewed in its sixth season, and is gone after that" {
+  var land = level(1)
+  land.press_grid(middle)
+  land.endure(calm, 5 * 160 - 1)
+  expect not land.wants_straw(middle)
+  land.endure(calm, 1)
+  expect land.wants_straw(middle)
+  land.endure(calm, 159)
+  expect land.shelter(middle) == 7
+  land.endure(calm, 1)
+  expect land.straw_count() == 0
+}
+
+test "a grid skips a shrub" {
+  var land = level(1)
+  land.plants[middle] = :shrub(plant.Shrub { top: 4 })
+  land.press_grid(middle)
+  expect land.straw_count() == 8 and land.straws[middle] is none
+}
+
 // This keeps its own record of the ground, and doesn't read the seedlings' counts.
 test "no shrub appears on ground that has moved in the last 40 turns" {
   var land = level(2), rng = random.new(each(0..8)), last_change = List.filled(grid.area, 0)
