@@ -50,6 +50,19 @@ test "a game is saved between seasons, and the next run carries on from there" {
   expect main() == 0 and saved_turn("straw.save") == 320
 }
 
+test "quitting after a loss keeps the last save" {
+  run_as_written()
+  var game = Game.new(1), slot = save.open("straw.save").0
+  while game.logbook.shut_seasons < 3 {
+    if game.is_between_seasons { game.begin_season() }
+    _ = game.act(:wait)
+  }
+
+  slot.store("straw.save", game)
+  Stdin.after(1s, "c" + idle_season + "\rq")
+  expect main() == 0 and save.open("straw.save").1 == game
+}
+
 test "c goes on without saving" {
   run_as_written()
   Stdin.after(1s, "\r" + idle_season + "cqy")

@@ -27,6 +27,16 @@ test "a save that's cut short, or is from the middle of a season, is refused" {
   expect decode(encode(Game.new(1))) is none
 }
 
+test "a lost game isn't a save" {
+  var game = after_one_season(1)
+  while game.can_go_on() {
+    game.begin_season()
+    while not game.is_between_seasons { _ = game.act(:wait) }
+  }
+
+  expect decode(encode(game)) is none
+}
+
 test "a save with any one bit changed is refused" {
   var contents = encode(after_one_season(1))
   bit = u8(1) << each(0..8)
@@ -107,6 +117,16 @@ test "whatever the disk does, a failed save spoils nothing, and can be tried aga
   expect games[last_saved..3].any(game => found == game)
   slot.store("game", games[3])
   expect open("game").1 == games[3]
+}
+
+test "a backup that's put back during a run isn't overwritten" {
+  var slot = open("game").0
+  slot.store("game", games[0])
+  backup = copy Fs.files["game"]
+  slot.store("game", games[1])
+  io.save("game", backup)
+  expect slot.store("game", games[2]) fails Problem.changed
+  expect open("game").1 == games[0]
 }
 
 test "of two runs that save at once, one is told, and the other's game is kept" {

@@ -1,7 +1,10 @@
 // A Session runs the view with no terminal.
+import ./player
 
-fn first_screen_after(keys: Str, size: (Int, Int)) -> Text {
-  var app = App.new(Game.new(1)), session = ui.Session.new(size)
+fn first_screen_after(keys: Str, size: (Int, Int)) -> Text { screen_of(Game.new(1), keys, size) }
+
+fn screen_of(game: Game, keys: Str, size: (Int, Int) = (80, 24)) -> Text {
+  var app = App.new(game), session = ui.Session.new(size)
   session.send_keys(keys)
   frame =
     session.render((edit provider) => with ui.View = edit provider { show(edit app, _ => none) })
@@ -57,6 +60,7 @@ test "after a loss, n starts in another desert" {
   lost = (idle_season + "\r").repeat(8)
   expect screen_after(lost).contains("The railway has closed the halt.")
   expect screen_after(lost + "n").contains("Autumn, year 1, turn 1/160")
+  expect screen_after(lost + "n" + idle_season).contains("Desert 2:")
 }
 
 test "f sets a flag" {
@@ -96,6 +100,26 @@ test "a window that's too small says so" {
 test "a shrub that takes root doesn't end a rest" {
   expect screen_after("ww p" + ".".repeat(39)).contains("A shrub has taken root.")
   expect screen_after("ww pzzz").contains("turn 61/160")
+}
+
+test "a rescue is reported, and so is the straw that she gets back" {
+  rescued = "d" + ".".repeat(99)
+  expect screen_after(rescued).contains("Out of water! The carter took you home.")
+  expect screen_after(rescued + "w ds").contains("You found 1 lost bundle.")
+}
+
+// This goes on past the win, until the first straw has rotted.
+test "every season of a whole game can be drawn, and the win is announced" {
+  var game = Game.new(each(1, 2))
+  for _ in 0..7 {
+    player.play_season(edit game)
+    report = screen_of(game, "")
+    expect report.contains("You won!") == (game.logbook.won_after is not none)
+    at_work = screen_of(game, "\rddddz")
+    expect at_work.contains("turn 21/160") and not (report + at_work).contains("…")
+  }
+
+  expect screen_of(game, "").contains("You won!") and screen_of(game, "").contains("♣♣")
 }
 
 // A panic in the view would only undo the key, so a player might never report one.
