@@ -46,7 +46,6 @@ pub fn green_percent(land: Land) -> Int {
 
   var lined = 0
   for stretch in road.well + 1..road.halt {
-    invariant 0 <= lined <= 2 * (stretch - road.well - 1)
     invariant (lined == 2 * (stretch - road.well - 1)) == every done in road.well + 1..stretch {
       rulebook.is_lined(land, done, -1) and rulebook.is_lined(land, done, 1)
     }

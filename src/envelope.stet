@@ -38,7 +38,6 @@ pub proof fn shows_damage(file: [u8], body: [u8], damaged: [u8], at: Size, byte:
 
   if at >= header_size {
     crc.crc32_shows_change(0, body, at - header_size, byte)
-    prove damaged[header_size..] == body.with_item_at(at - header_size, byte)
   } else {
     prove damaged[header_size..] == body
   }

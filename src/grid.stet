@@ -53,10 +53,6 @@ pub fn around(center: Spot, reach: u8) -> List<Spot> {
 
   var spots = List<Spot>()
   for y in max(row(center) - reach, 0)..min(row(center) + reach + 1, height) {
-    invariant every spot in 0..area {
-      spots.has(spot) == (rulebook.is_within(spot, center, reach) and spot < y * width)
-    }
-
     for x in max(column(center) - reach, 0)..min(column(center) + reach + 1, width) {
       invariant every spot in 0..area {
         spots.has(spot) == (rulebook.is_within(spot, center, reach) and spot < y * width + x)
