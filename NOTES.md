@@ -6,6 +6,8 @@
   its shelter too, and the worker has no shovel. Only the wind clears the road.
 - **What is stable ground?** It's taken to mean that no grain has landed on the square or left it,
   even if the two would cancel out. The turns are counted from when the seedling was planted.
+- **Should doing nothing lose in every desert?** The spec doesn't say, but rule 7 does. In about one
+  desert in 1,200 the dunes used to blow away for good, so new sand now comes faster when it's scarce.
 
 ## What must always hold
 1. Sand moves in whole units, and none appears or vanishes except at the map's edge.

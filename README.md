@@ -36,24 +36,47 @@ on without saving.
 
 ## What's proved
 
-The first three are proved of each turn of the wind, for any ground and any weather. Pressing straw
-and planting are proved to move no sand and to make no shrub.
+The spec's three rules hold for every turn of a game, on any ground:
 
 - Every change in a square's depth is a whole grain that moved, and a grain enters or leaves the map
   only at its edge.
-- No grain leaves a square, by hopping or slipping, unless the wind there beats its shelter. How
-  much wind and shelter a square has is only tested, except that the road has no shelter, and that a
-  shrub off the road never loses its sand.
+- No grain leaves a square, by hopping or slipping, unless the wind there beats its shelter. Both
+  are just what NOTES.md says, for lees, crests, the road, straw and shrubs. So straw that isn't
+  buried holds its sand in anything but a sandstorm, and a shrub holds it in any wind.
 - A seedling takes root on its 40th turn in a row in which no grain lands on its square or leaves
-  it, and no shrub appears in any other way.
-- An action that's refused changes nothing. During a season you can always wait, every action takes
-  at least a turn, and none runs past the season's end.
-- The bytes of a game that's saved between seasons read back as the same game.
+  it, and no shrub appears in any other way. A seedling has to be planted in shelter, or come up on
+  straw beside a grown shrub.
+
+These are proved too:
+
+- The wind blows once for each turn, in that turn's weather, even during a rescue. Otherwise only
+  pressing and planting change the land, and they move no sand and make no shrub. A new season
+  leaves the land as it was.
+- An action that's refused changes nothing in the game.
+- During a season you can always wait, every action takes at least a turn, and none runs past the
+  season's end. No action or rest hangs, and no action crashes unless a count passes 2^56. Drawing
+  the screen and starting a game or a season aren't covered by that.
+- You win just when a season ends with the road open and lined. You lose just when the logbook shows
+  a fourth season in a row without a cart, and never after a win or with the road open. Keeping the
+  logbook's count of carts is only tested.
+- The bytes of a game that's saved between seasons read back as the same game, and are refused if
+  any one of them has changed. A save from before there were checksums has no such protection.
+- The only way that the program writes a file is to replace it whole, by one call of Stet's
+  `io.update`. That this survives a failing disk is only tested.
+
+The proofs rely on the claims of Stet's own libraries, and on memory not running out.
 
 ## What's only tested
 
-- How dunes move, and what they do to straw, flags, footprints and lost bundles.
-- Water, supplies, sight, the way home, the cart, measuring the corridor, the screen and the keys.
-- Writing the save file, on a full disk, through a power cut and with two runs at once.
-- That the game is fair: in six deserts, a simple player wins within two years, and doing nothing
-  loses within three.
+- How often grains hop, where they land and how fast new sand comes, so that dunes move at all.
+- Each season's weather, apart from the limits on its force.
+- How straw rots or blows away, how plants grow and die, and what sand does to flags, footprints and
+  lost bundles.
+- When an action other than waiting is allowed, and what it costs.
+- Supplies, sight, the cart, that the way home is the cheapest, the screen and the keys.
+- Damage to more than one byte of a save, and loading a save from the first release.
+- Writing the save file, on a full or failing disk, through a power cut and with two runs at once.
+- That the game is fair. A simple player that knows only what she has seen wins 46 fixed deserts
+  within two years, and doing nothing loses 14 within three. In generated deserts, the player has to
+  win within three years, and doing nothing has to lose within six. In a single run over deserts 0
+  to 19,999, the slowest win took 8 seasons and the slowest loss 20.
