@@ -78,6 +78,10 @@ test "quitting in the middle of a season asks first, and no turn passes meanwhil
   expect screen_after("q..n") == screen_after("")
 }
 
+test "quitting warns of the earlier seasons that weren't saved" {
+  expect screen_after((idle_season + "c").repeat(3) + "q").contains("3 earlier seasons")
+}
+
 test "z rests until the wind changes, but leaves her enough water to get home" {
   expect screen_after("..z").contains("turn 21/160")
   expect screen_after("ddddzzzzz").contains("Water 16 (4 to get home)")
