@@ -82,6 +82,37 @@ test "quitting warns of the earlier seasons that weren't saved" {
   expect screen_after((idle_season + "c").repeat(3) + "q").contains("3 earlier seasons")
 }
 
+// The ways to go on from the end of a season.
+table Parting   | keys: Str | has_room: Bool {
+  saves         | "\r"      | true
+  skips         | "c"       | true
+  fails_to_save | "\rc"     | false
+}
+
+test "however each season ended, quitting names just the ones that the file lacks" {
+  var first = Game.new(1)
+  is_loaded = each(false, true)
+  if is_loaded { player.play_season(edit first) }
+  var app = App.new(first), session = ui.Session.new((80, 24)), turn_in_file = first.turn
+  if not is_loaded { session.send_keys("\r") }
+  for parting in [each(Parting.all), each(Parting.all), each(Parting.all)] {
+    session.send_keys("z".repeat(8) + parting.keys + "q")
+    frame = session.render((edit provider) => with ui.View = edit provider {
+      show(edit app, game => {
+        if not parting.has_room { return "no room" }
+        turn_in_file = game.turn
+        none
+      })
+    })
+
+    missing = (app.game.turn - turn_in_file) / 160
+    expect frame.text().contains("work would be lost")
+    expect frame.text().contains("earlier season") == (missing > 0)
+    if missing > 0 { expect frame.text().contains(" {missing} earlier season") }
+    session.send_keys("n")
+  }
+}
+
 test "z rests until the wind changes, but leaves her enough water to get home" {
   expect screen_after("..z").contains("turn 21/160")
   expect screen_after("ddddzzzzz").contains("Water 16 (4 to get home)")
