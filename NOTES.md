@@ -58,6 +58,7 @@
 
 ### Saving
 - Nothing is saved during a season, by Ctrl-C, or once the game is lost.
+- During a season, `q` asks first, and says how many earlier seasons haven't been saved either.
 - After a loss, `n` starts in the next seed's desert, and its first save replaces the old game's.
 - A file that doesn't hold a saved game is refused, and left alone. So is one that another run has
   changed since this run last read or wrote it.

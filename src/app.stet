@@ -10,6 +10,8 @@ const water_margin = 12
 // `news` and `message` are what the last key led to.
 pub data App {
   game: Game,
+  // The turn that quitting would take this game back to.
+  saved_turn: Size = 0,
   news: List<News> = [],
   message: Text = "",
   is_heading_home: Bool = false,
@@ -18,7 +20,9 @@ pub data App {
 }
 
 // A new game opens with the help page.
-pub fn App.new(take game: Game) -> App { App { game, is_reading_help: game.turn == 0 } }
+pub fn App.new(take game: Game) -> App {
+  App { game, saved_turn: game.turn, is_reading_help: game.turn == 0 }
+}
 
 pub fn App.act(edit self, action: Action) {
   // A key is one action, and one that's refused costs nothing.
@@ -62,10 +66,17 @@ pub fn App.is_short_of_water(self, way_home: Route?) -> Bool {
 
 // `store` returns why it couldn't save the game, or none if it did.
 pub fn App.save(edit self, store: fn(Game) -> Text?) -> Bool {
-  problem = store(@game) else return true
-  @message = "Not saved: {problem}"
-  false
+  if store(@game) is some(problem) {
+    @message = "Not saved: {problem}"
+    return false
+  }
+
+  @saved_turn = @game.turn
+  true
 }
+
+// The seasons that have ended since the last save.
+pub fn App.unsaved_seasons(self) -> Int { (@game.turn - @saved_turn) / season_turns }
 
 pub fn App.begin_season(edit self) {
   @game.begin_season()

@@ -134,6 +134,12 @@ fn working_keys(edit app: App) {
 fn quit_dialog(edit app: App) {
   ui.dialog("quit", "Quit?", () => {
     ui.text("The game is only saved between seasons, so this season's work would be lost.")
+    unsaved = app.unsaved_seasons()
+    if unsaved > 0 {
+      seasons = unsaved.with_noun("earlier season", "earlier seasons")
+      ui.text("So would {seasons}, still unsaved.", style: notice)
+    }
+
     if ui.is_pressed(:char('y'), help: "quit") { ui.quit() }
     if ui.is_pressed(:char('n'), help: "keep working") or ui.is_pressed(:escape) {
       app.is_confirming_quit = false
