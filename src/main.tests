@@ -95,6 +95,14 @@ test "a damaged save is refused, and left alone" {
   expect Log.lines.any(line => line.contains("is damaged"))
 }
 
+test "a huge file that's named by mistake is refused without being read in" {
+  run_as_written()
+  Env.arguments = ["film"]
+  Fs.files["film"] = List.filled(20 << 20, u8(7))
+  expect main() == 1 and Log.lines.any(line => line.contains("doesn't hold a saved game"))
+  expect not Fs.read.calls.any(call => call.result is :ok(_))
+}
+
 test "a file that can't be read doesn't start a new game" {
   run_as_written()
   io.make_folders("straw.save")

@@ -129,6 +129,13 @@ test "a backup that's put back during a run isn't overwritten" {
   expect open("game").1 == games[0]
 }
 
+test "a huge file that takes the save's place isn't read in, or overwritten" {
+  var slot = open("game").0
+  Fs.files["game"] = List.filled(20 << 20, u8(7))
+  expect slot.store("game", games[0]) fails io.Error { reason: :too_large, .. }
+  expect Fs.files["game"].size == 20 << 20
+}
+
 test "of two runs that save at once, one is told, and the other's game is kept" {
   if each(false, true) { Fs.files["game"] = copy first_save }
   slots = [open("game").0, open("game").0]
