@@ -62,6 +62,7 @@
 - After a loss, `n` starts in the next seed's desert, and its first save replaces the old game's.
 - A file that doesn't hold a saved game is refused, and left alone. So is one that another run has
   changed since this run last read or wrote it.
+- So is a file of over 16 MB, which isn't read in.
 - So is a save that's damaged, which its checksum shows. A save from before there were checksums
   still loads, unchecked, and gets one when it's next saved.
 - `--seed` is refused if the file already holds a game.

@@ -9,6 +9,9 @@ pub table Problem | message: LogLine {
   changed         | "something else has changed the file"
 }
 
+// A save takes some tens of KB at most, so a file that's larger than this isn't worth reading.
+const max_bytes = 16 << 20
+
 pub fn encode(game: Game) -> List<u8> { envelope.seal(bytes.encode(game)) }
 
 pub fn decode(contents: [u8]) -> Game? {
@@ -52,7 +55,12 @@ pub fn open(path: Path) -> (Slot, Game?) {
     any io.read(_, _) failed error { error.reason is :missing }
   }
 
-  contents = io.read(path) catch io.Error { reason: :missing, .. } { return (Slot {}, none) }
+  contents = io.read(path, max_bytes) catch e {
+    if e.reason is :missing { return (Slot {}, none) }
+    if e.reason is :too_large { fail Problem.not_a_save }
+    fail e
+  }
+
   game = decode(contents) else fail Problem.not_a_save
   (Slot { known: [contents] }, game)
 }
@@ -67,7 +75,7 @@ pub fn Slot.store(edit self, path: Path, game: Game) {
 
   contents = encode(game)
   @known.push_unique(contents)
-  io.update(path, wait: 2s, present => {
+  io.update(path, max_bytes, wait: 2s, present => {
     // It's this game that's written, and never over one that this run doesn't know.
     claim if succeeds { result == contents }
     claim if succeeds and present is some(found) {
