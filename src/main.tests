@@ -77,6 +77,14 @@ test "if the save fails, it says so and doesn't quit" {
   expect main() == 130 and Stdout.out.contains("Not saved")
 }
 
+test "a long path doesn't hide why the save failed" {
+  run_as_written()
+  Env.arguments = ["/home/somebody/Documents/games/straw-against-the-dune/mine.save"]
+  Stdin.after(1s, "\r" + idle_season + "q")
+  Stdin.after(5s, "\x03")
+  expect main() == 130 and Stdout.out.contains("no such file or folder")
+}
+
 test "a file that isn't a saved game is left alone" {
   run_as_written()
   Env.arguments = ["list"]

@@ -143,6 +143,11 @@ test "a rescue is reported, and so is the straw that she gets back" {
   expect screen_after(rescued + "w ds").contains("You found 1 lost bundle.")
 }
 
+test "a rescue leaves room to say where the cart is stuck" {
+  screen = screen_after(idle_season + "ca" + ".".repeat(99))
+  expect screen.contains("Out of water!") and screen.contains("32 squares from the well!")
+}
+
 // This goes on past the win, until the first straw has rotted.
 test "every season of a whole game can be drawn, and the win is announced" {
   var game = Game.new(each(1, 2))
