@@ -35,13 +35,11 @@ pub fn App.act(edit self, action: Action) {
   }
 
   @is_heading_home = action is :head_home
-
-  // Shrubs root so often late in a game that they'd crowd out the other news.
-  shown = if @has_urgent_news() { @news.filter(item => item is not :took_root) } else { copy @news }
-  @message = shown.map(item => describe(item)).join(" ")
+  @message = report(@news)
 }
 
-fn App.has_urgent_news(self) -> Bool { @news.any(item => item is not :took_root) }
+// Shrubs root so often late in a game that they'd crowd out the other news.
+fn is_urgent(news: [News]) -> Bool { news.any(item => item is not :took_root) }
 
 // Waits until the wind changes. It stops early for urgent news, or if she'd be short of water.
 pub fn App.rest(edit self) {
@@ -55,7 +53,7 @@ pub fn App.rest(edit self) {
 
     @act(:wait)
     has_wind_changed = @game.turn % spell_turns == 0
-    if has_wind_changed or @has_urgent_news() or @is_short_of_water(@game.way_home()) { return }
+    if has_wind_changed or is_urgent(@news) or @is_short_of_water(@game.way_home()) { return }
   }
 }
 
@@ -86,6 +84,12 @@ pub fn App.begin_season(edit self) {
 
 // Starts again in the next desert.
 pub fn App.start_over(edit self) { self = App { game: Game.new(@game.seed +% 1) } }
+
+// The news of one action, which has to fit on one line.
+fn report(news: [News]) -> Text {
+  shown = if is_urgent(news) { news.filter(item => item is not :took_root) } else { copy news }
+  shown.map(item => describe(item)).join(" ")
+}
 
 fn describe(news: News) -> Text {
   match news {

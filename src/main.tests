@@ -85,6 +85,21 @@ test "a long path doesn't hide why the save failed" {
   expect main() == 130 and Stdout.out.contains("no such file or folder")
 }
 
+test "however long the path is, the screen says why a save failed" {
+  run_as_written()
+  folder = "f".repeat(each(1, 50, 80, 250))
+  Env.arguments = ["{folder}/game"]
+  reason = each(system.FsError.missing, system.FsError.full)
+  if reason is :full {
+    io.make_folders("./{folder}")
+    Fs.free_bytes = 0
+  }
+
+  Stdin.after(1s, "\r" + idle_season + "q")
+  Stdin.after(5s, "\x03")
+  expect main() == 130 and Stdout.out.contains("{reason}")
+}
+
 test "a file that isn't a saved game is left alone" {
   run_as_written()
   Env.arguments = ["list"]

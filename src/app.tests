@@ -1,0 +1,20 @@
+// An action takes at most 21 turns, so it meets at most one cart.
+test "whatever one action leads to fits on the line, with any rescue and any cart" {
+  var carts: List<News?> = [none, :cart_passed]
+  for spot in road.well + 1..road.halt { carts.push(:cart_stopped(spot)) }
+  (found, has_rooted, is_rescued) = (each(0..=6), each(false, true), each(false, true))
+  for cart in carts {
+    var news = List<News>()
+    if has_rooted { news.push(:took_root) }
+    if found > 0 { news.push(:found_straw(found)) }
+    if is_rescued { news.extend([:rescued, :took_root, :took_root]) }
+    if cart is some(item) { news.push(item) }
+    line = report(news)
+    expect line.size <= 80
+    expect line.contains("Out of water!") == is_rescued
+    if cart is some(item) { expect line.contains(describe(item)) }
+    if found > 0 and not is_rescued { expect line.contains("You found {found}") }
+  }
+}
+
+test "every refusal fits on the line" { expect each(game.Refusal.all).message.size <= 80 }
