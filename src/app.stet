@@ -87,7 +87,12 @@ pub fn App.start_over(edit self) { self = App { game: Game.new(@game.seed +% 1) 
 
 // The news of one action, which has to fit on one line.
 fn report(news: [News]) -> Text {
-  shown = if is_urgent(news) { news.filter(item => item is not :took_root) } else { copy news }
+  shown = news.filter(item => match item {
+    :took_root => not is_urgent(news)
+    :found_straw(_) => not news.has(:rescued)  // She has dropped it again.
+    else => true
+  })
+
   shown.map(item => describe(item)).join(" ")
 }
 
@@ -98,6 +103,6 @@ fn describe(news: News) -> Text {
     :found_straw(count) => "You found {count.with_noun("lost bundle", "lost bundles")}."
     :cart_passed => "The cart got through."
     :cart_stopped(spot) =>
-      "The cart is stuck {(spot - road.well).with_noun("square", "squares")} from the well!"
+      "Cart stuck {(spot - road.well).with_noun("square", "squares")} from the well!"
   }
 }

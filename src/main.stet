@@ -33,7 +33,8 @@ fn try_to_save(edit slot: Slot, path: Path, game: Game) -> Text? {
   slot.store(path, game) catch e {
     return match e {
       save.Problem(problem) => "{problem.message}"
-      io.Error(error) => "{error}"
+      // The path goes last, since a long one is cut off at the screen's edge.
+      io.Error(error) => "{error.reason} ({error.path})"
     }
   }
 
