@@ -2,6 +2,7 @@
 import sockets { FakeSignals }
 import system { FakeDisk, FakeEnv, FakeLog, FakeStdin, FakeStdout }
 import unix { FakeTerminal }
+import extra/tui
 
 with Env = FakeEnv.new(),
   Fs, Disk, FileInfo, FileControl = FakeDisk.new(),
@@ -138,4 +139,33 @@ test "a seed chooses a new game's desert, and is refused for a saved one" {
   Stdin.after(1s, "\r" + idle_season + "q")
   expect main() == 0 and save.open("mine").1?.seed == 7
   expect main() == 2
+}
+
+// Runs the program with these keys, and returns the last screen that a terminal would have shown.
+fn screen_after(keys: Str) -> List<List<tui.Run>> {
+  Stdin.after(1s, keys)
+  Stdin.after(5s, "\x03")
+  expect main() == 130
+  var pane = tui.Pane.new(80, 24, 0)
+  _ = pane.push(Stdout.out.cut_bytes("\x1b[?1049l").0)
+  pane.frame(0).runs()
+}
+
+fn is_legible(run: tui.Run) -> Bool {
+  run.text.is_blank() or run.style.color is :usual or run.style.color != run.style.background
+}
+
+test "the dunes and the road can be seen on a terminal with 16 colors" {
+  run_as_written()
+  Env.vars["TERM"] = "xterm"
+  Env.arguments = ["--seed", "1"]
+  for row in screen_after("\r") { expect row.filter(run => not is_legible(run)) == [] }
+}
+
+test "without color, the road that's out of sight is still dim" {
+  run_as_written()
+  Env.vars["NO_COLOR"] = "1"
+  Env.arguments = ["--seed", "1"]
+  road = screen_after("\r")[12].filter(run => run.text.contains("──"))
+  expect road.map(run => run.style.dim) == [false, true]
 }
