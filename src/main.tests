@@ -3,6 +3,7 @@ import sockets { FakeSignals }
 import system { FakeDisk, FakeEnv, FakeLog, FakeStdin, FakeStdout }
 import unix { FakeTerminal }
 import extra/tui
+import ./player
 
 with Env = FakeEnv.new(),
   Fs, Disk, FileInfo, FileControl = FakeDisk.new(),
@@ -143,6 +144,7 @@ test "a seed chooses a new game's desert, and is refused for a saved one" {
 
 // Runs the program with these keys, and returns the last screen that a terminal would have shown.
 fn screen_after(keys: Str) -> List<List<tui.Run>> {
+  Stdout.out = []
   Stdin.after(1s, keys)
   Stdin.after(5s, "\x03")
   expect main() == 130
@@ -168,4 +170,32 @@ test "without color, the road that's out of sight is still dim" {
   Env.arguments = ["--seed", "1"]
   road = screen_after("\r")[12].filter(run => run.text.contains("──"))
   expect road.map(run => run.style.dim) == [false, true]
+}
+
+fn halt_style(keys: Str) -> tui.Style {
+  halt = screen_after(keys)[12].first_where(run => run.text.contains("╥")) else panic("no halt")
+  halt.style
+}
+
+test "on any terminal, through a whole game, every mark shows and sight has an edge" {
+  set_time_limit(120s)
+  run_as_written()
+  (name, value) = each(
+    ("NO_COLOR", "1"),
+    ("TERM", "xterm"),
+    ("TERM", "xterm-256color"),
+    ("COLORTERM", "truecolor"),
+  )
+  Env.vars[name] = value
+  var game = Game.new(each(1, 2))
+  for _ in 0..8 {
+    player.play_season(edit game)
+    Fs.files["straw.save"] = save.encode(game)
+    for keys in ["", "?", "cdfdddzr"] {
+      for row in screen_after(keys) { expect row.filter(run => not is_legible(run)) == [] }
+    }
+
+    // From the well she can't see the halt, but between seasons she can.
+    expect halt_style("c") != halt_style("")
+  }
 }
