@@ -1,4 +1,5 @@
 // The page that explains the game. It fits a screen of 80 by 24.
+import colors { ColorSupport }
 import extra/term_ui as ui
 import extra/tui { Style }
 import ./corridor
@@ -26,11 +27,11 @@ const keys = """
   z  rest until the wind changes    ?      show this page           q  quit
   """
 
-pub fn show() {
+pub fn show(palette: ColorSupport) {
   ui.label("Straw Against the Dune", style: Style { color: :yellow, bold: true })
   ui.column(gap: 1, () => {
     ui.text(advice)
-    ui.canvas(height: :fixed(map.legend_rows), (edit frame) => map.draw_legend(edit frame))
+    ui.canvas(height: :fixed(map.legend_rows), (edit frame) => map.draw_legend(edit frame, palette))
     ui.text(keys)
     ui.label("Press Enter to play.", style: Style { bold: true })
   })

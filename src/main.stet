@@ -43,10 +43,11 @@ fn try_to_save(edit slot: Slot, path: Path, game: Game) -> Text? {
 
 // Takes over the terminal, runs the view until it ends, and then puts the terminal back.
 fn run_on_screen(edit state: State, path: Path) -> ui.Ending {
-  options = ui.Options { uses_mouse: false, uses_alt: false }
+  palette = terminal.palette(:output)
+  options = ui.Options { uses_mouse: false, uses_alt: false, palette }
   (ending, received) = terminal.full_screen(time_to_stop, screen => with ScreenIo = screen.io() {
     ui.run(edit state, options, (edit draft, edit provider) => with ui.View = edit provider {
-      view.show(edit draft.app, game => try_to_save(edit draft.slot, path, game))
+      view.show(edit draft.app, palette, game => try_to_save(edit draft.slot, path, game))
     })
   })
 

@@ -173,8 +173,13 @@ test "without color, the road that's out of sight is still dim" {
 }
 
 fn halt_style(keys: Str) -> tui.Style {
-  halt = screen_after(keys)[12].first_where(run => run.text.contains("╥")) else panic("no halt")
-  halt.style
+  var column = 0
+  for run in screen_after(keys)[12] {
+    column += run.text.char_count()
+    if column > 2 * 36 { return run.style }
+  }
+
+  panic("the road stops short of the halt")
 }
 
 test "on any terminal, through a whole game, every mark shows and sight has an edge" {

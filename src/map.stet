@@ -1,4 +1,5 @@
 // Draws the map. Each square is two columns wide, so that it looks square.
+import colors { ColorSupport }
 import extra/tui { Color, Frame, Style }
 import ./chart { Chart, Scene }
 import ./corridor
@@ -46,7 +47,7 @@ const water = rgb(110, 225, 255)
 const paving = rgb(84, 78, 76)
 
 // What one square looks like.
-data Tile { glyph: Str, ink: Rgb, ground: Rgb, is_bold: Bool = false }
+data Tile { glyph: Str, ink: Rgb, ground: Rgb, is_bold: Bool = false, is_remembered: Bool = false }
 
 const worker_tile = Tile { glyph: "@ ", ink: white, ground: rgb(190, 30, 110), is_bold: true }
 const well_tile = Tile { glyph: "()", ink: white, ground: rgb(30, 110, 190), is_bold: true }
@@ -54,12 +55,18 @@ const halt_tile = Tile { glyph: "╥╥", ink: white, ground: rgb(140, 50, 40), 
 const cache_tile = Tile { glyph: "[]", ink: black, ground: fresh_straw, is_bold: true }
 const flag_tile = Tile { glyph: "|>", ink: white, ground: rgb(225, 80, 20), is_bold: true }
 
-fn Tile.put(self, edit frame: Frame, column: Int, row: Int) {
-  frame.put(column, row, @glyph, Style {
-    color: @ink.color(),
-    background: @ground.color(),
-    bold: @is_bold,
-  })
+// What's sent to the terminal for this color, which is the nearest one that it has.
+fn Rgb.code(self, palette: ColorSupport) -> Text {
+  tui.format_runs([tui.Run { text: "x", style: Style { color: @color() } }], palette)
+}
+
+fn Tile.style(self, palette: ColorSupport) -> Style {
+  // Sixteen colors can't tell one shade of sand from another, so there the marks do it alone.
+  if palette is not :ansi256 | :true_color { return Style { bold: @is_bold, dim: @is_remembered } }
+
+  is_faint = palette is :ansi256 and @ink.code(palette) == @ground.code(palette)
+  ink = if is_faint { @ink.toward(black, 40) } else { @ink }
+  Style { color: ink.color(), background: @ground.color(), bold: @is_bold }
 }
 
 // The marks get denser as the sand gets deeper, so that dunes can be read without color too.
@@ -167,7 +174,7 @@ fn Tile.sunlit(self, chart: Chart, spot: Spot) -> Tile {
 fn Tile.on_trail(self) -> Tile { Tile { ..self, glyph: "o ", ink: water, is_bold: true } }
 
 fn Tile.remembered(self) -> Tile {
-  Tile { ..self, ink: @ink.toward(haze, 45), ground: @ground.toward(haze, 45) }
+  Tile { ..self, ink: @ink.toward(haze, 45), ground: @ground.toward(haze, 45), is_remembered: true }
 }
 
 table streak(source: Direction) -> Str {
@@ -188,7 +195,7 @@ fn is_open_drift(game: Game, spot: Spot) -> Bool {
 }
 
 // `trail` is the part of the way home that's to be shown.
-pub fn draw(edit frame: Frame, game: Game, trail: [Spot]) {
+pub fn draw(edit frame: Frame, game: Game, trail: [Spot], palette: ColorSupport) {
   for spot, is_in_view in game.in_view() {
     var look = tile(game, spot).sunlit(game.chart, spot)
     if not is_in_view { look = look.remembered() }
@@ -198,13 +205,13 @@ pub fn draw(edit frame: Frame, game: Game, trail: [Spot]) {
 
     if spot != road.well and trail.has(spot) { look = look.on_trail() }
 
-    look.put(edit frame, 2 * grid.column(spot), grid.row(spot))
+    frame.put(2 * grid.column(spot), grid.row(spot), look.glyph, look.style(palette))
   }
 }
 
 pub const legend_rows = 4
 
-pub fn draw_legend(edit frame: Frame) {
+pub fn draw_legend(edit frame: Frame, palette: ColorSupport) {
   sand = sand_tile(2)
   entries: List<(Tile, Str)> = [
     (worker_tile, "you"),
@@ -227,7 +234,7 @@ pub fn draw_legend(edit frame: Frame) {
 
   for index, (look, name) in entries {
     (column, row) = (20 * (index % 4), index / 4)
-    look.put(edit frame, column, row)
+    frame.put(column, row, look.glyph, look.style(palette))
     frame.put(column + 3, row, name, Style {})
   }
 }

@@ -1,4 +1,5 @@
 // What the screen shows, and what each key does.
+import colors { ColorSupport }
 import extra/term_ui as ui
 import extra/tui { Key, Style }
 import ./app { App }
@@ -28,28 +29,28 @@ const hint = Style { dim: true }
 
 // This runs again after every key, so it changes the state only inside a key's handler. `store`
 // saves a game, or returns why it couldn't.
-pub fn show(edit app: App, store: fn(Game) -> Text?) {
+pub fn show(edit app: App, palette: ColorSupport, store: fn(Game) -> Text?) {
   ui.with_size((columns, rows) => {
     if columns < map.columns or rows < screen_rows {
       ui.text(
         "The game needs a window of {map.columns} by {screen_rows}. Enlarge it, or press Ctrl-C to quit."
       )
     } else if app.is_reading_help {
-      help_page(edit app)
+      help_page(edit app, palette)
     } else {
-      desert(edit app, store)
+      desert(edit app, palette, store)
     }
   })
 }
 
-fn help_page(edit app: App) {
-  help.show()
+fn help_page(edit app: App, palette: ColorSupport) {
+  help.show(palette)
   for key in [Key.enter, :escape, :char(' '), :char('?'), :char('q')] {
     if ui.is_pressed(key) { app.is_reading_help = false }
   }
 }
 
-fn desert(edit app: App, store: fn(Game) -> Text?) {
+fn desert(edit app: App, palette: ColorSupport, store: fn(Game) -> Text?) {
   if ui.is_pressed(:char('?')) { app.is_reading_help = true }
   way_home = app.game.way_home()
   shows_way =
@@ -59,7 +60,7 @@ fn desert(edit app: App, store: fn(Game) -> Text?) {
   ui.canvas(
     width: :fixed(map.columns),
     height: :fixed(grid.height),
-    (edit frame) => map.draw(edit frame, app.game, trail),
+    (edit frame) => map.draw(edit frame, app.game, trail, palette),
   )
 
   if app.game.is_between_seasons {

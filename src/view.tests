@@ -6,8 +6,10 @@ fn first_screen_after(keys: Str, size: (Int, Int)) -> Text { screen_of(Game.new(
 fn screen_of(game: Game, keys: Str, size: (Int, Int) = (80, 24)) -> Text {
   var app = App.new(game), session = ui.Session.new(size)
   session.send_keys(keys)
-  frame =
-    session.render((edit provider) => with ui.View = edit provider { show(edit app, _ => none) })
+  frame = session.render((edit provider) => with ui.View = edit provider {
+    show(edit app, :true_color, _ => none)
+  })
+
   frame.text()
 }
 
@@ -98,7 +100,7 @@ test "however each season ended, quitting names just the ones that the file lack
   for parting in [each(Parting.all), each(Parting.all), each(Parting.all)] {
     session.send_keys("z".repeat(8) + parting.keys + "q")
     frame = session.render((edit provider) => with ui.View = edit provider {
-      show(edit app, game => {
+      show(edit app, :true_color, game => {
         if not parting.has_room { return "no room" }
         turn_in_file = game.turn
         none
@@ -167,7 +169,7 @@ test "no run of keys breaks the screen" (choices: [u8; 40]) {
   var app = App.new(Game.new(2)), session = ui.Session.new((80, 24))
   for choice in choices {
     frame = session.render((edit provider) => with ui.View = edit provider {
-      show(edit app, _ => "no room")
+      show(edit app, :true_color, _ => "no room")
     })
 
     expect not frame.text().contains("…")
