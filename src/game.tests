@@ -1,4 +1,5 @@
 import ./fixtures
+import ./player
 import ./sand { Depth }
 import ./wind
 
@@ -80,6 +81,18 @@ test "a seedling needs a free, sheltered square" {
   expect game.repeat(:wait, 38) == [:cart_passed] and game.act(:wait) == [:took_root]
   game.worker.seedlings = 0
   expect game.act(:plant) fails :no_seedlings
+}
+
+test "a shrub that takes root is news, even if another dies in that turn" {
+  var game = Game.new(7)
+  for _ in 0..4 { player.play_season(edit game) }
+  game.begin_season()
+  _ = game.repeat(:wait, 27)
+  before = copy game.land
+  news = game.act(:wait)
+  expect game.land.shrub_count() == before.shrub_count()
+  expect any spot in 0..grid.area { game.land.has_shrub(spot) and not before.has_shrub(spot) }
+  expect news == [:took_root]
 }
 
 test "a cart that gets through brings straw to the well, and water to the halt" {
