@@ -95,6 +95,19 @@ test "a shrub that takes root is news, even if another dies in that turn" {
   expect news == [:took_root]
 }
 
+test "as a corridor grows, she hears of a rooting in just the turns when a seedling roots" {
+  var game = Game.new(u32(each(1..=6)))
+  for _ in 0..3 { player.play_season(edit game) }
+  for _ in 0..4 * season_turns {
+    if game.is_between_seasons { game.begin_season() }
+    seedlings = List
+      .filled_by(grid.area, spot => Spot(spot))
+      .filter(spot => game.land.plants[spot] is some(:seedling(_)))
+    news = game.act(:wait)
+    expect news.has(:took_root) == seedlings.any(spot => game.land.has_shrub(spot))
+  }
+}
+
 test "a cart that gets through brings straw to the well, and water to the halt" {
   var game = Game { ..with_heaps([]), turn: 39, halt_has_water: false }
   game.worker = Worker { spot: road.halt, water: 10 }
