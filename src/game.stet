@@ -315,13 +315,14 @@ fn Game.pass_turn(edit self, edit news: List<News>) {
 
   // The weather takes the seed's streams from 0 up, so the turns take those below.
   var rng = random.stream(@seed, -1 - @turn)
-  shrubs = @land.shrub_count()
+  had_shrub = List.filled_by(grid.area, spot => @land.has_shrub(spot))
   moves = @land.blow(@weather(), @seed + 5 * (@turn / season_turns), edit rng)
   @landings = moves.filter_map(move => move.to)
   @marks.wear(@land.sand, moves)
   supplies.settle(edit @caches, @land.sand)
   count_up(edit @turn, 1)
-  if @land.shrub_count() > shrubs { news.push(:took_root) }
+  has_rooted = any spot in 0..grid.area { @land.has_shrub(spot) and not had_shrub[spot] }
+  if has_rooted { news.push(:took_root) }
   if @turn % cart_turns == 0 { @send_cart(edit news) }
 }
 
