@@ -56,9 +56,9 @@ These are proved too:
 - During a season you can always wait, every action takes at least a turn, and none runs past the
   season's end. No action or rest hangs, and no action crashes unless a count passes 2^56. Drawing
   the screen and starting a game or a season aren't covered by that.
-- You win just when a season ends with the road open and lined. You lose just when the logbook shows
-  a fourth season in a row without a cart, and never after a win or with the road open. Keeping the
-  logbook's count of carts is only tested.
+- You win just when a season ends with the road open and lined. You lose just when a fourth season
+  in a row ends with no cart in the logbook, and never after a win or with the road open. That a
+  cart is logged just when it gets through is only tested.
 - The bytes of a game that's saved between seasons read back as the same game, and are refused if
   any one of them has changed. A save from before there were checksums has no such protection.
 - The only way that the program writes a file is to replace it whole, by one call of Stet's

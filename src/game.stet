@@ -175,6 +175,21 @@ pub fn Game.act(edit self, action: Action) -> List<News> fails Refusal {
         and @logbook.won_after is none)
   }
 
+  // The seasons without a cart are counted as each one ends, and one cart starts the count again.
+  claim if succeeds and @logbook.won_after is none {
+    @logbook.shut_seasons
+      == if not @is_between_seasons {
+        old @logbook.shut_seasons
+      } else if @logbook.carts == 0 {
+        old @logbook.shut_seasons + 1
+      } else {
+        0
+      }
+  }
+
+  // A cart that's in the logbook stays there for the season.
+  claim @logbook.carts >= old @logbook.carts
+
   // Whatever came before, she never loses with the road open.
   claim if succeeds and rulebook.is_road_open(@land) { not @logbook.is_lost() }
 
@@ -214,6 +229,11 @@ pub fn Game.can_go_on(self) -> Bool { @is_between_seasons and not @logbook.is_lo
 pub fn Game.begin_season(edit self) {
   require @can_go_on()
   claim not @is_between_seasons and @worker.spot == road.well and @worker.water == 100
+
+  // A new season forgets the last one's carts, but not a win or the seasons without any.
+  claim @logbook.carts == 0
+  claim @logbook.won_after == old @logbook.won_after
+  claim @logbook.shut_seasons == old @logbook.shut_seasons
 
   @is_between_seasons = false
   @logbook.begin_season()
