@@ -8,6 +8,16 @@
   even if the two would cancel out. The turns are counted from when the seedling was planted.
 - **Should doing nothing lose in every desert?** The spec doesn't say, but rule 7 does. In about one
   desert in 1,200 the dunes used to blow away for good, so new sand now comes faster when it's scarce.
+- **How lasting should the corridor be?** Left alone after a win, it silts up from its ends. Of 24
+  deserts, 20 had a season without a cart within 30 years, the first in year 6, and in some the road
+  stayed shut. None did while it was tended. A win stands either way.
+- **Should saves from before there were checksums still load?** They do, so rule 6 can fail for
+  them: one flipped bit in eight loads without a word. Refusing them would lose those games.
+- **What should happen when the file can't be written?** A missing or forbidden folder only shows
+  at the first save, a season in. If another run has changed the file, this one can't save until
+  that file is moved away. The game could check at the start, or offer to save under another name.
+- **May the very first cart be stopped?** It is in about one desert in 400 if she does nothing, as
+  in desert 891. Those can still be won, so they aren't weeded out.
 
 ## What must always hold
 1. Sand moves in whole units, and none appears or vanishes except at the map's edge.
@@ -21,7 +31,8 @@
 ## Other rules
 ### Wind and sand
 - The wind's force is from 1 to 8. It's one more on sand that's 6 or deeper, and 1 in a dune's lee.
-  It changes every 20 turns, and the same seed always gives the same weather.
+  It changes every 20 turns, apart from gusts that add 1 in any turn. The same seed always gives
+  the same weather.
 - A square is in a lee if the sand stands at least 2 higher one or two squares upwind, or at least 3
   higher three squares upwind. Only a sandstorm has a force of more than 6.
 - The road has no lee and no shelter, so the wind can always get at a drift on it.
@@ -44,6 +55,8 @@
 - She carries 100 water, 6 bundles, 6 seedlings and 3 flags, and loads up by standing at a supply.
 - A step takes 1 water and 1 more for each unit climbed, and she can't climb more than 2. Pressing
   and planting take 2, and waiting or setting a flag takes 1.
+- A rest stops early if she finds straw, has 12 water or less to spare on the way home, or knows of
+  no way home.
 - When her water runs out, her straw stays where she fell. She wakes at the well 20 turns later, or
   at the season's end if that's sooner.
 - She sees 11 squares, or 6 in a strong wind and 2 in a sandstorm, and 3 around a standing flag.
@@ -62,7 +75,7 @@
 - After a loss, `n` starts in the next seed's desert, and its first save replaces the old game's.
 - A file that doesn't hold a saved game is refused, and left alone. So is one that another run has
   changed since this run last read or wrote it.
-- So is a file of over 16 MB, which isn't read in.
 - So is a save that's damaged, which its checksum shows. A save from before there were checksums
   still loads, unchecked, and gets one when it's next saved.
+- A file of over 16 MB is refused without being read in.
 - `--seed` is refused if the file already holds a game.
