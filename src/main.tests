@@ -142,6 +142,14 @@ test "a seed chooses a new game's desert, and is refused for a saved one" {
   expect main() == 2
 }
 
+test "a missing folder is refused before the game starts" {
+  run_as_written()
+  Env.arguments = ["nowhere/mine.save", "--seed", "7"]
+  Stdin.after(1s, "\x03")
+  expect main() == 1 and Stdout.out.is_empty() and io.list_names(".") == []
+  expect Log.lines == [`straw: can't save "nowhere/mine.save": no such file or folder`]
+}
+
 // Runs the program with these keys, and returns the last screen that a terminal would have shown.
 fn screen_after(keys: Str) -> List<List<tui.Run>> {
   Stdout.out = []
