@@ -1,4 +1,5 @@
 // These tests run the real main on a fake terminal. Time is simulated, so waiting takes no time.
+import file_details
 import sockets { FakeSignals }
 import system { FakeDisk, FakeEnv, FakeLog, FakeStdin, FakeStdout }
 import unix { FakeTerminal }
@@ -148,6 +149,70 @@ test "a missing folder is refused before the game starts" {
   Stdin.after(1s, "\x03")
   expect main() == 1 and Stdout.out.is_empty() and io.list_names(".") == []
   expect Log.lines == [`straw: can't save "nowhere/mine.save": no such file or folder`]
+}
+
+fn finished_season() -> Game {
+  var game = Game.new(7)
+  while not game.is_between_seasons { _ = game.act(:wait) }
+  game
+}
+
+// Makes folders, saves and links that may and may not be written.
+fn furnish_disk(game: Game) {
+  for name in ["old", "open/old", "open/locked", "locked/old"] {
+    Fs.files[name] = save.encode(game)
+  }
+
+  file_details.make_symlink("open/new", "to-open")
+  file_details.make_symlink("locked/old", "to-locked")
+  file_details.make_symlink("nowhere/new", "to-nowhere")
+  file_details.chmod("open/locked", 0o444)
+  file_details.chmod("locked", 0o555)
+}
+
+// A path on that disk, and why a game can't be saved there.
+const places: List<(Text, system.FsError?)> = [
+  ("new", none),
+  ("old", none),
+  ("open/new", none),
+  ("open/old", none),
+  ("to-open", none),
+  ("nowhere/new", :missing),
+  ("open/no/such/new", :missing),
+  ("to-nowhere", :missing),
+  ("locked/new", :denied),
+  ("locked/old", :denied),
+  ("to-locked", :denied),
+  ("open/locked", :denied),
+]
+
+// Every name on the disk, with each file's identity and time of change.
+fn listing() -> List<(Text, io.Stat?)> {
+  io
+    .walk(".", _ => true)
+    .map(entry => (entry.name, if entry.stat.kind is :folder { none } else { some(entry.stat) }))
+}
+
+test "a game starts just where it can be saved, and starting leaves the disk as it was" {
+  run_as_written()
+  game = finished_season()
+  furnish_disk(game)
+  (name, problem) = each(places)
+  Env.arguments = [name]
+  before = (listing(), copy Fs.files)
+  Stdin.after(1s, "\x03")
+  code = main()
+  expect (listing(), Fs.files) == before
+
+  path = system.any_path(name)
+  var slot = save.open(path).0
+  expect (try_to_save(edit slot, path, game) is none) == (problem is none)
+  if problem is some(reason) {
+    expect code == 1 and Stdout.out.is_empty() and not Terminal.has_set_mode
+    expect Log.lines == ["straw: can't save \"{name}\": {reason}"]
+  } else {
+    expect code == 130 and Log.lines == []
+  }
 }
 
 // Runs the program with these keys, and returns the last screen that a terminal would have shown.
