@@ -27,6 +27,7 @@
 5. I'm never stuck in the dunes. Whatever the sand does, the season comes to its end.
 6. A saved game comes back just as I left it, and a failed save never spoils the last one.
 7. Good work can win the game, and doing nothing loses it.
+8. Starting the game never makes, changes or spoils a save.
 
 ## Other rules
 ### Wind and sand
@@ -70,6 +71,10 @@
 - A game that has been won can't be lost.
 
 ### Saving
+- A new or saved game doesn't start if its folder is missing, or if the folder or the file can't be
+  written. It prints `straw: can't save` with the path and the reason, and exits with 1. A bad
+  command line, a file that can't be loaded and a needless `--seed` are refused before that.
+- Starting leaves no file behind. A save that fails later is reported in the game.
 - Nothing is saved during a season, by Ctrl-C, or once the game is lost.
 - During a season, `q` asks first, and says how many earlier seasons haven't been saved either.
 - After a loss, `n` starts in the next seed's desert, and its first save replaces the old game's.

@@ -8,7 +8,8 @@ a well and a railway halt, until a corridor of shrubs can do it for you.
     tmp/main mine.save --seed 7   # a new game in desert 7, saved in a file of its own
 
 It needs a UTF-8 terminal of at least 80 by 24, and looks best in full color. With fewer than 256
-colors, the map is drawn without any. A new game opens with a page that explains it.
+colors, the map is drawn without any. A new game opens with a page that explains it. If the save's
+folder is missing, or it or the save can't be written, the game says so and doesn't start.
 
 ## Playing
 

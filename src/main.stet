@@ -24,7 +24,7 @@ Options is cli.Cli { file as "FILE", seed as "--seed N" }
 const time_to_stop = 5s
 
 // Nothing else can spoil a save.
-claim never uses files except [files.read, Slot.store]
+claim never uses files except [files.read, save.check_writable, Slot.store]
 
 type State { app: App, slot: Slot }
 
@@ -69,6 +69,8 @@ fn main() -> u8 {
   if saved is not none and options.seed is not none {
     return io.report(2, "straw: --seed is for a new game, so name a FILE that isn't there yet")
   }
+
+  save.check_writable(path) catch e { return io.report(1, "straw: can't save {e}") }
 
   game = saved else Game.new(options.seed else u32(Random.below(1_000_000)))
   var state = State { app: App.new(game), slot }

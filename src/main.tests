@@ -2,6 +2,7 @@
 import file_details
 import sockets { FakeSignals }
 import system { FakeDisk, FakeEnv, FakeLog, FakeStdin, FakeStdout }
+import tasks
 import unix { FakeTerminal }
 import extra/tui
 import ./player
@@ -80,12 +81,28 @@ test "if the save fails, it says so and doesn't quit" {
   expect main() == 130 and Stdout.out.contains("Not saved")
 }
 
+// Starts a new game, and tries to save its first season after the mishap.
+fn save_after(mishap: concurrent fn() fails io.Error) {
+  Stdin.after(2s, "\r" + idle_season + "q")
+  Stdin.after(5s, "\x03")
+  (code, _) = tasks.all(
+    () => main(),
+    () => {
+      _ = tasks.sleep(1s)
+      mishap()
+    },
+  )
+
+  expect code == 130
+}
+
 test "a long path doesn't hide why the save failed" {
   run_as_written()
-  Env.arguments = ["/home/somebody/Documents/games/straw-against-the-dune/mine.save"]
-  Stdin.after(1s, "\r" + idle_season + "q")
-  Stdin.after(5s, "\x03")
-  expect main() == 130 and Stdout.out.contains("no such file or folder")
+  folder: Path = "/home/somebody/Documents/games/straw-against-the-dune"
+  io.make_folders(folder)
+  Env.arguments = ["{folder}/mine.save"]
+  save_after(() => io.remove(folder))
+  expect Stdout.out.contains("no such file or folder")
 }
 
 test "however long the path is, the screen says why a save failed" {
@@ -93,14 +110,9 @@ test "however long the path is, the screen says why a save failed" {
   folder = "f".repeat(each(1, 50, 80, 250))
   Env.arguments = ["{folder}/game"]
   reason = each(system.FsError.missing, system.FsError.full)
-  if reason is :full {
-    io.make_folders("./{folder}")
-    Fs.free_bytes = 0
-  }
-
-  Stdin.after(1s, "\r" + idle_season + "q")
-  Stdin.after(5s, "\x03")
-  expect main() == 130 and Stdout.out.contains("{reason}")
+  io.make_folders("./{folder}")
+  save_after(() => if reason is :full { Fs.free_bytes = 0 } else { io.remove("./{folder}") })
+  expect Stdout.out.contains("{reason}")
 }
 
 test "a file that isn't a saved game is left alone" {
@@ -179,7 +191,7 @@ const places: List<(Text, system.FsError?)> = [
   ("to-open", none),
   ("nowhere/new", :missing),
   ("open/no/such/new", :missing),
-  ("to-nowhere", :missing),
+  ("to-nowhere", :denied),  // Stet won't follow such a link.
   ("locked/new", :denied),
   ("locked/old", :denied),
   ("to-locked", :denied),
@@ -213,6 +225,25 @@ test "a game starts just where it can be saved, and starting leaves the disk as 
   } else {
     expect code == 130 and Log.lines == []
   }
+}
+
+test "in a folder that can't be written, --seed and a damaged save are refused first" {
+  run_as_written()
+  Fs.files["locked/list"] = copy "shopping list".bytes
+  furnish_disk(finished_season())
+  Env.arguments = ["locked/old", "--seed", "7"]
+  expect main() == 2
+  Env.arguments = ["locked/list"]
+  expect main() == 1 and Log.lines.size == 2
+  expect Log.lines[0].starts_with("straw: --seed is for a new game")
+  expect Log.lines[1].starts_with("straw: can't load")
+}
+
+test "a new game that's quit at once leaves its folder empty" {
+  run_as_written()
+  Env.arguments = ["mine.save", "--seed", "7"]
+  Stdin.after(1s, "\rqy")
+  expect main() == 0 and io.list_names(".") == []
 }
 
 // Runs the program with these keys, and returns the last screen that a terminal would have shown.

@@ -65,6 +65,23 @@ pub fn open(path: Path) -> (Slot, Game?) {
   (Slot { known: [contents] }, game)
 }
 
+type CalledOff {}
+
+// Fails if a game can't be saved at this path. To find out, it begins a save and calls it off.
+pub fn check_writable(path: Path) {
+  claim never uses files except [io.update]
+
+  io.update(path, max_bytes, wait: 0s, _ => {
+    // It never gives any bytes to write, so the file stays as it was.
+    claim fails
+
+    fail CalledOff {}
+  }) catch e {
+    // A file that's busy is being saved by another run, which will be done in a moment.
+    if e is io.Error(error) and error.reason is not :busy { fail error }
+  }
+}
+
 pub fn Slot.store(edit self, path: Path, game: Game) {
   require game.can_go_on()
 

@@ -148,3 +148,27 @@ test "of two runs that save at once, one is told, and the other's game is kept" 
   expect saved[0] != saved[1]
   expect open("game").1 == games[if saved[0] { 0 } else { 1 }]
 }
+
+test "runs that start while another saves aren't refused, and don't spoil its save" {
+  if each(false, true) { Fs.files["game"] = copy first_save }
+  var slot = open("game").0
+  _ = simulate(
+    only: [],
+    () => tasks.all(
+      () => slot.store("game", games[0]),
+      () => check_writable("game"),
+      () => check_writable("game"),
+    ),
+  )
+
+  expect open("game").1 == games[0] and io.list_names(".") == ["game"]
+}
+
+test "whatever the disk does, the check at the start makes no save and changes none" {
+  had_save = each(false, true)
+  if had_save { io.save("game", first_save) }
+  simulate(() => check_writable("game") catch _ {})
+  Disk.restart(Sim.below(9))
+  expect Fs.files.has("game") == had_save
+  if had_save { expect Fs.files["game"] == first_save }
+}
