@@ -56,7 +56,7 @@ fn run_on_screen(edit state: State, path: Path) -> ui.Ending {
   ending
 }
 
-fn main() -> u8 {
+pub fn main() -> u8 {
   options = cli.read<Options>("straw") catch e { return cli.report(e) }
   path: Path = if options.file is some(file) { file.path() } else { "straw.save" }
   (slot, saved) = save.open(path) catch e {
