@@ -13,9 +13,6 @@
   stayed shut. None did while it was tended. A win stands either way.
 - **Should saves from before there were checksums still load?** They do, so rule 6 can fail for
   them: one flipped bit in eight loads without a word. Refusing them would lose those games.
-- **What should happen when the file can't be written?** A missing or forbidden folder only shows
-  at the first save, a season in. If another run has changed the file, this one can't save until
-  that file is moved away. The game could check at the start, or offer to save under another name.
 - **May the very first cart be stopped?** It is in about one desert in 400 if she does nothing, as
   in desert 891. Those can still be won, so they aren't weeded out.
 
@@ -79,8 +76,9 @@
 - During a season, `q` asks first, and says how many earlier seasons haven't been saved either.
 - After a loss, `n` starts in the next seed's desert, and its first save replaces the old game's.
 - A file that doesn't hold a saved game is refused, and left alone. So is one that another run has
-  changed since this run last read or wrote it.
-- So is a save that's damaged, which its checksum shows. A save from before there were checksums
-  still loads, unchecked, and gets one when it's next saved.
+  changed since this run last read or wrote it, and she's then told to move it away and try again.
+  A game is never saved under another name.
+- A save that's damaged is refused too, which its checksum shows. A save from before there were
+  checksums still loads, unchecked, and gets one when it's next saved.
 - A file of over 16 MB is refused without being read in.
 - `--seed` is refused if the file already holds a game.

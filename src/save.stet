@@ -6,7 +6,7 @@ import ./game { Game }
 
 pub table Problem | message: LogLine {
   not_a_save      | "the file doesn't hold a saved game, or is damaged"
-  changed         | "something else has changed the file"
+  changed         | "something else has changed the file. Move it away and try again."
 }
 
 // A save takes some tens of KB at most, so a file that's larger than this isn't worth reading.
@@ -92,6 +92,7 @@ pub fn Slot.store(edit self, path: Path, game: Game) {
 
   contents = encode(game)
   @known.push_unique(contents)
+  var was_read = false
   io.update(path, max_bytes, wait: 2s, present => {
     // It's this game that's written, and never over one that this run doesn't know.
     claim if succeeds { result == contents }
@@ -99,9 +100,14 @@ pub fn Slot.store(edit self, path: Path, game: Game) {
       any known in @known { known == found }
     }
 
+    was_read = true
     if present is some(found) and not @known.any(known => known == found) { fail Problem.changed }
     copy contents
-  })
+  }) catch io.Error(error) {
+    // This run didn't write a file that's too large to read.
+    if error.reason is :too_large and not was_read { fail Problem.changed }
+    fail error
+  }
 
   @known = [contents]
 }

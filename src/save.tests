@@ -132,8 +132,14 @@ test "a backup that's put back during a run isn't overwritten" {
 test "a huge file that takes the save's place isn't read in, or overwritten" {
   var slot = open("game").0
   Fs.files["game"] = List.filled(20 << 20, u8(7))
-  expect slot.store("game", games[0]) fails io.Error { reason: :too_large, .. }
+  expect slot.store("game", games[0]) fails Problem.changed
   expect Fs.files["game"].size == 20 << 20
+}
+
+test "a limit on the size of files isn't blamed on another run" {
+  var slot = open("game").0
+  Fs.max_file_size = 100
+  expect slot.store("game", games[0]) fails io.Error { reason: :too_large, .. }
 }
 
 test "of two runs that save at once, one is told, and the other's game is kept" {
