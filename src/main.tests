@@ -286,15 +286,17 @@ fn halt_style(keys: Str) -> tui.Style {
   panic("the road stops short of the halt")
 }
 
+const terminals: List<(Text, Text)> = [
+  ("NO_COLOR", "1"),
+  ("TERM", "xterm"),
+  ("TERM", "xterm-256color"),
+  ("COLORTERM", "truecolor"),
+]
+
 test "on any terminal, through a whole game, every mark shows and sight has an edge" {
   set_time_limit(120s)
   run_as_written()
-  (name, value) = each(
-    ("NO_COLOR", "1"),
-    ("TERM", "xterm"),
-    ("TERM", "xterm-256color"),
-    ("COLORTERM", "truecolor"),
-  )
+  (name, value) = each(terminals)
   Env.vars[name] = value
   var game = Game.new(each(1, 2))
   for _ in 0..8 {
@@ -307,4 +309,19 @@ test "on any terminal, through a whole game, every mark shows and sight has an e
     // From the well she can't see the halt, but between seasons she can.
     expect halt_style("c") != halt_style("")
   }
+}
+
+// The marks on the three rows of a grid that's just west of the well.
+fn grid_after(keys: Str) -> List<Text> {
+  screen_after(keys)[11..14].map(row => copy row.map(run => run.text).join("").first_bytes(6))
+}
+
+test "on any terminal, straw's marks change as it starts to rot" {
+  run_as_written()
+  (name, value) = each(terminals)
+  Env.vars[name] = value
+  Env.arguments = ["--seed", "7"]
+  keys = "\raa dd" + ("z".repeat(8) + "c").repeat(5) + "."
+  expect grid_after(keys) == ["++++##", "#+####", "#+#+#+"]
+  expect grid_after(keys + ".") == ["xxxxXX", "XxXXXX", "XxXxXx"]
 }
