@@ -25,6 +25,7 @@
 6. A saved game comes back just as I left it, and a failed save never spoils the last one.
 7. Good work can win the game, and doing nothing loses it.
 8. Starting the game never makes, changes or spoils a save.
+9. On any terminal, I can tell rotting straw from sound straw by its marks alone.
 
 ## Other rules
 ### Wind and sand
@@ -41,7 +42,10 @@
 
 ### Straw and shrubs
 - Fresh straw gives a shelter of 7, which falls to 5, 3 and 0 as three units of sand bury it.
-- Straw blows away if its sand falls by 2, and rots after six seasons. It turns gray for the last.
+- Straw blows away if its sand falls by 2, and rots after six seasons.
+- In its last season, its marks `##`, `#+` and `++` become `XX`, `Xx` and `xx`, which nothing else
+  uses, and it turns gray where there's color. Out of sight, it's as old as when she last saw it.
+  Whatever stands on a square, such as a plant or a flag, hides its straw's marks.
 - A grid skips the road, the well, the halt, shrubs, and straw that's still good. If that leaves no
   square, the bundle isn't used.
 - A seedling dies if its sand gets 2 above or below where it was planted.

@@ -28,9 +28,9 @@ Four seasons in a row without a cart lose the game. You win when a season ends w
 and shrubs along both of its sides, and you can play on after that.
 
 Water, seedlings and flags are at the well. Straw is at the well and the halt, and the wind uncovers
-bundles that earlier crews lost. Straw gets buried and rots, but shrubs climb with the sand and seed
-the straw around them. A good start is a line of grids two rows north of the road, with a seedling
-in the middle of each.
+bundles that earlier crews lost. Straw gets buried and rots, and in its last season it shows as
+`XX`, `Xx` or `xx`. But shrubs climb with the sand and seed the straw around them. A good start is a
+line of grids two rows north of the road, with a seedling in the middle of each.
 
 A season has 160 turns. Between seasons, Enter saves and goes on, `q` saves and quits, and `c` goes
 on without saving.

@@ -73,12 +73,18 @@ test "c goes on without saving" {
   expect main() == 0 and Fs.files.is_empty()
 }
 
+fn last_screen() -> tui.Frame {
+  var pane = tui.Pane.new(80, 24, 0)
+  _ = pane.push(Stdout.out.cut_bytes("\x1b[?1049l").0)
+  pane.frame(0)
+}
+
 test "if the save fails, it says so and doesn't quit" {
   run_as_written()
   Fs.free_bytes = 0
   Stdin.after(1s, "\r" + idle_season + each("q", "\r"))
   Stdin.after(5s, "\x03")
-  expect main() == 130 and Stdout.out.contains("Not saved")
+  expect main() == 130 and last_screen().text().contains("Not saved")
 }
 
 // Starts a new game, and tries to save its first season after the mishap.
@@ -102,7 +108,7 @@ test "a long path doesn't hide why the save failed" {
   io.make_folders(folder)
   Env.arguments = ["{folder}/mine.save"]
   save_after(() => io.remove(folder))
-  expect Stdout.out.contains("no such file or folder")
+  expect last_screen().text().contains("no such file or folder")
 }
 
 test "however long the path is, the screen says why a save failed" {
@@ -112,7 +118,7 @@ test "however long the path is, the screen says why a save failed" {
   reason = each(system.FsError.missing, system.FsError.full)
   io.make_folders("./{folder}")
   save_after(() => if reason is :full { Fs.free_bytes = 0 } else { io.remove("./{folder}") })
-  expect Stdout.out.contains("{reason}")
+  expect last_screen().text().contains("{reason}")
 }
 
 test "a file that isn't a saved game is left alone" {
@@ -252,9 +258,7 @@ fn screen_after(keys: Str) -> List<List<tui.Run>> {
   Stdin.after(1s, keys)
   Stdin.after(5s, "\x03")
   expect main() == 130
-  var pane = tui.Pane.new(80, 24, 0)
-  _ = pane.push(Stdout.out.cut_bytes("\x1b[?1049l").0)
-  pane.frame(0).runs()
+  last_screen().runs()
 }
 
 fn is_legible(run: tui.Run) -> Bool {

@@ -108,17 +108,22 @@ fn road_tile(land: Land, spot: Spot, depth: Depth) -> Tile {
   }
 }
 
-table stalks(height: Int) -> Str {
-  1    => "++"
-  2    => "#+"
-  else => "##"
+// Rot has marks of its own, since not every terminal can show its gray.
+table stalks(is_rotting: Bool, height: Int) -> Str {
+  false | 1 => "++"
+  false | 2 => "#+"
+  false | _ => "##"
+  true  | 1 => "xx"
+  true  | 2 => "Xx"
+  true  | _ => "XX"
 }
 
 fn straw_tile(straw: Straw, depth: Depth) -> Tile {
   height = straw.height(depth)
   bare = sand_tile(depth)
   ink = if straw.is_rotting() { old_straw } else { fresh_straw }
-  Tile { glyph: stalks(height), ink, ground: bare.ground.toward(straw_shadow, 20 + 15 * height) }
+  glyph = stalks(straw.is_rotting(), height)
+  Tile { glyph, ink, ground: bare.ground.toward(straw_shadow, 20 + 15 * height) }
 }
 
 fn plant_tile(living: Plant, under: Tile) -> Tile {
@@ -209,10 +214,11 @@ pub fn draw(edit frame: Frame, game: Game, trail: [Spot], palette: ColorSupport)
   }
 }
 
-pub const legend_rows = 4
+pub const legend_rows = 5
 
 pub fn draw_legend(edit frame: Frame, palette: ColorSupport) {
   sand = sand_tile(2)
+  age = straw.life_turns - 1
   entries: List<(Tile, Str)> = [
     (worker_tile, "you"),
     (well_tile, "well"),
@@ -223,8 +229,12 @@ pub fn draw_legend(edit frame: Frame, palette: ColorSupport) {
     (ground_tile(Scene { depth: 2, mark: :footprints }), "footprints"),
     (flag_tile, "flag"),
     (straw_tile(Straw { base: 2 }, 2), "fresh straw"),
+    (straw_tile(Straw { base: 1 }, 2), "partly buried"),
     (straw_tile(Straw { base: 0 }, 2), "almost buried"),
     (cache_tile, "lost bundles"),
+    (straw_tile(Straw { base: 2, age }, 2), "rotting straw"),
+    (straw_tile(Straw { base: 1, age }, 2), "rotting, lower"),
+    (straw_tile(Straw { base: 0, age }, 2), "rotting, lowest"),
     (sand.on_trail(), "way home"),
     (plant_tile(:seedling(plant.Seedling { base: 2 }), sand), "seedling"),
     (plant_tile(:shrub(plant.Shrub { top: 5 }), sand), "shrub"),

@@ -20,16 +20,19 @@ fn marks_of(game: Game, palette: ColorSupport) -> List<Text> {
 }
 
 test "on any terminal, a square's marks alone say if its straw is rotting, and how high it is" {
-  var game = Game.new(each(1, 2)), meanings = Map<Text, Int>(), seen = Set<(Int, Bool)>()
-  for _ in 0..8 {
-    player.play_season(edit game)
-    game.begin_season()
-    in_view = game.in_view()
-    for palette in ColorSupport.all {
-      for spot, marks in marks_of(game, palette) {
-        height = rot_height(game, spot)
-        expect meanings.get_or_insert(marks, height) == height
-        seen.add((height, in_view[spot]))
+  var meanings = Map<Text, Int>(), seen = Set<(Int, Bool)>()
+  for seed in 1..=4 {
+    var game = Game.new(u32(seed))
+    for _ in 0..8 {
+      player.play_season(edit game)
+      game.begin_season()
+      in_view = game.in_view()
+      for palette in ColorSupport.all {
+        for spot, marks in marks_of(game, palette) {
+          height = rot_height(game, spot)
+          expect meanings.get_or_insert(marks, height) == height
+          seen.add((height, in_view[spot]))
+        }
       }
     }
   }
@@ -41,4 +44,9 @@ test "on any terminal, a square's marks alone say if its straw is rotting, and h
   for marks, height in meanings {
     if height > 0 { expect legend.text().contains(marks) }
   }
+}
+
+test "rotting straw is still gray where there's color" {
+  rotting = straw_tile(Straw { base: each(0..=2), age: 5 * 160 }, 2)
+  expect rotting.style(each(:ansi256, :true_color)).color == :rgb(190, 184, 170)
 }

@@ -127,6 +127,9 @@ test "hopping sand is drawn along the wind" {
 test "a new game opens with the whole help page, and ? brings it back" {
   page = first_screen_after("", (80, 24))
   expect page.contains("Keep the road open") and page.contains("Press Enter to play.")
+  expect page.contains(
+    each("keeps watch for you.", "XX rotting straw", "both sides lined", "q  quit")
+  )
   expect screen_after("dd?") == page and screen_after("dd?dd?") == screen_after("dd")
 }
 
