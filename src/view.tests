@@ -45,6 +45,22 @@ test "p plants a seedling, which shows how long it has been stable" {
   expect screen_after("ww pd").contains("##v @\n")
 }
 
+test "planting on the road, between fresh straw, is refused because of the road" {
+  (keys, reason) = each(
+    ("dd p", "Nothing can be planted on the road."),
+    ("dd p ", "The straw here is still good."),
+  )
+  screen = screen_of(Game.new(7), "\r{keys}")
+  for text in [reason, "turn 4/160", "Water 96", "Straw 5", "Seedlings 6"] {
+    expect screen.contains(text)
+  }
+}
+
+test "pressing on the road, between six shrubs, is refused because of the shrubs" {
+  screen = screen_of(Game.new(1), "\rdd wpdpaapsspdpdpwaaa{"z".repeat(20)}cdd ")
+  expect screen.contains("turn 3/160") and screen.contains("Shrubs already hold this ground.")
+}
+
 test "the cart is counted down, and reported" {
   expect screen_after(".".repeat(39)).contains("Road open   Cart in 1   Green 0%")
   expect screen_after(".".repeat(40)).contains("The cart got through.")
