@@ -28,6 +28,7 @@ pub fn App.act(edit self, action: Action) {
   // A key is one action, and one that's refused costs nothing.
   claim Game.act.calls.size == 1 and Game.act(action: action) called
   claim if Game.act failed _ { identical(@game, old @game) }
+  claim every Game.act(_, _) failed refusal { @message == refusal.message }
 
   @news = @game.act(action) catch refusal {
     (@news, @message) = ([], refusal.message)

@@ -128,11 +128,44 @@ spec fn is_as_the_wind_left_it(land: Land) -> Bool {
   last Land.blow(left, _, _, _) returned _ and left == land
 }
 
+// Whether this is the true reason to refuse the action. Having no supplies is told first.
+spec fn Game.is_true_reason(self, action: Action, refusal: Refusal) -> Bool {
+  if @is_between_seasons { return refusal is :season_over }
+  spot = @worker.spot
+  presses = action is :press and @worker.bundles > 0
+  plants = action is :plant and @worker.seedlings > 0 and not rulebook.is_road(spot)
+  match refusal {
+    :off_map => action is :walk(way) and rulebook.toward(spot, way, 1) is none
+    :too_steep => action is :walk(way)
+      and rulebook.toward(spot, way, 1) is some(to)
+      and @land.sand.depths[to] - @land.sand.depths[spot] > 2
+    :no_straw => action is :press and @worker.bundles == 0
+    :already_gridded =>
+      presses and rulebook.is_grid_covered(@land, spot) and not rulebook.is_grid_rooted(@land, spot)
+    :no_seedlings => action is :plant and @worker.seedlings == 0
+    :unsheltered => plants and @land.plants[spot] is none and rulebook.shelter(@land, spot) == 0
+    :already_planted => plants and @land.plants[spot] is not none
+    :no_flags => action is :set_flag and @worker.flags == 0
+    :already_flagged =>
+      action is :set_flag and @worker.flags > 0 and @marks.has_flag(@land.sand, spot)
+    :season_over | :already_home | :no_way_home => false
+  }
+}
+
 // Does what the player asked, and then lets the wind have its turn.
 pub fn Game.act(edit self, action: Action) -> List<News> fails Refusal {
   // An action that's refused costs nothing, and any other takes time.
   claim if fails { identical(self, old self) }
   claim if succeeds { @turn > old @turn }
+
+  // It's refused just when there's a true reason, and she's given that one.
+  claim if action is not :head_home {
+    if fails refusal {
+      (old self).is_true_reason(action, refusal)
+    } else {
+      every refusal: Refusal { not (old self).is_true_reason(action, refusal) }
+    }
+  }
 
   // She can always wait, and no action runs past the season's end, so every season gets there.
   claim terminates

@@ -337,8 +337,13 @@ test "whatever she does, straw and sheltered sand stay, and she sees her ground"
     for _ in 0..burst.count {
       if game.is_between_seasons { game.begin_season() }
       before = copy game
-      news = game.act(burst.action) catch _ {
+      news = game.act(burst.action) catch refusal {
         expect game == before
+        if burst.action is :head_home {
+          expect refusal == if game.worker.spot == road.well { :already_home } else { :no_way_home }
+          expect (refusal is :no_way_home) == (game.way_home() is none)
+        }
+
         break
       }
 

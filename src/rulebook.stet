@@ -78,6 +78,26 @@ pub spec fn shelter(land: Land, spot: Spot) -> Int {
   max(straw_shelter(land, spot), if is_beside_grown_shrub(land, spot) { 4 } else { 0 })
 }
 
+// Every square of the grid around this one is road, or holds a rooted shrub.
+pub spec fn is_grid_rooted(land: Land, center: Spot) -> Bool {
+  every spot in 0..grid.area {
+    if is_within(spot, center, 1) { is_road(spot) or land.plants[spot] is some(:shrub(_)) }
+  }
+}
+
+// The same, but a square may instead have straw that's neither buried nor in its last season.
+pub spec fn is_grid_covered(land: Land, center: Spot) -> Bool {
+  every spot in 0..grid.area {
+    if is_within(spot, center, 1) {
+      is_road(spot)
+        or land.plants[spot] is some(:shrub(_))
+        or (land.straws[spot] is some(straw)
+          and land.sand.depths[spot] <= straw.base
+          and straw.age < 5 * 160)
+    }
+  }
+}
+
 // The rule for one square over one turn. A seedling's count only goes up by one, in a stable turn.
 // A shrub only comes from a seedling that has reached the full count, and such a one always roots.
 pub spec fn roots_fairly(before: Plant?, after: Plant?, is_stable: Bool) -> Bool {
