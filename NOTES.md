@@ -20,7 +20,8 @@
 1. Sand moves in whole units, and none appears or vanishes except at the map's edge.
 2. A square loses sand only when the wind there beats its shelter.
 3. A shrub takes root only after its ground has stayed stable for the required turns.
-4. A key that's refused costs me nothing: no turn, no water and no straw.
+4. A key that's refused costs me nothing: no turn, no water and no straw. The reason that I'm given
+   is true.
 5. I'm never stuck in the dunes. Whatever the sand does, the season comes to its end.
 6. A saved game comes back just as I left it, and a failed save never spoils the last one.
 7. Good work can win the game, and doing nothing loses it.
@@ -47,7 +48,10 @@
   uses, and it turns gray where there's color. Out of sight, it's as old as when she last saw it.
   Whatever stands on a square, such as a plant or a flag, hides its straw's marks.
 - A grid skips the road, the well, the halt, shrubs, and straw that's still good. If that leaves no
-  square, the bundle isn't used.
+  square, the bundle isn't used. She's told "Shrubs already hold this ground." if every square off
+  the road has a rooted shrub, with or without straw, and otherwise that the straw is still good.
+- Planting on the road, the well or the halt gets "Nothing can be planted on the road."
+- Having no straw or no seedlings is reported before any of those.
 - A seedling dies if its sand gets 2 above or below where it was planted.
 - A shrub's own shelter is 9. After 80 turns it gives the eight squares around it a shelter of 4,
   and seeds those that have straw showing. It dies if the sand rises faster than it can grow.

@@ -7,6 +7,8 @@ import ./road
 import ./sand { Depth, Sand }
 import ./weather { Weather }
 
+pub const calm = Weather { source: :north, strength: :calm, force: 1 }
+
 // Bare ground, apart from these heaps.
 pub fn land_with_heaps(heaps: [(Spot, Depth)]) -> Land {
   var depths: sand.Depths = List.filled(grid.area, 0)
@@ -22,7 +24,6 @@ pub fn land_with_shrubs(spots: [Spot]) -> Land {
     land.plant(spot)
   }
 
-  calm = Weather { source: :north, strength: :calm, force: 1 }
   for _ in 0..plant.rooting_turns { _ = land.blow(calm, 0, edit rng) }
   land
 }

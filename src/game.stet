@@ -37,8 +37,10 @@ pub table Refusal | message: Str {
   off_map         | "There's only more desert that way."
   too_steep       | "That face is too steep to climb. Find a way around."
   no_straw        | "You have no straw. It's kept at the well and at the halt."
+  already_rooted  | "Shrubs already hold this ground."
   already_gridded | "The straw here is still good."
   no_seedlings    | "You have no seedlings. They're raised at the well."
+  on_road         | "Nothing can be planted on the road."
   unsheltered     | "A seedling needs shelter, from straw or a grown shrub."
   already_planted | "Something is already growing here."
   no_flags        | "You have no flags. There are more at the well."
@@ -140,9 +142,11 @@ spec fn Game.is_true_reason(self, action: Action, refusal: Refusal) -> Bool {
       and rulebook.toward(spot, way, 1) is some(to)
       and @land.sand.depths[to] - @land.sand.depths[spot] > 2
     :no_straw => action is :press and @worker.bundles == 0
+    :already_rooted => presses and rulebook.is_grid_rooted(@land, spot)
     :already_gridded =>
       presses and rulebook.is_grid_covered(@land, spot) and not rulebook.is_grid_rooted(@land, spot)
     :no_seedlings => action is :plant and @worker.seedlings == 0
+    :on_road => action is :plant and @worker.seedlings > 0 and rulebook.is_road(spot)
     :unsheltered => plants and @land.plants[spot] is none and rulebook.shelter(@land, spot) == 0
     :already_planted => plants and @land.plants[spot] is not none
     :no_flags => action is :set_flag and @worker.flags == 0
@@ -290,10 +294,12 @@ fn Game.head_home(edit self) {
 
 fn Game.press(edit self) {
   if @worker.bundles == 0 { fail Refusal.no_straw }
-  if not grid.around(@worker.spot, 1).any(spot => @land.wants_straw(spot)) {
-    fail Refusal.already_gridded
+  squares = grid.around(@worker.spot, 1)
+  if squares.all(spot => road.is_paved(spot) or @land.has_shrub(spot)) {
+    fail Refusal.already_rooted
   }
 
+  if not squares.any(spot => @land.wants_straw(spot)) { fail Refusal.already_gridded }
   @land.press_grid(@worker.spot)
   @worker.bundles -= 1
   @worker.drink(work_cost)
@@ -302,6 +308,7 @@ fn Game.press(edit self) {
 fn Game.plant(edit self) {
   spot = @worker.spot
   if @worker.seedlings == 0 { fail Refusal.no_seedlings }
+  if road.is_paved(spot) { fail Refusal.on_road }
   if @land.plants[spot] is not none { fail Refusal.already_planted }
   if @land.shelter(spot) == 0 { fail Refusal.unsheltered }
   @land.plant(spot)

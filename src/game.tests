@@ -83,6 +83,35 @@ test "a seedling needs a free, sheltered square" {
   expect game.act(:plant) fails :no_seedlings
 }
 
+test "nothing is planted on the road, the well or the halt, but no seedlings is told first" {
+  var game = with_heaps([])
+  game.worker.spot = each(road.well, road.well + 1, road.halt)
+  expect game.act(:plant) fails :on_road
+  game.worker.seedlings = 0
+  expect game.act(:plant) fails :no_seedlings
+}
+
+test "shrubs hold a grid only if they fill it, with straw under them or without" {
+  center = each(grid.at(20, 5), grid.at(0, 0), road.well, road.well + 5, road.halt)
+  squares = grid.around(center, 1).filter(spot => not road.is_paved(spot))
+  var game = Game { ..Game.new(1), land: fixtures.land_with_shrubs(squares[1..]) }
+  game.worker.spot = center
+  game.land.press_grid(center)
+  game.land.plant(squares[0])
+  expect game.act(:press) fails :already_gridded
+
+  // The last seedling roots, and then all of the straw rots away.
+  var rng = random.new(1)
+  for turns in [40, 6 * season_turns] {
+    for _ in 0..turns { _ = game.land.blow(fixtures.calm, 0, edit rng) }
+    expect game.act(:press) fails :already_rooted
+  }
+
+  expect game.land.straws.all(straw => straw is none)
+  game.worker.bundles = 0
+  expect game.act(:press) fails :no_straw
+}
+
 test "a shrub that takes root is news, even if another dies in that turn" {
   var game = Game.new(7)
   for _ in 0..4 { player.play_season(edit game) }
