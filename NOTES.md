@@ -1,30 +1,22 @@
 # Notes
 
 ## Open questions about the spec
-- **Does a slip count as losing sand?** The spec says that a cell loses sand only when the wind
-  there beats its shelter, and makes no exception. So a steep face slips only while the wind beats
-  its shelter too, and the worker has no shovel. Only the wind clears the road.
-- **What is stable ground?** It's taken to mean that no grain has landed on the square or left it,
-  even if the two would cancel out. The turns are counted from when the seedling was planted.
-- **Should doing nothing lose in every desert?** The spec doesn't say, but rule 7 does. In about one
-  desert in 1,200 the dunes used to blow away for good, so new sand now comes faster when it's scarce.
-- **How lasting should the corridor be?** Left alone after a win, it silts up from its ends. Of 24
-  deserts, 20 had a season without a cart within 30 years, the first in year 6, and in some the road
-  stayed shut. None did while it was tended. A win stands either way.
-- **Should saves from before there were checksums still load?** They do, so rule 6 can fail for
-  them: one flipped bit in eight loads without a word. Refusing them would lose those games.
-- **May the very first cart be stopped?** It is in about one desert in 400 if she does nothing, as
-  in desert 891. Those can still be won, so they aren't weeded out.
+- **Which other failures to save should stop the start?** A save that's read-only does, like its
+  folder, since every save would fail. A full disk needn't, since the check writes no bytes, and
+  room can be made during play.
+- **Which is told first, no terminal or no way to save?** It's `straw: can't save`, since a missing
+  terminal only shows on taking over the screen. Both exit with 1.
 
 ## What must always hold
 1. Sand moves in whole units, and none appears or vanishes except at the map's edge.
-2. A square loses sand only when the wind there beats its shelter.
-3. A shrub takes root only after its ground has stayed stable for the required turns.
+2. A square loses sand only when the wind there beats its shelter. A slip counts as losing sand.
+3. A shrub takes root only after its ground has stayed stable for the required turns, counted from
+   planting. Stable means that no grain lands or leaves, even if the two would cancel out.
 4. A key that's refused costs me nothing: no turn, no water and no straw. The reason that I'm given
    is true.
 5. I'm never stuck in the dunes. Whatever the sand does, the season comes to its end.
 6. A saved game comes back just as I left it, and a failed save never spoils the last one.
-7. Good work can win the game, and doing nothing loses it.
+7. Good work can win the game, and doing nothing loses it, in every desert.
 8. Starting the game never makes, changes or spoils a save.
 9. On any terminal, I can tell rotting straw from sound straw by its marks alone.
 
@@ -39,7 +31,8 @@
 - Sand is at most 9 deep, and a grain that would land on a full square stays where it was.
 - New sand comes over the north or the south edge, whichever is upwind. It leaves by any edge.
 - It comes three times as fast while the map holds fewer than 600 units, so the dunes never run out.
-- Sand slips when it stands more than 2 above a neighbor.
+- Sand slips when it stands more than 2 above a neighbor, but only while the wind beats its shelter.
+  She has no shovel, so only the wind clears the road.
 
 ### Straw and shrubs
 - Fresh straw gives a shelter of 7, which falls to 5, 3 and 0 as three units of sand bury it.
@@ -73,7 +66,8 @@
 ### The railway
 - A cart that gets through leaves one bundle at the well. The halt has water only while the last
   cart got through. A train leaves four bundles at the halt before each new season.
-- A game that has been won can't be lost.
+- Even the first cart may be stopped.
+- A game that has been won can't be lost, even if its corridor silts up after years without tending.
 
 ### Saving
 - A new or saved game doesn't start if its folder is missing, or if the folder or the file can't be

@@ -25,7 +25,8 @@ folder is missing, or it or the save can't be written, the game says so and does
 
 The sand moves with every turn. A cart tries the road every 40 turns, and sand three deep stops it.
 Four seasons in a row without a cart lose the game. You win when a season ends with the road open
-and shrubs along both of its sides, and you can play on after that.
+and shrubs along both of its sides, and you can play on after that. A finished corridor may silt up
+after years without tending, but the win stands.
 
 Water, seedlings and flags are at the well. Straw is at the well and the halt, and the wind uncovers
 bundles that earlier crews lost. Straw gets buried and rots, and in its last season it shows as
@@ -33,7 +34,8 @@ bundles that earlier crews lost. Straw gets buried and rots, and in its last sea
 line of grids two rows north of the road, with a seedling in the middle of each.
 
 A season has 160 turns. Between seasons, Enter saves and goes on, `q` saves and quits, and `c` goes
-on without saving.
+on without saving. If something else has changed the file, such as a second run, it isn't
+overwritten. Move it away, and save again.
 
 ## What's proved
 
@@ -54,6 +56,9 @@ These are proved too:
   pressing and planting change the land, and they move no sand and make no shrub. A new season
   leaves the land as it was.
 - An action that's refused changes nothing in the game.
+- Walking, pressing, planting and setting a flag are refused just when a rule forbids them, and the
+  reason that you're given is true. Whether a flag counts as standing is only tested, and so are the
+  reasons for refusing a step toward home.
 - During a season you can always wait, every action takes at least a turn, and none runs past the
   season's end. No action or rest hangs, and no action crashes unless a count passes 2^56. Drawing
   the screen and starting a game or a season aren't covered by that.
@@ -64,6 +69,8 @@ These are proved too:
   any one of them has changed. A save from before there were checksums has no such protection.
 - The only way that the program writes a file is to replace it whole, by one call of Stet's
   `io.update`. That this survives a failing disk is only tested.
+- The check at the start, of whether a game can be saved, calls its save off without giving it any
+  bytes. That it judges rightly, and that starting leaves every file as it was, are only tested.
 
 The proofs rely on the claims of Stet's own libraries, and on memory not running out.
 
@@ -73,8 +80,9 @@ The proofs rely on the claims of Stet's own libraries, and on memory not running
 - Each season's weather, apart from the limits on its force.
 - How straw rots or blows away, how plants grow and die, and what sand does to flags, footprints and
   lost bundles.
-- When an action other than waiting is allowed, and what it costs.
+- What an action costs.
 - Supplies, sight, the cart, that the way home is the cheapest, the screen and the keys.
+- That rotting straw has marks of its own on every terminal.
 - Damage to more than one byte of a save, and loading a save from the first release.
 - Writing the save file, on a full or failing disk, through a power cut and with two runs at once.
 - That the game is fair. A simple player that knows only what she has seen wins 46 fixed deserts
