@@ -130,7 +130,7 @@ spec fn is_as_the_wind_left_it(land: Land) -> Bool {
   last Land.blow(left, _, _, _) returned _ and left == land
 }
 
-// Whether this is the true reason to refuse the action. Having no supplies is told first.
+// Whether this is the true reason to refuse any action but heading home. No supplies is told first.
 spec fn Game.is_true_reason(self, action: Action, refusal: Refusal) -> Bool {
   if @is_between_seasons { return refusal is :season_over }
   spot = @worker.spot
@@ -294,12 +294,8 @@ fn Game.head_home(edit self) {
 
 fn Game.press(edit self) {
   if @worker.bundles == 0 { fail Refusal.no_straw }
-  squares = grid.around(@worker.spot, 1)
-  if squares.all(spot => road.is_paved(spot) or @land.has_shrub(spot)) {
-    fail Refusal.already_rooted
-  }
-
-  if not squares.any(spot => @land.wants_straw(spot)) { fail Refusal.already_gridded }
+  if @land.is_grid_rooted(@worker.spot) { fail Refusal.already_rooted }
+  if @land.is_grid_covered(@worker.spot) { fail Refusal.already_gridded }
   @land.press_grid(@worker.spot)
   @worker.bundles -= 1
   @worker.drink(work_cost)

@@ -76,6 +76,18 @@ pub fn Land.wants_straw(self, spot: Spot) -> Bool {
   if @straws[spot] is some(straw) { straw.needs_renewing(@depth(spot)) } else { true }
 }
 
+pub fn Land.is_grid_rooted(self, center: Spot) -> Bool {
+  claim result == rulebook.is_grid_rooted(self, center)
+
+  grid.around(center, 1).all(spot => road.is_paved(spot) or @has_shrub(spot))
+}
+
+pub fn Land.is_grid_covered(self, center: Spot) -> Bool {
+  claim result == rulebook.is_grid_covered(self, center)
+
+  not grid.around(center, 1).any(spot => @wants_straw(spot))
+}
+
 // One bundle makes a grid of three squares by three.
 pub fn Land.press_grid(edit self, center: Spot) {
   // All of it is then as sheltered as fresh straw makes it, apart from the road.
