@@ -73,6 +73,7 @@
 - A new or saved game doesn't start if its folder is missing, or if the folder or the file can't be
   written. It prints `straw: can't save` with the path and the reason, and exits with 1. A bad
   command line, a file that can't be loaded and a needless `--seed` are refused before that.
+- For a link into a missing folder, Stet's runtime prints a line of its own before that one.
 - Starting leaves no file behind. A save that fails later is reported in the game.
 - Nothing is saved during a season, by Ctrl-C, or once the game is lost.
 - During a season, `q` asks first, and says how many earlier seasons haven't been saved either.
