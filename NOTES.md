@@ -1,11 +1,11 @@
 # Notes
 
 ## Open questions about the spec
-- **Which other failures to save should stop the start?** A save that's read-only does, like its
-  folder, since every save would fail. A full disk needn't, since the check writes no bytes, and
-  room can be made during play.
-- **Which is told first, no terminal or no way to save?** It's `straw: can't save`, since a missing
-  terminal only shows on taking over the screen. Both exit with 1.
+- **What are the wind and the shelter at the edge of her sight?** "Here" would count a dune or a
+  shrub just out of sight, which would reveal that it has changed. Rule 12 wins, so the cursor takes
+  those as she remembers them. On her own square it always agrees with "Here".
+- **Does Tab take flags, bundles and seedlings together, or kind by kind?** Together, in one reading
+  order.
 
 ## What must always hold
 1. Sand moves in whole units, and none appears or vanishes except at the map's edge.
@@ -19,6 +19,9 @@
 7. Good work can win the game, and doing nothing loses it, in every desert.
 8. Starting the game never makes, changes or spoils a save.
 9. On any terminal, I can tell rotting straw from sound straw by its marks alone.
+10. A walk begun with Enter never runs her out of water, and always ends.
+11. A walk leaves the game just as the same steps by hand would.
+12. Looking costs nothing, and never reveals what has changed out of her sight.
 
 ## Other rules
 ### Wind and sand
@@ -54,6 +57,9 @@
 - She carries 100 water, 6 bundles, 6 seedlings and 3 flags, and loads up by standing at a supply.
 - A step takes 1 water and 1 more for each unit climbed, and she can't climb more than 2. Pressing
   and planting take 2, and waiting or setting a flag takes 1.
+- Home is the nearest water: the well, or the halt while it has water, whichever takes less to reach
+  by her chart. The well wins ties. The water warning, its trail, `r` and a rest all go by it. At a
+  halt with water, `r` is refused with "You're at the halt."
 - A rest stops early if she finds straw, has 12 water or less to spare on the way home, or knows of
   no way home.
 - When her water runs out, her straw stays where she fell. She wakes at the well 20 turns later, or
@@ -62,6 +68,27 @@
   Between seasons she sees everything, and she starts the next at the well.
 - A flag is hidden by 2 units of new sand, and falls if its sand drops by 2.
 - The line at the top and the green marks on the road are always current, even out of her sight.
+
+### Looking and trips
+- The cursor opens on her square, stops at the edges, and shows even on a terminal with no styles.
+  While it's open, only its own keys, `?` and Ctrl-C do anything.
+- The first Tab goes to the well, wherever the cursor is. Later ones go on to the halt, and then to
+  each other square where her chart has a flag, lost bundles or a seedling, in reading order.
+- Squares are counted from the well. One in sight is described as "Here" would. Any other has its
+  remembered depth, how long ago she saw it, and any remembered plant. She saw everything as the
+  season began, and a cart's word of the road counts as seeing.
+- Between seasons, even after a loss, she can look, but there's no route and Enter does nothing.
+- A trip is the cheapest way to the cursor by her chart, and from there to the nearest water. She
+  can afford it only with more water than both parts together. If just the way back is missing,
+  there's no price, but the trail still shows the way there.
+- Before every step of a walk she plans afresh, and stops if the trip isn't known or affordable.
+  Enter on her own square only closes the cursor. Single steps may take any risk.
+- She also stops on arriving, when the season ends, when she finds straw, when a cart gets stuck, or
+  when a sandstorm follows other weather. A storm that will open the next season isn't announced.
+- A walk's news is told as it ends, each item once. If that needs two rows, it covers the hints.
+  Between seasons it instead leaves a cart that got through to the count in the season's report.
+- A trail hides only sand, footprints and open road. Anything else keeps its marks, and is tinted
+  where the map has color.
 
 ### The railway
 - A cart that gets through leaves one bundle at the well. The halt has water only while the last
@@ -72,7 +99,8 @@
 ### Saving
 - A new or saved game doesn't start if its folder is missing, or if the folder or the file can't be
   written. It prints `straw: can't save` with the path and the reason, and exits with 1. A bad
-  command line, a file that can't be loaded and a needless `--seed` are refused before that.
+  command line, a file that can't be loaded and a needless `--seed` are refused before that, and a
+  missing terminal after it. A full disk needn't stop the start.
 - For a link into a missing folder, Stet's runtime prints a line of its own before that one.
 - Starting leaves no file behind. A save that fails later is reported in the game.
 - Nothing is saved during a season, by Ctrl-C, or once the game is lost.
