@@ -46,6 +46,7 @@ pub table Refusal | message: Str {
   no_flags        | "You have no flags. There are more at the well."
   already_flagged | "A flag already stands here."
   already_home    | "You're at the well."
+  already_at_halt | "You're at the halt."
   no_way_home     | "You know of no way home from here. The sand may open one."
 }
 
@@ -119,10 +120,21 @@ fn Game.look_around(edit self) {
   }
 }
 
-// The way back to the well by her chart, which the dunes may have changed since she saw them.
-pub fn Game.way_home(self) -> Route? {
-  route.find(@chart.map(scene => scene.depth), @worker.spot, road.well)
+// The cheapest way by her chart. The dunes may have changed since she saw them.
+pub fn Game.way(self, from: Spot, to: Spot) -> Route? {
+  route.find(@chart.map(scene => scene.depth), from, to)
 }
+
+// The way to the well, or to the halt if that has water and takes less to reach.
+pub fn Game.way_to_water(self, from: Spot) -> Route? {
+  to_well = @way(from, road.well)
+  if not @halt_has_water { return to_well }
+  to_halt = @way(from, road.halt) else return to_well
+  if to_well is some(way) and way.water <= to_halt.water { way } else { to_halt }
+}
+
+// Home is wherever the nearest water is.
+pub fn Game.way_home(self) -> Route? { @way_to_water(@worker.spot) }
 
 spec fn season_end(turn: Int) -> Int { turn - turn % season_turns + season_turns }
 
@@ -152,7 +164,7 @@ spec fn Game.is_true_reason(self, action: Action, refusal: Refusal) -> Bool {
     :no_flags => action is :set_flag and @worker.flags == 0
     :already_flagged =>
       action is :set_flag and @worker.flags > 0 and @marks.has_flag(@land.sand, spot)
-    :season_over | :already_home | :no_way_home => false
+    :season_over | :already_home | :already_at_halt | :no_way_home => false
   }
 }
 
@@ -289,7 +301,8 @@ fn Game.walk(edit self, direction: Direction) {
 
 fn Game.head_home(edit self) {
   way = @way_home() else fail Refusal.no_way_home
-  @walk(way.steps.first() else fail Refusal.already_home)
+  if way.steps.first() is some(step) { return @walk(step) }
+  fail if way.goal == road.halt { Refusal.already_at_halt } else { Refusal.already_home }
 }
 
 fn Game.press(edit self) {

@@ -5,7 +5,7 @@ import ./sand { Depths }
 import ./worker
 
 // `spots` are the squares that the steps lead to, in order.
-pub data Route { steps: List<Direction> = [], spots: List<Spot> = [], water: Int = 0 }
+pub data Route { goal: Spot, steps: List<Direction> = [], spots: List<Spot> = [], water: Int = 0 }
 
 // The best way that's known from one square to the goal.
 type Way { water: Int, first_step: Direction? }
@@ -26,7 +26,7 @@ pub fn find(depths: Depths, start: Spot, goal: Spot) -> Route? {
     decreases room_to_improve(ways) + frontier.size
 
     spec work_left = room_to_improve(ways) + frontier.size
-    if spot == start { return follow(ways, start, water) }
+    if spot == start { return follow(ways, start, goal, water) }
     for direction in grid.straight_directions {
       invariant leads_onward(ways) and is_bounded(ways, frontier.items())
       invariant ways[spot] is some(way) and way.water <= water <= most_water(ways)
@@ -43,12 +43,12 @@ pub fn find(depths: Depths, start: Spot, goal: Spot) -> Route? {
   none
 }
 
-fn follow(ways: [Way?], start: Spot, water: Int) -> Route {
+fn follow(ways: [Way?], start: Spot, goal: Spot, water: Int) -> Route {
   proved require leads_onward(ways)
   claim terminates
   claim never panics
 
-  var route = Route { water }, spot = start
+  var route = Route { goal, water }, spot = start
   while ways[spot] is some(way) and way.first_step is some(step) {
     decreases water_of(ways[spot])
 

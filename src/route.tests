@@ -39,5 +39,5 @@ test "the route can be walked, and takes as little water as any" {
 test "there's a way down into a pit, but none out of it" {
   depths: Depths = List.filled_by(grid.area, spot => if spot == 85 { 0 } else { 3 })
   expect find(depths, 87, 85)?.water == 2 and find(depths, 85, 87) is none
-  expect find(depths, 85, 85) == Route {}
+  expect find(depths, 85, 85) == Route { goal: 85 }
 }

@@ -10,6 +10,7 @@ import ./help
 import ./logbook
 import ./map
 import ./plant
+import ./road
 import ./route { Route }
 import ./weather { season_turns, spell_turns }
 import ./wind
@@ -183,7 +184,7 @@ fn forecast(game: Game) -> Text {
 
 fn pack(app: App, way_home: Route?) {
   game = app.game
-  home: Text = if way_home is some(way) { "{way.water} to get home" } else { "cut off" }
+  home: Text = if way_home is some(way) { water_to(way) } else { "cut off" }
   color: tui.Color = if app.is_short_of_water(way_home) { :red } else { :cyan }
   ui.row(gap: 2, () => {
     ui.label("Water {game.worker.water} ({home})", style: Style { color })
@@ -191,6 +192,10 @@ fn pack(app: App, way_home: Route?) {
     ui.label("Seedlings {game.worker.seedlings}")
     ui.label("Flags {game.worker.flags}")
   })
+}
+
+fn water_to(way_home: Route) -> Text {
+  "{way_home.water} to the {if way_home.goal == road.halt { "halt" } else { "well" }}"
 }
 
 // Describes the square that she's standing on.

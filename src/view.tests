@@ -16,6 +16,9 @@ fn screen_of(game: Game, keys: Str, size: (Int, Int) = (80, 24)) -> Text {
 // Returns the text on the screen after the help page is closed and these keys are typed.
 fn screen_after(keys: Str) -> Text { first_screen_after("\r{keys}", (80, 24)) }
 
+// The same in desert 7.
+fn desert_7(keys: Str) -> Text { screen_of(Game.new(7), "\r{keys}") }
+
 test "the road runs from the well to the halt" {
   expect screen_after("a").contains("@ (){"──".repeat(32)}╥╥")
 }
@@ -86,9 +89,21 @@ test "f sets a flag" {
 }
 
 test "the way home is shown while she follows it, and when her water is low" {
-  expect screen_after("dddd").contains("Water 96 (4 to get home)")
+  expect screen_after("dddd").contains("Water 96 (4 to the well)")
   expect screen_after("dddd").contains("()──────@") and screen_after("ddddr").contains("()o o @")
   expect screen_after("dddd" + ".".repeat(80)).contains("()o o o @")
+}
+
+test "beside a halt with water, that's where r leads" {
+  at_halt = "d".repeat(33)
+  expect desert_7(at_halt + "r").contains(each("You're at the halt.", "turn 34/160"))
+  expect desert_7(at_halt + "a").contains("Water 99 (1 to the halt)")
+  expect desert_7(at_halt + "ar") == desert_7(at_halt + "ad")
+}
+
+test "near the halt, a rest and the warning's trail go by the water there" {
+  screen = desert_7("d".repeat(30) + "zzzz")
+  expect screen.contains("Water 15 (3 to the halt)") and screen.contains("──@ o o ")
 }
 
 test "quitting in the middle of a season asks first, and no turn passes meanwhile" {
@@ -133,7 +148,7 @@ test "however each season ended, quitting names just the ones that the file lack
 
 test "z rests until the wind changes, but leaves her enough water to get home" {
   expect screen_after("..z").contains("turn 21/160")
-  expect screen_after("ddddzzzzz").contains("Water 16 (4 to get home)")
+  expect screen_after("ddddzzzzz").contains("Water 16 (4 to the well)")
 }
 
 test "hopping sand is drawn along the wind" {
