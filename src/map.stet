@@ -44,10 +44,19 @@ const alarm = rgb(190, 0, 0)
 const shade = rgb(70, 40, 50)
 const haze = rgb(60, 56, 66)
 const water = rgb(110, 225, 255)
+const trail_tint = rgb(0, 170, 255)
 const paving = rgb(84, 78, 76)
 
 // What one square looks like.
-data Tile { glyph: Str, ink: Rgb, ground: Rgb, is_bold: Bool = false, is_remembered: Bool = false }
+data Tile {
+  glyph: Str,
+  ink: Rgb,
+  ground: Rgb,
+  is_bold: Bool = false,
+  is_remembered: Bool = false,
+  // Whether it's just sand or open road, which a trail may hide.
+  is_bare: Bool = false,
+}
 
 const worker_tile = Tile { glyph: "@ ", ink: white, ground: rgb(190, 30, 110), is_bold: true }
 const well_tile = Tile { glyph: "()", ink: white, ground: rgb(30, 110, 190), is_bold: true }
@@ -82,7 +91,7 @@ table ripples(depth: Depth) -> Str {
 
 fn sand_tile(depth: Depth) -> Tile {
   ground = if depth == 0 { gravel } else { thin_sand.toward(high_sand, 100 * (depth - 1) / 8) }
-  Tile { glyph: ripples(depth), ink: ground.toward(black, 22), ground }
+  Tile { glyph: ripples(depth), ink: ground.toward(black, 22), ground, is_bare: true }
 }
 
 // The line down the road shows which of its sides have shrubs.
@@ -105,6 +114,7 @@ fn road_tile(land: Land, spot: Spot, depth: Depth) -> Tile {
     glyph: road_line(north, south),
     ink: if north or south { leaf } else { ground.toward(white, 50) },
     ground,
+    is_bare: true,
   }
 }
 
@@ -176,7 +186,13 @@ fn Tile.sunlit(self, chart: Chart, spot: Spot) -> Tile {
   }
 }
 
-fn Tile.on_trail(self) -> Tile { Tile { ..self, glyph: "o ", ink: water, is_bold: true } }
+fn Tile.on_trail(self) -> Tile {
+  if @is_bare {
+    return Tile { ..self, glyph: "o ", ink: water, is_bold: true }
+  }
+
+  Tile { ..self, ground: @ground.toward(trail_tint, 55) }
+}
 
 fn Tile.remembered(self) -> Tile {
   Tile { ..self, ink: @ink.toward(haze, 45), ground: @ground.toward(haze, 45), is_remembered: true }
@@ -208,7 +224,7 @@ pub fn draw(edit frame: Frame, game: Game, trail: [Spot], palette: ColorSupport)
       look = Tile { ..look, glyph: streak(game.weather().source), ink: high_sand.toward(white, 50) }
     }
 
-    if spot != road.well and trail.has(spot) { look = look.on_trail() }
+    if trail.has(spot) { look = look.on_trail() }
 
     frame.put(2 * grid.column(spot), grid.row(spot), look.glyph, look.style(palette))
   }

@@ -11,13 +11,31 @@ fn rot_height(game: Game, spot: Spot) -> Int {
   if is_covered or pressed.age < 5 * 160 { 0 } else { min(pressed.base + 3 - scene.depth, 3) }
 }
 
-fn marks_of(game: Game, palette: ColorSupport) -> List<Text> {
-  var frame = Frame.new((columns, grid.height))
-  draw(edit frame, game, [road.well + 1], palette)
-  rows = frame.runs().map(row => row.map(run => run.text).join("").pad_end(columns))
-  cells = rows.join("").char_list()
-  List.filled_by(grid.area, spot => "{cells[2 * spot]}{cells[2 * spot + 1]}")
+data Square { marks: Text, style: Style }
+
+fn squares_of(game: Game, trail: [Spot], palette: ColorSupport) -> List<Square> {
+  var frame = Frame.new((columns, grid.height)), cells = List<(Char, Style)>()
+  draw(edit frame, game, trail, palette)
+  for index, row in frame.runs() {
+    for run in row {
+      for mark in run.text.chars { cells.push((mark, run.style)) }
+    }
+
+    cells.grow_to((index + 1) * columns, (' ', Style {}))
+  }
+
+  List.filled_by(grid.area, spot => Square {
+    marks: "{cells[2 * spot].0}{cells[2 * spot + 1].0}",
+    style: cells[2 * spot].1,
+  })
 }
+
+// What the terminal is sent for this square.
+fn Square.sent(self, palette: ColorSupport) -> Text {
+  tui.format_runs([tui.Run { text: @marks, style: @style }], palette)
+}
+
+const everywhere: List<Spot> = List.filled_by(grid.area, spot => Spot(spot))
 
 test "on any terminal, a square's marks alone say if its straw is rotting, and how high it is" {
   var meanings = Map<Text, Int>(), seen = Set<(Int, Bool)>()
@@ -28,9 +46,9 @@ test "on any terminal, a square's marks alone say if its straw is rotting, and h
       game.begin_season()
       in_view = game.in_view()
       for palette in ColorSupport.all {
-        for spot, marks in marks_of(game, palette) {
+        for spot, square in squares_of(game, everywhere.filter(spot => spot % 2 == 0), palette) {
           height = rot_height(game, spot)
-          expect meanings.get_or_insert(marks, height) == height
+          expect meanings.get_or_insert(square.marks, height) == height
           seen.add((height, in_view[spot]))
         }
       }
@@ -49,4 +67,42 @@ test "on any terminal, a square's marks alone say if its straw is rotting, and h
 test "rotting straw is still gray where there's color" {
   rotting = straw_tile(Straw { base: each(0..=2), age: 5 * 160 }, 2)
   expect rotting.style(each(:ansi256, :true_color)).color == :rgb(190, 184, 170)
+}
+
+// A game with old and new work on it, a flag, and a road that's been left to silt up.
+fn weathered_game() -> Game {
+  var game = Game.new(1)
+  player.play_season(edit game)
+  for _ in 0..4 * 160 + 60 {
+    if game.is_between_seasons { game.begin_season() }
+    _ = game.act(:wait)
+  }
+
+  for action in [game.Action.walk(:west), :press, :plant, :walk(:west), :set_flag, :walk(:west)] {
+    _ = game.act(action)
+  }
+
+  game
+}
+
+test "a trail hides only sand, footprints and open road, and tints the rest where there's color" {
+  game = weathered_game()
+  bare = ["  ", ". ", "..", "~ ", "~~", "≈~", "≈≈", "',", "──", "┴┴", "┬┬", "══", "¦ ", "/ ", "\\ "]
+  var kept = Set<Text>()
+  for palette in ColorSupport.all {
+    plain = squares_of(game, [], palette)
+    for spot, square in squares_of(game, everywhere, palette) {
+      if bare.has(plain[spot].marks) {
+        expect square.marks == "o "
+      } else {
+        expect square.marks == plain[spot].marks
+        is_tinted = square.sent(palette) != plain[spot].sent(palette)
+        expect is_tinted == (palette is :ansi256 | :true_color)
+        kept.add(square.marks)
+      }
+    }
+  }
+
+  expect ["##", "XX", "v ", "♣♣", "|>", "[]", "><", "()", "╥╥"].filter(marks => not kept.has(marks))
+    == []
 }

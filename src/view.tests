@@ -103,7 +103,12 @@ test "beside a halt with water, that's where r leads" {
 
 test "near the halt, a rest and the warning's trail go by the water there" {
   screen = desert_7("d".repeat(30) + "zzzz")
-  expect screen.contains("Water 15 (3 to the halt)") and screen.contains("──@ o o ")
+  expect screen.contains("Water 15 (3 to the halt)") and screen.contains("──@ o o ╥╥")
+}
+
+test "the trail home doesn't hide a seedling or straw" {
+  rows = desert_7("ww pwwfr").lines()
+  expect rows[10].char_list()[6..8] == ['v', ' '] and rows[11].char_list()[6..8] == ['#', '#']
 }
 
 test "quitting in the middle of a season asks first, and no turn passes meanwhile" {
