@@ -1,4 +1,5 @@
 // The state of the interface, and what the player can do to it.
+import ./cursor { Cursor }
 import ./game { Action, Game, News }
 import ./road
 import ./route { Route }
@@ -14,6 +15,8 @@ pub data App {
   saved_turn: Size = 0,
   news: List<News> = [],
   message: Text = "",
+  // This is there while she's looking over the map.
+  cursor: Cursor? = none,
   is_heading_home: Bool = false,
   is_reading_help: Bool = false,
   is_confirming_quit: Bool = false,
@@ -62,6 +65,8 @@ pub fn App.is_short_of_water(self, way_home: Route?) -> Bool {
   way = way_home else return true
   @game.worker.water <= way.water + water_margin
 }
+
+pub fn App.open_cursor(edit self) { @cursor = Cursor.new(@game.worker.spot) }
 
 // `store` returns why it couldn't save the game, or none if it did.
 pub fn App.save(edit self, store: fn(Game) -> Text?) -> Bool {

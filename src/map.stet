@@ -45,6 +45,7 @@ const shade = rgb(70, 40, 50)
 const haze = rgb(60, 56, 66)
 const water = rgb(110, 225, 255)
 const trail_tint = rgb(0, 170, 255)
+const cursor_light = rgb(0, 255, 255)
 const paving = rgb(84, 78, 76)
 
 // What one square looks like.
@@ -194,6 +195,12 @@ fn Tile.on_trail(self) -> Tile {
   Tile { ..self, ground: @ground.toward(trail_tint, 55) }
 }
 
+// Some terminals have no styles at all, so the cursor has a mark. The square keeps its first one.
+fn Tile.under_cursor(self, palette: ColorSupport) -> tui.Run {
+  style = Tile { glyph: @glyph, ink: cursor_light, ground: black }.style(palette)
+  tui.Run { text: "{@glyph.char_list()[0]}«", style: Style { ..style, reverse: true } }
+}
+
 fn Tile.remembered(self) -> Tile {
   Tile { ..self, ink: @ink.toward(haze, 45), ground: @ground.toward(haze, 45), is_remembered: true }
 }
@@ -216,7 +223,7 @@ fn is_open_drift(game: Game, spot: Spot) -> Bool {
 }
 
 // `trail` is the part of the way home that's to be shown.
-pub fn draw(edit frame: Frame, game: Game, trail: [Spot], palette: ColorSupport) {
+pub fn draw(edit frame: Frame, game: Game, trail: [Spot], cursor: Spot?, palette: ColorSupport) {
   for spot, is_in_view in game.in_view() {
     var look = tile(game, spot).sunlit(game.chart, spot)
     if not is_in_view { look = look.remembered() }
@@ -226,7 +233,9 @@ pub fn draw(edit frame: Frame, game: Game, trail: [Spot], palette: ColorSupport)
 
     if trail.has(spot) { look = look.on_trail() }
 
-    frame.put(2 * grid.column(spot), grid.row(spot), look.glyph, look.style(palette))
+    (column, row) = (2 * grid.column(spot), grid.row(spot))
+    frame.put(column, row, look.glyph, look.style(palette))
+    if cursor == spot { frame.put_row(column, row, [look.under_cursor(palette)]) }
   }
 }
 

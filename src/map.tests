@@ -13,9 +13,14 @@ fn rot_height(game: Game, spot: Spot) -> Int {
 
 data Square { marks: Text, style: Style }
 
-fn squares_of(game: Game, trail: [Spot], palette: ColorSupport) -> List<Square> {
+fn squares_of(
+  game: Game,
+  trail: [Spot],
+  palette: ColorSupport,
+  cursor: Spot? = none,
+) -> List<Square> {
   var frame = Frame.new((columns, grid.height)), cells = List<(Char, Style)>()
-  draw(edit frame, game, trail, palette)
+  draw(edit frame, game, trail, cursor, palette)
   for index, row in frame.runs() {
     for run in row {
       for mark in run.text.chars { cells.push((mark, run.style)) }
@@ -105,4 +110,16 @@ test "a trail hides only sand, footprints and open road, and tints the rest wher
 
   expect ["##", "XX", "v ", "♣♣", "|>", "[]", "><", "()", "╥╥"].filter(marks => not kept.has(marks))
     == []
+}
+
+test "on any terminal, the cursor shows by its mark on every kind of square, and on no other" {
+  game = weathered_game()
+  for palette in ColorSupport.all {
+    plain = squares_of(game, [road.well + 1], palette)
+    for marks, spot in Map.of(everywhere, spot => (plain[spot].marks, spot)) {
+      squares = squares_of(game, [road.well + 1], palette, spot)
+      expect squares[spot].marks == "{marks.char_list()[0]}«" and squares[spot].style.reverse
+      expect everywhere.filter(other => squares[other].marks != plain[other].marks) == [spot]
+    }
+  }
 }

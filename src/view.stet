@@ -4,6 +4,7 @@ import extra/term_ui as ui
 import extra/tui { Key, Style }
 import ./app { App }
 import ./corridor
+import ./cursor { Cursor }
 import ./game { Game, cart_turns }
 import ./grid { Direction, Spot }
 import ./help
@@ -22,6 +23,9 @@ const walking_keys: [(Direction, [Key; 3]); 4] = [
   (:south, [:down, :char('s'), :char('j')]),
   (:east, [:right, :char('d'), :char('l')]),
 ]
+
+// A walking key's capital moves the cursor this many squares.
+const leap_squares = 5
 
 const screen_rows = 24
 
@@ -61,7 +65,7 @@ fn desert(edit app: App, palette: ColorSupport, store: fn(Game) -> Text?) {
   ui.canvas(
     width: :fixed(map.columns),
     height: :fixed(grid.height),
-    (edit frame) => map.draw(edit frame, app.game, trail, palette),
+    (edit frame) => map.draw(edit frame, app.game, trail, app.cursor?.spot, palette),
   )
 
   if app.game.is_between_seasons {
@@ -73,9 +77,13 @@ fn desert(edit app: App, palette: ColorSupport, store: fn(Game) -> Text?) {
 
 fn at_work(edit app: App, way_home: Route?) {
   pack(app, way_home)
+  if app.cursor is not none { return looking(edit app) }
   ui.label(ground_report(app.game))
   ui.label(app.message, style: notice)
-  ui.label("arrows walk  space straw  p plant  f flag  r home  z rest  ? help  q quit", style: hint)
+  ui.label(
+    "wasd walk  x look  space straw  p plant  f flag  r home  z rest  ? help  q quit",
+    style: hint,
+  )
   working_keys(edit app)
   if app.is_confirming_quit { quit_dialog(edit app) }
 }
@@ -87,20 +95,23 @@ fn between_seasons(edit app: App, store: fn(Game) -> Text?) {
     "Desert {game.seed}: {game.logbook.carts} of {season_turns / cart_turns} carts got through."
   ui.label("{carts} {game.land.shrub_count().with_noun("shrub stands", "shrubs stand")} rooted.")
   ui.label(verdict(game), style: notice)
+  if app.cursor is not none { return looking(edit app) }
   ui.label(app.message)
   if game.logbook.is_lost() {
-    ui.label("n new desert, whose first save replaces this game's  q quit", style: hint)
+    ui.label("n new desert, whose first save replaces this game's  q quit  x look", style: hint)
     if ui.is_pressed(:char('n')) { app.start_over() }
     if ui.is_pressed(:char('q')) { ui.quit() }
   } else {
     ui.label(
-      "enter save and go on  c go on unsaved  q save and quit  ctrl-c quit unsaved",
+      "enter save & go on  c go on unsaved  q save & quit  ctrl-c quit unsaved  x look",
       style: hint,
     )
     if ui.is_pressed(:enter) and app.save(store) { return app.begin_season() }
     if ui.is_pressed(:char('c')) { return app.begin_season() }
     if ui.is_pressed(:char('q')) and app.save(store) { ui.quit() }
   }
+
+  if ui.is_pressed(:char('x')) { app.open_cursor() }
 }
 
 fn verdict(game: Game) -> Text {
@@ -130,7 +141,29 @@ fn working_keys(edit app: App) {
   if ui.is_pressed(:char('r')) { app.act(:head_home) }
   if ui.is_pressed(:char('z')) { app.rest() }
   if ui.is_pressed(:char('.')) { app.act(:wait) }
+  if ui.is_pressed(:char('x')) { app.open_cursor() }
   if ui.is_pressed(:char('q')) { app.is_confirming_quit = true }
+}
+
+// The screen's last rows and the keys, while the cursor is open.
+fn looking(edit app: App) {
+  edit cursor = app.cursor else return
+  ui.label("wasd move  WASD by {leap_squares}  tab landmarks  esc or x close  ? help", style: hint)
+  cursor_keys(edit cursor, app.game)
+  if ui.is_pressed(:escape) or ui.is_pressed(:char('x')) { app.cursor = none }
+}
+
+fn cursor_keys(edit cursor: Cursor, game: Game) {
+  for (direction, keys) in walking_keys {
+    for key in keys {
+      if ui.is_pressed(key) { cursor.move(direction, 1) }
+      if key is :char(letter) and ui.is_pressed(:char(letter.upper_ascii())) {
+        cursor.move(direction, leap_squares)
+      }
+    }
+  }
+
+  if ui.is_pressed(:tab) { cursor.jump_to_landmark(game.chart) }
 }
 
 fn quit_dialog(edit app: App) {

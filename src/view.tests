@@ -5,7 +5,7 @@ fn first_screen_after(keys: Str, size: (Int, Int)) -> Text { screen_of(Game.new(
 
 fn screen_of(game: Game, keys: Str, size: (Int, Int) = (80, 24)) -> Text {
   var app = App.new(game), session = ui.Session.new(size)
-  session.send_keys(keys)
+  session.send_keys(keys, uses_alt: false)
   frame = session.render((edit provider) => with ui.View = edit provider {
     show(edit app, :true_color, _ => none)
   })
@@ -187,6 +187,52 @@ test "a rescue is reported, and so is the straw that she gets back" {
 test "a rescue leaves room to say where the cart is stuck" {
   screen = screen_after(idle_season + "ca" + ".".repeat(99))
   expect screen.contains("Out of water!") and screen.contains("32 squares from the well!")
+}
+
+// Where the cursor's mark is, east and south of the well.
+fn cursor_after(keys: Str) -> (Int, Int)? {
+  for row, line in desert_7(keys).lines() {
+    if line.char_list().find('«') is some(column) { return (column / 2 - 3, row - 12) }
+  }
+
+  none
+}
+
+test "x puts a cursor on her square, which walking keys move by one, and their capitals by five" {
+  expect cursor_after("w") is none and cursor_after("wx") == (0, -1)
+  expect cursor_after(each("xwddsa", "xklljh", "x\x1b[A\x1b[C\x1b[C\x1b[B\x1b[D")) == (1, 0)
+  expect cursor_after(each("xWDDSA", "xKLLJH")) == (5, 0)
+  expect cursor_after("xddAASS") == (-3, 7)
+}
+
+test "while the cursor is open other keys do nothing, and closing it leaves all as it was" {
+  expect desert_7("xdd pzfr.qcnXy") == desert_7("xdd")
+  expect desert_7("xdd pzAASS\t" + each("\x1b", "x")) == desert_7("")
+}
+
+test "the help can be read while looking, and the key that closes it does no more" {
+  expect desert_7("xdd?").contains("Press Enter to play.")
+  expect desert_7("xdd?" + each("\r", "\x1b", "?")) == desert_7("xdd")
+}
+
+test "Tab goes to the well, the halt, her flag, her seedling and the well again" {
+  stops = [1, 2, 3, 4, 5].filter_map(tabs => cursor_after("ww pwwfx" + "\t".repeat(tabs)))
+  expect stops == [(0, 0), (33, 0), (0, -4), (0, -2), (0, 0)]
+}
+
+test "between seasons she can look, and meanwhile no key saves, goes on or quits" {
+  var app = App.new(Game.new(1)), session = ui.Session.new((80, 24)), saves = 0
+  is_lost = each(false, true)
+  session.send_keys("\r" + "zzzzzzzzc".repeat(if is_lost { 7 } else { 0 }) + "zzzzzzzzxd\rcnq")
+  frame = session.render((edit provider) => with ui.View = edit provider {
+    show(edit app, :true_color, _ => {
+      saves += 1
+      none
+    })
+  })
+
+  expect saves == 0 and not session.has_quit() and frame.text().contains("@ ─«")
+  expect app.game.is_between_seasons and app.game.logbook.is_lost() == is_lost
 }
 
 // This goes on past the win, until the first straw has rotted.
