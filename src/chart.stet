@@ -4,7 +4,7 @@ import ./marks { Mark }
 import ./plant { Plant }
 import ./sand { Depth }
 import ./straw { Straw }
-import ./weather { Strength }
+import ./weather { Strength, season_turns }
 
 // She keeps watch this far around each flag that's standing.
 pub const flag_sight = 3
@@ -15,6 +15,8 @@ pub table sight(strength: Strength) -> u8 {
   :storm                     => 2
 }
 
+type SeasonTurn = Int where 0 <= it < season_turns
+
 // One square, as it looks. What the sand hides is left out.
 pub data Scene {
   depth: Depth = 0,
@@ -22,7 +24,13 @@ pub data Scene {
   plant: Plant? = none,
   mark: Mark? = none,
   has_cache: Bool = false,
+  // This counts from the season's start, when she saw everything. Games are only saved then, so the
+  // default is right for a save that lacks it.
+  seen_at: SeasonTurn = 0,
 }
+
+// How many turns ago she saw it.
+pub fn Scene.age(self, turn: Size) -> Int { turn % season_turns - @seen_at }
 
 pub type Chart = List<Scene> where it.size == grid.area
 

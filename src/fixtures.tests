@@ -28,6 +28,18 @@ pub fn land_with_shrubs(spots: [Spot]) -> Land {
   land
 }
 
+// Bare ground with one grown shrub. Its straw rots away before it can be seeded.
+pub fn land_with_lone_shrub(spot: Spot) -> Land {
+  var land = land_with_heaps([]), rng = random.new(1)
+  land.press_grid(spot)
+  for turn in 0..7 * 160 {
+    if turn == 900 { land.plant(spot) }
+    _ = land.blow(calm, 0, edit rng)
+  }
+
+  land
+}
+
 // The fewest shrubs that line the whole road.
 pub fn full_lining() -> List<Spot> {
   var spots = List<Spot>()

@@ -1,4 +1,5 @@
 import ./fixtures
+import ./look
 import ./player
 import ./sand { Depth }
 import ./wind
@@ -336,6 +337,44 @@ test "she sees 11 squares, or 6 in a strong wind, and 3 around a flag" {
   in_view = game.in_view()
   expect in_view[road.well + reach] and not in_view[road.well + reach + 1]
   expect in_view[road.halt - 3] and not in_view[road.halt - 4]
+}
+
+test "a square's age counts from when she last saw it, or a cart did, or the season began" {
+  var game = Game.new(7), seen = List.filled(grid.area, 0)
+  for turn in 1..=3 * 160 {
+    if game.is_between_seasons { game.begin_season() }
+    action: Action = if turn == 15 {
+      :set_flag
+    } else if turn % 40 < 20 {
+      :walk(:east)
+    } else {
+      :walk(:west)
+    }
+
+    news = game.act(action) catch _ { game.act(:wait) }
+    for spot, is_in_view in game.in_view() {
+      was_told = road.is_paved(spot)
+        and news.any(item => item is :cart_passed or (item is :cart_stopped(at) and spot <= at))
+      if is_in_view or was_told { seen[spot] = turn }
+      expect game.chart[spot].age(game.turn) == turn - seen[spot]
+    }
+  }
+}
+
+test "a dune or a shrub that has come up just out of sight doesn't show in the square beside it" {
+  var bare = with_heaps([])
+  while bare.weather().source != :north or bare.weather().strength != :strong { bare.turn += 20 }
+  bare.chart = chart.blank()
+  (edge, beyond) = (road.well - 6 * 40, road.well - 7 * 40)
+  expect bare.in_view()[edge] and not bare.in_view()[beyond]
+  land = each(fixtures.land_with_heaps([(beyond, 2)]), fixtures.land_with_lone_shrub(beyond))
+  var changed = Game { ..bare, land }
+  changed.look_around()
+  expect look.at(changed, edge) == look.at(bare, edge)
+
+  // If she stood there, she would feel it.
+  (changed.worker.spot, bare.worker.spot) = (edge, edge)
+  expect look.at(changed, edge) == look.here(changed) and look.here(changed) != look.here(bare)
 }
 
 // A key that's held down for up to 16 turns.

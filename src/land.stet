@@ -1,6 +1,7 @@
 // The ground and what covers it, and what one turn of wind does to them.
 import bytes { Bytes }
 import random { Rng }
+import ./chart { Chart }
 import ./grid { Spot }
 import ./plant { Plant, Seedling }
 import ./road
@@ -38,6 +39,15 @@ pub Land is Bytes
 
 pub fn Land.new(take sand: Sand) -> Land {
   Land { sand, straws: List.filled(grid.area, none), plants: List.filled(grid.area, none) }
+}
+
+// The land as she believes it to be.
+pub fn Land.as_charted(chart: Chart) -> Land {
+  Land {
+    sand: Sand.new(chart.map(scene => scene.depth)),
+    straws: chart.map(scene => scene.straw),
+    plants: chart.map(scene => scene.plant),
+  }
 }
 
 pub fn Land.depth(self, spot: Spot) -> Depth { @sand.depth(spot) }

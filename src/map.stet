@@ -217,7 +217,7 @@ fn is_open_drift(game: Game, spot: Spot) -> Bool {
   scene = game.chart[spot]
   game.landings.has(spot)
     and not game.is_between_seasons
-    and scene == Scene { depth: scene.depth }
+    and scene == Scene { depth: scene.depth, seen_at: scene.seen_at }
     and not road.is_paved(spot)
     and spot != game.worker.spot
 }

@@ -72,6 +72,7 @@ test "a save from an earlier release still loads, with a checksum or without" {
   game = found else panic("it wasn't found")
   expect (game.seed, game.turn, game.land.sand.depths.sum(), game.land.shrub_count())
     == (7, 160, 1018, 2)
+  expect game.chart.all(scene => scene.age(game.turn) == 0)
   slot.store("game", game)
   expect Fs.files["game"].starts_with("DUNE") and open("game").1 == game
 }

@@ -9,12 +9,11 @@ import ./game { Game, cart_turns }
 import ./grid { Direction, Spot }
 import ./help
 import ./logbook
+import ./look
 import ./map
-import ./plant
 import ./road
 import ./route { Route }
 import ./weather { season_turns, spell_turns }
-import ./wind
 
 // The arrows, WASD and the keys of vi.
 const walking_keys: [(Direction, [Key; 3]); 4] = [
@@ -78,7 +77,7 @@ fn desert(edit app: App, palette: ColorSupport, store: fn(Game) -> Text?) {
 fn at_work(edit app: App, way_home: Route?) {
   pack(app, way_home)
   if app.cursor is not none { return looking(edit app) }
-  ui.label(ground_report(app.game))
+  ui.label("Here: {look.here(app.game)}")
   ui.label(app.message, style: notice)
   ui.label(
     "wasd walk  x look  space straw  p plant  f flag  r home  z rest  ? help  q quit",
@@ -148,6 +147,7 @@ fn working_keys(edit app: App) {
 // The screen's last rows and the keys, while the cursor is open.
 fn looking(edit app: App) {
   edit cursor = app.cursor else return
+  ui.label("{look.position(cursor.spot)}: {look.at(app.game, cursor.spot)}")
   ui.label("wasd move  WASD by {leap_squares}  tab landmarks  esc or x close  ? help", style: hint)
   cursor_keys(edit cursor, app.game)
   if ui.is_pressed(:escape) or ui.is_pressed(:char('x')) { app.cursor = none }
@@ -229,18 +229,4 @@ fn pack(app: App, way_home: Route?) {
 
 fn water_to(way_home: Route) -> Text {
   "{way_home.water} to the {if way_home.goal == road.halt { "halt" } else { "well" }}"
-}
-
-// Describes the square that she's standing on.
-fn ground_report(game: Game) -> Text {
-  spot = game.worker.spot
-  force = wind.at(game.land.sand, game.weather(), spot)
-  growing: Text = match game.land.plants[spot] {
-    some(:seedling(seedling)) =>
-      " Seedling: stable for {seedling.stable_turns} of {plant.rooting_turns} turns."
-    some(:shrub(_)) => " A rooted shrub."
-    none => ""
-  }
-
-  "Here: sand {game.land.depth(spot)}, wind {force}, shelter {game.land.shelter(spot)}.{growing}"
 }

@@ -235,6 +235,16 @@ test "between seasons she can look, and meanwhile no key saves, goes on or quits
   expect app.game.is_between_seasons and app.game.logbook.is_lost() == is_lost
 }
 
+test "the cursor's square is described as she sees it, or as she remembers it" {
+  (keys, line) = each(
+    ("xdd", "2E 0N: sand 0, wind 3, shelter 0."),
+    ("zxDDDDDDWww", "30E 7N: sand 7, seen 20 turns ago."),
+    ("ww pwwfx\t\t\t\t", "0E 2N: sand 0, wind 4, shelter 7. Seedling: stable for 4 of 40 turns."),
+    ("zz...x\t\t", "33E 0N: sand 0, seen 3 turns ago."),  // The cart brought word of it.
+  )
+  expect desert_7(keys).lines().has(line)
+}
+
 // This goes on past the win, until the first straw has rotted.
 test "every season of a whole game can be drawn, and the win is announced" {
   var game = Game.new(each(1, 2))

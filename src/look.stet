@@ -1,0 +1,50 @@
+// Puts a square into words.
+import ./chart { Scene }
+import ./game { Game }
+import ./grid { Spot }
+import ./land { Land }
+import ./plant
+import ./road
+import ./weather { Weather }
+import ./wind
+
+// Describes the square that she's standing on.
+pub fn here(game: Game) -> Text { ground(game.land, game.weather(), game.worker.spot) }
+
+// Describes any square, by what she knows of it.
+pub fn at(game: Game, spot: Spot) -> Text {
+  if spot == game.worker.spot { return here(game) }
+  if not game.in_view()[spot] { return remembered(game.chart[spot], game.turn) }
+
+  // Wind and shelter depend on the squares nearby, which may be out of her sight.
+  ground(Land.as_charted(game.chart), game.weather(), spot)
+}
+
+// Squares are counted from the well, as in "3W 7S".
+pub fn position(spot: Spot) -> Text {
+  east = grid.column(spot) - grid.column(road.well)
+  north = road.row - grid.row(spot)
+  "{east.abs()}{if east < 0 { "W" } else { "E" }} {north.abs()}{if north < 0 { "S" } else { "N" }}"
+}
+
+fn ground(land: Land, weather: Weather, spot: Spot) -> Text {
+  force = wind.at(land.sand, weather, spot)
+  growing: Text = match land.plants[spot] {
+    some(:seedling(seedling)) =>
+      " Seedling: stable for {seedling.stable_turns} of {plant.rooting_turns} turns."
+    some(:shrub(_)) => " A rooted shrub."
+    none => ""
+  }
+
+  "sand {land.depth(spot)}, wind {force}, shelter {land.shelter(spot)}.{growing}"
+}
+
+fn remembered(scene: Scene, turn: Size) -> Text {
+  growing = match scene.plant {
+    some(:seedling(_)) => " A seedling."
+    some(:shrub(_)) => " A rooted shrub."
+    none => ""
+  }
+
+  "sand {scene.depth}, seen {scene.age(turn).with_noun("turn", "turns")} ago.{growing}"
+}
