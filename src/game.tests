@@ -279,6 +279,23 @@ test "there's no way home from a pit" {
   expect game.act(:head_home) fails :no_way_home
 }
 
+// A pit that she could get into but not out of, and a tower that she couldn't climb.
+const pit_spot = grid.at(6, 5)
+const tower_spot = grid.at(5, 5)
+
+fn with_pit() -> Game {
+  rim = grid.around(pit_spot, 1).filter(spot => spot != pit_spot)
+  var game = with_heaps(rim.map(spot => (spot, Depth(3))) + [(pit_spot + 2, 1), (tower_spot, 9)])
+  game.look_around()
+  game
+}
+
+test "a trip has no price if either the way there or the way back is missing" {
+  (game, goal) = (with_pit(), each(pit_spot, tower_spot))
+  expect (game.way(road.well, goal) is none) != (game.way_to_water(goal) is none)
+  expect look.price(game, goal) == "No known way there and back."
+}
+
 test "planting takes 2 water and a flag takes 1, and the well replaces them all" {
   var game = with_heaps([])
   for (action, water) in [(Action.walk(:north), 99), (:press, 97), (:plant, 95), (:set_flag, 94)] {

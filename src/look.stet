@@ -1,10 +1,12 @@
-// Puts a square into words.
+// Puts a square into words, along with what it takes to get there.
 import ./chart { Scene }
 import ./game { Game }
 import ./grid { Spot }
 import ./land { Land }
 import ./plant
 import ./road
+import ./route { Route }
+import ./trip
 import ./weather { Weather }
 import ./wind
 
@@ -25,6 +27,17 @@ pub fn position(spot: Spot) -> Text {
   east = grid.column(spot) - grid.column(road.well)
   north = road.row - grid.row(spot)
   "{east.abs()}{if east < 0 { "W" } else { "E" }} {north.abs()}{if north < 0 { "S" } else { "N" }}"
+}
+
+pub fn price(game: Game, goal: Spot) -> Text {
+  plan = trip.plan(game, goal) else return "No known way there and back."
+  steps = plan.there.steps.size.with_noun("step", "steps")
+  warning = if plan.is_affordable(game.worker.water) { "" } else { " Not enough water." }
+  "{steps}, {plan.there.water} water, then {water_to(plan.back)}.{warning}"
+}
+
+pub fn water_to(way_home: Route) -> Text {
+  "{way_home.water} to the {if way_home.goal == road.halt { "halt" } else { "well" }}"
 }
 
 fn ground(land: Land, weather: Weather, spot: Spot) -> Text {

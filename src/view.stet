@@ -11,7 +11,6 @@ import ./help
 import ./logbook
 import ./look
 import ./map
-import ./road
 import ./route { Route }
 import ./weather { season_turns, spell_turns }
 
@@ -57,14 +56,11 @@ fn help_page(edit app: App, palette: ColorSupport) {
 fn desert(edit app: App, palette: ColorSupport, store: fn(Game) -> Text?) {
   if ui.is_pressed(:char('?')) { app.is_reading_help = true }
   way_home = app.game.way_home()
-  shows_way =
-    not app.game.is_between_seasons and (app.is_heading_home or app.is_short_of_water(way_home))
-  trail: List<Spot> = if shows_way and way_home is some(way) { way.spots } else { [] }
   header(app.game)
   ui.canvas(
     width: :fixed(map.columns),
     height: :fixed(grid.height),
-    (edit frame) => map.draw(edit frame, app.game, trail, app.cursor?.spot, palette),
+    (edit frame) => map.draw(edit frame, app.game, trail(app, way_home), app.cursor?.spot, palette),
   )
 
   if app.game.is_between_seasons {
@@ -72,6 +68,17 @@ fn desert(edit app: App, palette: ColorSupport, store: fn(Game) -> Text?) {
   } else {
     at_work(edit app, way_home)
   }
+}
+
+// The way to the cursor, or else the way home while she follows it or is short of water.
+fn trail(app: App, way_home: Route?) -> List<Spot> {
+  if app.game.is_between_seasons { return [] }
+  if app.cursor is some(cursor) {
+    return app.game.way(app.game.worker.spot, cursor.spot)?.spots else []
+  }
+
+  shows_way = app.is_heading_home or app.is_short_of_water(way_home)
+  if shows_way and way_home is some(way) { way.spots } else { [] }
 }
 
 fn at_work(edit app: App, way_home: Route?) {
@@ -148,6 +155,7 @@ fn working_keys(edit app: App) {
 fn looking(edit app: App) {
   edit cursor = app.cursor else return
   ui.label("{look.position(cursor.spot)}: {look.at(app.game, cursor.spot)}")
+  if not app.game.is_between_seasons { ui.label(look.price(app.game, cursor.spot), style: notice) }
   ui.label("wasd move  WASD by {leap_squares}  tab landmarks  esc or x close  ? help", style: hint)
   cursor_keys(edit cursor, app.game)
   if ui.is_pressed(:escape) or ui.is_pressed(:char('x')) { app.cursor = none }
@@ -217,7 +225,7 @@ fn forecast(game: Game) -> Text {
 
 fn pack(app: App, way_home: Route?) {
   game = app.game
-  home: Text = if way_home is some(way) { water_to(way) } else { "cut off" }
+  home: Text = if way_home is some(way) { look.water_to(way) } else { "cut off" }
   color: tui.Color = if app.is_short_of_water(way_home) { :red } else { :cyan }
   ui.row(gap: 2, () => {
     ui.label("Water {game.worker.water} ({home})", style: Style { color })
@@ -225,8 +233,4 @@ fn pack(app: App, way_home: Route?) {
     ui.label("Seedlings {game.worker.seedlings}")
     ui.label("Flags {game.worker.flags}")
   })
-}
-
-fn water_to(way_home: Route) -> Text {
-  "{way_home.water} to the {if way_home.goal == road.halt { "halt" } else { "well" }}"
 }

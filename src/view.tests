@@ -245,6 +245,29 @@ test "the cursor's square is described as she sees it, or as she remembers it" {
   expect desert_7(keys).lines().has(line)
 }
 
+test "a trip is priced there, and from there to the nearest water" {
+  (keys, line) = each(
+    ("x", "0 steps, 0 water, then 0 to the well."),
+    ("xd", "1 step, 1 water, then 1 to the well."),
+    ("xdd", "2 steps, 2 water, then 2 to the well."),
+    ("zxDDDDDDWww", "37 steps, 44 water, then 10 to the halt."),
+    ("x\t\t", "33 steps, 33 water, then 0 to the halt."),
+    ("dzzzzzxD", "5 steps, 5 water, then 6 to the well."),
+    ("dzzzzzxDd", "6 steps, 6 water, then 7 to the well. Not enough water."),
+  )
+  expect desert_7(keys).lines().has(line)
+}
+
+test "while she looks, the trail leads to the cursor and not home" {
+  expect desert_7("ddddrxddd").contains("()────@ o o o«──")
+  expect desert_7("ddddrxdddx").contains("()o o @ ────────")
+}
+
+test "between seasons there's no route and no price" {
+  screen = desert_7("zzzzzzzzxddd")
+  expect screen.contains("@ ─────«") and not screen.contains("steps")
+}
+
 // This goes on past the win, until the first straw has rotted.
 test "every season of a whole game can be drawn, and the win is announced" {
   var game = Game.new(each(1, 2))
