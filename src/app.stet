@@ -1,12 +1,17 @@
 // The state of the interface, and what the player can do to it.
 import ./cursor { Cursor }
 import ./game { Action, Game, News }
+import ./grid { Spot }
 import ./road
 import ./route { Route }
+import ./trip { Stop }
 import ./weather { season_turns, spell_turns }
 
 // She's warned when she has no more than this to spare on the way home.
 const water_margin = 12
+
+// The room for a message on one row of the smallest screen.
+const row_size = 80
 
 // `news` and `message` are what the last key led to.
 pub data App {
@@ -68,6 +73,21 @@ pub fn App.is_short_of_water(self, way_home: Route?) -> Bool {
 
 pub fn App.open_cursor(edit self) { @cursor = Cursor.new(@game.worker.spot) }
 
+// Closes the cursor, and sets off.
+pub fn App.walk_to(edit self, goal: Spot) {
+  @cursor = none
+  if goal == @game.worker.spot { return }
+  start = @game.turn
+  @news = []
+  stop = trip.walk(edit @game, goal, edit @news) catch refusal {
+    @message = refusal.message
+    return
+  }
+
+  if @game.turn > start { @is_heading_home = false }
+  @message = walk_report(@news, stop, @game.is_between_seasons)
+}
+
 // `store` returns why it couldn't save the game, or none if it did.
 pub fn App.save(edit self, store: fn(Game) -> Text?) -> Bool {
   if store(@game) is some(problem) {
@@ -92,14 +112,36 @@ pub fn App.begin_season(edit self) {
 pub fn App.start_over(edit self) { self = App { game: Game.new(@game.seed +% 1) } }
 
 // The news of one action, which has to fit on one line.
-fn report(news: [News]) -> Text {
+fn report(news: [News]) -> Text { sentences(news).join(" ") }
+
+// The news of a whole walk, which may need a second row.
+fn walk_report(news: [News], stop: Stop?, is_between_seasons: Bool) -> Text {
+  // The season's report leaves no second row, but it counts the carts that got through.
+  if is_between_seasons and report(news).size > row_size {
+    return report(news.filter(item => item is not :cart_passed))
+  }
+
+  var told = sentences(news), rows = List<Text>()
+  if stop is some(reason) { told.push(reason.message) }
+  for sentence in told {
+    if edit rows.last() is some(row) and row.size + 1 + sentence.size <= row_size {
+      row.add(" {sentence}")
+    } else {
+      rows.push(sentence)
+    }
+  }
+
+  rows.join("\n")
+}
+
+fn sentences(news: [News]) -> List<Text> {
   shown = news.filter(item => match item {
     :took_root => not is_urgent(news)
     :found_straw(_) => not news.has(:rescued)  // She has dropped it again.
     else => true
   })
 
-  shown.map(item => describe(item)).join(" ")
+  shown.map(item => describe(item))
 }
 
 fn describe(news: News) -> Text {

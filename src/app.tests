@@ -18,3 +18,25 @@ test "whatever one action leads to fits on the line, with any rescue and any car
 }
 
 test "every refusal fits on the line" { expect each(game.Refusal.all).message.size <= 80 }
+
+test "all the news of a walk is told, in two rows at most, or in one between seasons" {
+  var news = List<News>()
+  for item in [News.took_root, :cart_passed, :cart_stopped(road.halt - 1), :found_straw(6)] {
+    if each(false, true) { news.push(item) }
+  }
+
+  is_between_seasons = each(false, true)
+  stop: Stop? = if is_between_seasons or each(false, true) { none } else { each(Stop.all) }
+  told = walk_report(news, stop, is_between_seasons)
+  expect told.lines().all(row => row.size <= 80)
+  expect told.lines().size <= if is_between_seasons { 1 } else { 2 }
+  if stop is some(reason) { expect told.contains(reason.message) }
+  urgent = news.count(item => item is not :took_root)
+  for item in news {
+    expect told.contains(describe(item)) == match item {
+      :took_root => urgent == 0
+      :cart_passed => not is_between_seasons or urgent < 3
+      else => true
+    }
+  }
+}

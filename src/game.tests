@@ -2,6 +2,7 @@ import ./fixtures
 import ./look
 import ./player
 import ./sand { Depth }
+import ./trip
 import ./wind
 
 fn with_heaps(heaps: [(Spot, Depth)]) -> Game {
@@ -294,6 +295,46 @@ test "a trip has no price if either the way there or the way back is missing" {
   (game, goal) = (with_pit(), each(pit_spot, tower_spot))
   expect (game.way(road.well, goal) is none) != (game.way_to_water(goal) is none)
   expect look.price(game, goal) == "No known way there and back."
+}
+
+test "a walk doesn't begin if either the way there or the way back is missing" {
+  var game = with_pit(), news = List<News>()
+  expect trip.walk(edit game, each(pit_spot, tower_spot), edit news) == :no_way
+  expect game == with_pit() and news == []
+}
+
+test "a walk stops for straw, unless she has no room for it" {
+  var game = Game { ..with_heaps([]), caches: [Cache { spot: road.well + 2, base: 0, bundles: 3 }] }
+  var news = List<News>()
+  game.worker.bundles = each(4, 6)
+  has_room = game.worker.bundles < 6
+  expect trip.walk(edit game, road.well + 5, edit news) is none
+  expect game.worker.spot == road.well + if has_room { 2 } else { 5 }
+  expect news.has(:found_straw(2)) == has_room
+}
+
+test "a walk goes around a dune that her chart lacked, or stops if that's too far" {
+  var game = with_heaps(grid.around(road.well + 20, 1).map(spot => (spot, Depth(9))))
+  var news = List<News>()
+  (water, stop) = each((100, none), (34, some(trip.Stop.too_far)))
+  (game.chart, game.worker.water) = (chart.blank(), water)
+  expect trip.walk(edit game, road.well + 25, edit news) == stop
+  expect if stop is none {
+    game.worker.spot == road.well + 25 and game.turn > 25
+  } else {
+    0 < game.turn < 19
+  }
+}
+
+test "a sandstorm doesn't stop a walk if it follows another, and isn't told between seasons" {
+  (turn, was_stormy, steps) = each((339, true, 3), (319, false, 1))
+  var game = Game { ..with_heaps([]), turn }, news = List<News>()
+  while (game.weather().strength is :storm) != was_stormy
+      or weather.at(game.seed, turn + 1).strength != :storm {
+    game.seed += 1
+  }
+
+  expect trip.walk(edit game, road.well + 3, edit news) is none and game.turn == turn + steps
 }
 
 test "planting takes 2 water and a flag takes 1, and the well replaces them all" {

@@ -30,7 +30,7 @@ pub fn position(spot: Spot) -> Text {
 }
 
 pub fn price(game: Game, goal: Spot) -> Text {
-  plan = trip.plan(game, goal) else return "No known way there and back."
+  plan = trip.plan(game, goal) else return trip.Stop.no_way.message
   steps = plan.there.steps.size.with_noun("step", "steps")
   warning = if plan.is_affordable(game.worker.water) { "" } else { " Not enough water." }
   "{steps}, {plan.there.water} water, then {water_to(plan.back)}.{warning}"

@@ -1,10 +1,17 @@
 // A trip to a square of the map, and on from there to water.
-import ./game { Game }
+import ./game { Game, News }
 import ./grid { Spot }
 import ./route { Route }
 import ./worker { Water }
 
 pub data Trip { there: Route, back: Route }
+
+// A reason to stop walking that the game's own news doesn't give.
+pub table Stop | message: Str {
+  no_way       | "No known way there and back."
+  too_far      | "Not enough water to get there and back."
+  sandstorm    | "A sandstorm has risen."
+}
 
 // Returns none if her chart lacks either part.
 pub fn plan(game: Game, goal: Spot) -> Trip? {
@@ -12,3 +19,23 @@ pub fn plan(game: Game, goal: Spot) -> Trip? {
 }
 
 pub fn Trip.is_affordable(self, water: Water) -> Bool { water > @there.water + @back.water }
+
+// Walks toward the goal by ordinary steps, and plans afresh before each. Adds each piece of news
+// once.
+pub fn walk(edit game: Game, goal: Spot, edit news: List<News>) -> Stop? {
+  while game.worker.spot != goal and not game.is_between_seasons {
+    trip = plan(game, goal) else return :no_way
+    if not trip.is_affordable(game.worker.water) { return :too_far }
+    was_stormy = is_stormy(game)
+    latest = game.act(:walk(trip.there.steps[0]))
+    for item in latest { news.push_unique(item) }
+    if is_stormy(game) and not was_stormy { return :sandstorm }
+    if latest.any(item => item is :found_straw(_) | :cart_stopped(_)) { break }
+  }
+
+  none
+}
+
+fn is_stormy(game: Game) -> Bool {
+  not game.is_between_seasons and game.weather().strength is :storm
+}

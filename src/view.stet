@@ -83,13 +83,19 @@ fn trail(app: App, way_home: Route?) -> List<Spot> {
 
 fn at_work(edit app: App, way_home: Route?) {
   pack(app, way_home)
-  if app.cursor is not none { return looking(edit app) }
+  if app.cursor?.spot is some(spot) { return looking(edit app, spot) }
   ui.label("Here: {look.here(app.game)}")
-  ui.label(app.message, style: notice)
-  ui.label(
-    "wasd walk  x look  space straw  p plant  f flag  r home  z rest  ? help  q quit",
-    style: hint,
-  )
+  (first_row, second_row) = app.message.cut('\n')
+  ui.label(first_row, style: notice)
+  if second_row is some(rest) {
+    ui.label(rest, style: notice)
+  } else {
+    ui.label(
+      "wasd walk  x look  space straw  p plant  f flag  r home  z rest  ? help  q quit",
+      style: hint,
+    )
+  }
+
   working_keys(edit app)
   if app.is_confirming_quit { quit_dialog(edit app) }
 }
@@ -101,7 +107,7 @@ fn between_seasons(edit app: App, store: fn(Game) -> Text?) {
     "Desert {game.seed}: {game.logbook.carts} of {season_turns / cart_turns} carts got through."
   ui.label("{carts} {game.land.shrub_count().with_noun("shrub stands", "shrubs stand")} rooted.")
   ui.label(verdict(game), style: notice)
-  if app.cursor is not none { return looking(edit app) }
+  if app.cursor?.spot is some(spot) { return looking(edit app, spot) }
   ui.label(app.message)
   if game.logbook.is_lost() {
     ui.label("n new desert, whose first save replaces this game's  q quit  x look", style: hint)
@@ -152,12 +158,18 @@ fn working_keys(edit app: App) {
 }
 
 // The screen's last rows and the keys, while the cursor is open.
-fn looking(edit app: App) {
-  edit cursor = app.cursor else return
-  ui.label("{look.position(cursor.spot)}: {look.at(app.game, cursor.spot)}")
-  if not app.game.is_between_seasons { ui.label(look.price(app.game, cursor.spot), style: notice) }
-  ui.label("wasd move  WASD by {leap_squares}  tab landmarks  esc or x close  ? help", style: hint)
-  cursor_keys(edit cursor, app.game)
+fn looking(edit app: App, spot: Spot) {
+  ui.label("{look.position(spot)}: {look.at(app.game, spot)}")
+  moves = "wasd move  WASD by {leap_squares}  tab landmarks"
+  if app.game.is_between_seasons {
+    ui.label("{moves}  esc or x close  ? help", style: hint)
+  } else {
+    ui.label(look.price(app.game, spot), style: notice)
+    ui.label("{moves}  enter walk there  esc or x close  ? help", style: hint)
+    if ui.is_pressed(:enter) { app.walk_to(spot) }
+  }
+
+  if edit app.cursor is some(cursor) { cursor_keys(edit cursor, app.game) }
   if ui.is_pressed(:escape) or ui.is_pressed(:char('x')) { app.cursor = none }
 }
 

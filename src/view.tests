@@ -268,6 +268,76 @@ test "between seasons there's no route and no price" {
   expect screen.contains("@ ─────«") and not screen.contains("steps")
 }
 
+fn expect_all(screen: Str, texts: [Str]) {
+  expect texts.filter(text => not screen.contains(text)) == []
+}
+
+const to_the_halt = "x\t\t\r"
+
+test "Enter walks to the halt just as 33 steps would" {
+  expect_all(desert_7(to_the_halt), ["turn 34/160", "Water 100 (0 to the halt)"])
+  expect desert_7(to_the_halt) == desert_7("d".repeat(33))
+}
+
+test "a walk that she can't afford is refused, though single steps aren't" {
+  refused = desert_7("dzzzzzxDd\r")
+  expect_all(refused, [
+    "Not enough water to get there and back.",
+    "turn 88/160",
+    "Water 13",
+    "Here:",
+  ])
+  expect_all(desert_7("dzzzzzxD\r"), ["turn 93/160", "Water 8 (6 to the well)"])
+  expect desert_7("dzzzzzxD\rdd").contains("Water 6 (8 to the well)")
+}
+
+test "Enter on her own square only closes the cursor" {
+  keys = each("", "aaaa", "ddddr", "dzzzzzddddddd")
+  expect desert_7(keys + "x\r") == desert_7(keys)
+}
+
+test "a walk puts away the trail home, as a step does" {
+  expect desert_7("ddddrxdd\r") == desert_7("ddddrdd")
+}
+
+test "a walk stops when the season ends, and she can look from there" {
+  keys = "zzzzzzz" + to_the_halt
+  expect_all(desert_7(keys), ["Before Winter", "of 4 carts got through", "enter save"])
+  screen = desert_7(keys + "x")
+  expect screen.contains("20E 0N: sand 0, wind") and not screen.contains("steps")
+  expect desert_7(keys + "x\rcq") == screen
+}
+
+test "a walk stops when a cart gets stuck, and the dry halt is no longer home" {
+  screen = desert_7("zzzzzzzzczzzzz" + to_the_halt)
+  expect_all(screen, ["turn 121/160", "Cart stuck 28 squares from the well!", "to the well)"])
+}
+
+test "a walk stops when a sandstorm rises, but goes on through one" {
+  keys = "zzzzzzzzc".repeat(2) + "zzzz" + ".".repeat(17) + "xS\r"
+  expect_all(desert_7(keys), ["turn 101/160", "Water 97", "A sandstorm has risen."])
+  expect cursor_after(keys + "x") == (0, 3) and cursor_after(keys + "xss\rx") == (0, 5)
+  expect_all(desert_7(keys + "xss\r"), ["turn 103/160", "Water 95"])
+}
+
+test "a cart that gets through doesn't stop a walk, and is reported at its end" {
+  expect_all(desert_7("z" + to_the_halt), [
+    "turn 56/160",
+    "(0 to the halt)",
+    "The cart got through.",
+  ])
+}
+
+test "news that needs a second row takes the place of the hints" {
+  var app = App { game: Game.new(7), message: "First.\nSecond." }
+  var session = ui.Session.new((80, 24))
+  frame = session.render((edit provider) => with ui.View = edit provider {
+    show(edit app, :true_color, _ => none)
+  })
+
+  expect frame.text().lines()[22..] == ["First.", "Second."]
+}
+
 // This goes on past the win, until the first straw has rotted.
 test "every season of a whole game can be drawn, and the win is announced" {
   var game = Game.new(each(1, 2))

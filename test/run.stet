@@ -47,6 +47,10 @@ fn main() {
       ("", "Press Enter to play."),
       ("\r", "turn 1/160"),
       ("ww ", "Straw 5"),
+      ("x\t\t", "then 0 to the halt."),
+      ("\r", "Water 100 (0 to the halt)"),
+      ("xA", "28E 0N: sand"),
+      ("\x1b", "Here: sand"),
       ("z".repeat(160), "Before Winter, year 1"),
     ],
     "q",
