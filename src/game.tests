@@ -1,8 +1,14 @@
+import extra/term_ui as ui
+import extra/tui
+import ./app { App }
+import ./cursor { Cursor }
 import ./fixtures
 import ./look
+import ./plant
 import ./player
 import ./sand { Depth }
 import ./trip
+import ./view
 import ./wind
 
 fn with_heaps(heaps: [(Spot, Depth)]) -> Game {
@@ -433,6 +439,43 @@ test "a dune or a shrub that has come up just out of sight doesn't show in the s
   // If she stood there, she would feel it.
   (changed.worker.spot, bare.worker.spot) = (edge, edge)
   expect look.at(changed, edge) == look.here(changed) and look.here(changed) != look.here(bare)
+}
+
+// The whole screen, apart from its top line, which is always current.
+fn screen_with_cursor(game: Game, spot: Spot, keys: Str) -> List<List<tui.Run>> {
+  var app = App { game, cursor: Cursor.new(spot) }, session = ui.Session.new((80, 24))
+  session.send_keys(keys)
+  frame = session.render((edit provider) => with ui.View = edit provider {
+    view.show(edit app, :true_color, _ => none)
+  })
+
+  expect app.game == game
+  copy frame.runs()[1..]
+}
+
+type Wait = Int where 0 <= it < 160
+
+test "looking costs nothing, and shows the same whatever has happened out of her sight" (
+  seed: u32,
+  turns: Wait,
+  spots: [Spot; 4],
+) {
+  var game = Game.new(seed), rng = random.new(seed)
+  _ = game.repeat(:wait, turns)
+  in_view = game.in_view()
+  var changed = copy game
+  changed.land = Land.as_charted(List.filled_by(grid.area, spot => if in_view[spot] {
+    game.chart[spot]
+  } else {
+    Scene { depth: rng.below(10), plant: :seedling(plant.Seedling { base: 0 }) }
+  }))
+
+  changed.caches.retain(cache => in_view[cache.spot])
+  for spot in 0..grid.area { expect look.at(changed, spot) == look.at(game, spot) }
+  for tabs, spot in spots {
+    keys = "\t".repeat(tabs)
+    expect screen_with_cursor(changed, spot, keys) == screen_with_cursor(game, spot, keys)
+  }
 }
 
 // A key that's held down for up to 16 turns.
