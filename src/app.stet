@@ -13,6 +13,8 @@ const water_margin = 12
 // The room for a message on one row of the smallest screen.
 const row_size = 80
 
+pub type HelpPage = basics | trips
+
 // `news` and `message` are what the last key led to.
 pub data App {
   game: Game,
@@ -23,13 +25,13 @@ pub data App {
   // This is there while she's looking over the map.
   cursor: Cursor? = none,
   is_heading_home: Bool = false,
-  is_reading_help: Bool = false,
+  help_page: HelpPage? = none,
   is_confirming_quit: Bool = false,
 }
 
 // A new game opens with the help page.
 pub fn App.new(take game: Game) -> App {
-  App { game, saved_turn: game.turn, is_reading_help: game.turn == 0 }
+  App { game, saved_turn: game.turn, help_page: if game.turn == 0 { :basics } else { none } }
 }
 
 pub fn App.act(edit self, action: Action) {

@@ -1,7 +1,8 @@
-// The page that explains the game. It fits a screen of 80 by 24.
+// The two pages that explain the game. Each fits a screen of 80 by 24.
 import colors { ColorSupport }
 import extra/term_ui as ui
 import extra/tui { Style }
+import ./app { HelpPage }
 import ./corridor
 import ./logbook
 import ./map
@@ -27,12 +28,49 @@ const keys = """
   z  rest until the wind changes    ?      show this page           q  quit
   """
 
-pub fn show(palette: ColorSupport) {
+const trip_advice = """
+  Looking is free. Squares are counted from the well, so 3W 7S is three west and
+  seven south. Out of sight, you're told what you last saw, and how long ago.
+
+  The trail is the route that takes least water, by the dunes you last saw. It's
+  priced there, and on to the nearest water, and you need more than both parts
+  together. Single steps may take any risk. Between seasons you can only look.
+
+  A walk is planned afresh at each step. It stops early if you have no way there
+  and back or too little water for it, if you find straw, if a cart gets stuck,
+  if a sandstorm rises, or if the season ends.
+
+  Home is the nearest water: the well, or the halt while it has some. The water
+  warning, r and z go by that. A trail hides only sand, footprints and open road.
+  """
+
+const trip_keys = """
+  x  look over the map, with the cursor «        enter     walk to the cursor
+  arrows, wasd or hjkl  move it one square       esc or x  close the cursor
+  WASD or HJKL          move it five squares
+  tab  jump to the well, the halt, and then each flag, lost bundle and seedling
+  """
+
+pub fn show(page: HelpPage, palette: ColorSupport) {
   ui.label("Straw Against the Dune", style: Style { color: :yellow, bold: true })
-  ui.column(gap: 1, () => {
-    ui.text(advice)
-    ui.canvas(height: :fixed(map.legend_rows), (edit frame) => map.draw_legend(edit frame, palette))
-    ui.text(keys)
-    ui.label("Press Enter to play.", style: Style { bold: true })
+  ui.column(gap: 1, () => match page {
+    :basics => {
+      ui.text(advice)
+      ui.canvas(
+        height: :fixed(map.legend_rows),
+        (edit frame) => map.draw_legend(edit frame, palette),
+      )
+      ui.text(keys)
+      footer("Tab tells how to look with x, and plan a trip.")
+    }
+    :trips => {
+      ui.text(trip_advice)
+      ui.text(trip_keys)
+      footer("Tab goes back to the first page.")
+    }
   })
+}
+
+fn footer(other_page: Str) {
+  ui.label("Press Enter to play. {other_page}", style: Style { bold: true })
 }

@@ -222,7 +222,7 @@ fn is_open_drift(game: Game, spot: Spot) -> Bool {
     and spot != game.worker.spot
 }
 
-// `trail` is the part of the way home that's to be shown.
+// `trail` is the squares of the route that's to be shown.
 pub fn draw(edit frame: Frame, game: Game, trail: [Spot], cursor: Spot?, palette: ColorSupport) {
   for spot, is_in_view in game.in_view() {
     var look = tile(game, spot).sunlit(game.chart, spot)
@@ -260,7 +260,7 @@ pub fn draw_legend(edit frame: Frame, palette: ColorSupport) {
     (straw_tile(Straw { base: 2, age }, 2), "rotting straw"),
     (straw_tile(Straw { base: 1, age }, 2), "rotting, lower"),
     (straw_tile(Straw { base: 0, age }, 2), "rotting, lowest"),
-    (sand.on_trail(), "way home"),
+    (sand.on_trail(), "way home or trip"),
     (plant_tile(:seedling(plant.Seedling { base: 2 }), sand), "seedling"),
     (plant_tile(:shrub(plant.Shrub { top: 5 }), sand), "shrub"),
     (Tile { glyph: road_line(true, false), ink: leaf, ground: paving }, "one side lined"),

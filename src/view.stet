@@ -2,7 +2,7 @@
 import colors { ColorSupport }
 import extra/term_ui as ui
 import extra/tui { Key, Style }
-import ./app { App }
+import ./app { App, HelpPage }
 import ./corridor
 import ./cursor { Cursor }
 import ./game { Game, cart_turns }
@@ -38,23 +38,27 @@ pub fn show(edit app: App, palette: ColorSupport, store: fn(Game) -> Text?) {
       ui.text(
         "The game needs a window of {map.columns} by {screen_rows}. Enlarge it, or press Ctrl-C to quit."
       )
-    } else if app.is_reading_help {
-      help_page(edit app, palette)
+    } else if app.help_page is some(page) {
+      help_page(edit app, page, palette)
     } else {
       desert(edit app, palette, store)
     }
   })
 }
 
-fn help_page(edit app: App, palette: ColorSupport) {
-  help.show(palette)
+fn help_page(edit app: App, page: HelpPage, palette: ColorSupport) {
+  help.show(page, palette)
+  if ui.is_pressed(:tab) {
+    app.help_page = if page is :basics { :trips } else { :basics }
+  }
+
   for key in [Key.enter, :escape, :char(' '), :char('?'), :char('q')] {
-    if ui.is_pressed(key) { app.is_reading_help = false }
+    if ui.is_pressed(key) { app.help_page = none }
   }
 }
 
 fn desert(edit app: App, palette: ColorSupport, store: fn(Game) -> Text?) {
-  if ui.is_pressed(:char('?')) { app.is_reading_help = true }
+  if ui.is_pressed(:char('?')) { app.help_page = :basics }
   way_home = app.game.way_home()
   header(app.game)
   ui.canvas(

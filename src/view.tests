@@ -169,6 +169,24 @@ test "a new game opens with the whole help page, and ? brings it back" {
   expect screen_after("dd?") == page and screen_after("dd?dd?") == screen_after("dd")
 }
 
+test "Tab turns the help's page, and Enter closes it from either" {
+  page = desert_7("?\t")
+  expect_all(page, ["Looking is free.", "nearest water", "bundle and seedling", "Enter to play."])
+  expect not page.contains("…") and desert_7("?\t\t") == desert_7("?")
+  expect desert_7("?\t\r") == desert_7("") and desert_7("?\t\r?") == desert_7("?")
+}
+
+test "the hints fit, and name the keys for looking" {
+  (keys, named) = each(
+    ("", "x look"),
+    ("x", "enter walk there"),
+    ("zzzzzzzz", "x look"),
+    ("zzzzzzzzx", "esc or x close"),
+  )
+  hints = desert_7(keys).lines()[23]
+  expect hints.contains(named) and not hints.contains("…")
+}
+
 test "a window that's too small says so" {
   expect first_screen_after("\r", each((79, 24), (80, 23))).contains("needs a window of 80 by 24")
 }
