@@ -2,6 +2,7 @@
 import ./grid { Spot }
 import ./marks { Mark }
 import ./plant { Plant }
+import ./rulebook
 import ./sand { Depth }
 import ./straw { Straw }
 import ./weather { Strength, season_turns }
@@ -38,9 +39,20 @@ pub fn blank() -> Chart { List.filled(grid.area, Scene {}) }
 
 // Marks a round patch as being in view.
 pub fn light(edit in_view: [Bool], center: Spot, reach: u8) {
-  for spot in grid.around(center, reach) {
-    across = grid.column(spot) - grid.column(center)
-    down = grid.row(spot) - grid.row(center)
-    if across * across + down * down <= Int(reach) * (reach + 1) { in_view[spot] = true }
+  require in_view.size == grid.area
+  claim every spot in 0..grid.area {
+    if old in_view[spot] or (reach > 0 and rulebook.is_within(spot, center, 1)) { in_view[spot] }
   }
+
+  for spot in grid.around(center, reach) {
+    if is_in_circle(spot, center, reach) { in_view[spot] = true }
+  }
+}
+
+fn is_in_circle(spot: Spot, center: Spot, reach: u8) -> Bool {
+  claim if reach > 0 and rulebook.is_within(spot, center, 1) { result }
+
+  across = grid.column(spot) - grid.column(center)
+  down = grid.row(spot) - grid.row(center)
+  across * across + down * down <= Int(reach) * (Int(reach) + 1)
 }

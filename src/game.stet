@@ -77,11 +77,17 @@ pub type Game {
   claim every pub method except [act] { @land == old @land and @turn == old @turn }
   claim every pub method { @seed == old @seed }
 
+  // She never loses track of the ground around her.
+  claim every pub method {
+    if (old self).knows_her_ground() { @knows_her_ground() }
+  }
+
 pub Game is Bytes { is_saved = true }
 
 pub fn Game.new(seed: u32) -> Game {
   // Every shrub has to start as a seedling.
   claim every living in result.land.plants { living is none }
+  claim result.knows_her_ground()
 
   var rng = random.new(seed)
   sand = survey.first_sand(edit rng)
@@ -94,6 +100,10 @@ pub fn Game.weather(self) -> Weather { weather.at(@seed, @turn) }
 
 // Says of each square whether she can see it now. Between seasons she walks the whole map.
 pub fn Game.in_view(self) -> List<Bool> {
+  claim result.size == grid.area and every spot in 0..grid.area {
+    if @is_between_seasons or rulebook.is_within(spot, @worker.spot, 1) { result[spot] }
+  }
+
   var in_view = List.filled(grid.area, @is_between_seasons)
   chart.light(edit in_view, @worker.spot, chart.sight(@weather().strength))
   for spot in 0..grid.area {
@@ -115,7 +125,18 @@ fn Game.scene(self, spot: Spot) -> Scene {
   }
 }
 
+// Her chart has the true depth of every square that her next step could start or end on.
+pub spec fn Game.knows_her_ground(self) -> Bool {
+  every spot in 0..grid.area {
+    if @is_between_seasons or rulebook.is_within(spot, @worker.spot, 1) {
+      @chart[spot].depth == @land.sand.depths[spot]
+    }
+  }
+}
+
 fn Game.look_around(edit self) {
+  claim @knows_her_ground()
+
   for spot, is_in_view in @in_view() {
     if is_in_view { @chart[spot] = @scene(spot) }
   }
@@ -190,6 +211,13 @@ pub fn Game.act(edit self, action: Action) -> List<News> fails Refusal {
   claim if action is :wait and not old @is_between_seasons { succeeds }
   claim if succeeds {
     @turn <= season_end(old @turn) and @is_between_seasons == (@turn == season_end(old @turn))
+  }
+
+  // A step that she has water to spare for never ends in a rescue.
+  claim if action is :walk(way)
+      and not old @is_between_seasons
+      and rulebook.can_step(old @land.sand.depths, old @worker.spot, way, old @worker.water - 1) {
+    succeeds and @worker.water > 0 and Game.rescue never called
   }
 
   // The wind blows once for each turn, in that turn's weather, even while she's being rescued.

@@ -18,17 +18,24 @@ pub fn find(depths: Depths, start: Spot, goal: Spot) -> Route? {
   claim terminates
   claim never panics
 
+  // A route to another square has a first step that she can take, and its price covers that.
+  claim if result is some(route) {
+    route.water >= 0 and (start == goal or starts_well(route, depths, start))
+  }
+
   var ways: List<Way?> = List.filled(grid.area, none), frontier = Heap<(Int, Spot)>()
   ways[goal] = Way { water: 0, first_step: none }
   frontier.push((0, goal), is_cheaper)
   while frontier.pop(is_cheaper) is some((water, spot)) {
     invariant leads_onward(ways) and is_bounded(ways, frontier.items())
+    invariant covers_first_steps(ways, depths, goal)
     decreases room_to_improve(ways) + frontier.size
 
     spec work_left = room_to_improve(ways) + frontier.size
     if spot == start { return follow(ways, start, goal, water) }
     for direction in grid.straight_directions {
       invariant leads_onward(ways) and is_bounded(ways, frontier.items())
+      invariant covers_first_steps(ways, depths, goal)
       invariant ways[spot] is some(way) and way.water <= water <= most_water(ways)
       invariant room_to_improve(ways) + frontier.size <= work_left
 
@@ -47,9 +54,16 @@ fn follow(ways: [Way?], start: Spot, goal: Spot, water: Int) -> Route {
   proved require leads_onward(ways)
   claim terminates
   claim never panics
+  claim result.water == water and result.steps.first() == ways[start]?.first_step
 
   var route = Route { goal, water }, spot = start
   while ways[spot] is some(way) and way.first_step is some(step) {
+    invariant if route.steps.is_empty() {
+      spot == start
+    } else {
+      route.steps.first() == ways[start]?.first_step
+    }
+
     decreases water_of(ways[spot])
 
     spot = grid.next(spot, step) else panic("a way leads off the map")
@@ -58,6 +72,18 @@ fn follow(ways: [Way?], start: Spot, goal: Spot, water: Int) -> Route {
   }
 
   route
+}
+
+pub spec fn starts_well(route: Route, depths: Depths, start: Spot) -> Bool {
+  route.steps.first() is some(step) and rulebook.can_step(depths, start, step, route.water)
+}
+
+spec fn covers_first_steps(ways: [Way?], depths: Depths, goal: Spot) -> Bool {
+  ways.size == grid.area and every spot in 0..grid.area {
+    if ways[spot] is some(way) and spot != goal {
+      way.first_step is some(step) and rulebook.can_step(depths, spot, step, way.water)
+    }
+  }
 }
 
 // Each first step leads to a square whose way takes less water, so no way goes in a circle.

@@ -5,7 +5,7 @@
 import ./grid { Direction, Spot }
 import ./land { Land }
 import ./plant { Plant }
-import ./sand { Sand }
+import ./sand { Depths, Sand }
 import ./weather { Weather }
 
 // The square that's this far east and south of another, or none if that's off the map.
@@ -29,6 +29,12 @@ pub spec fn toward(spot: Spot, direction: Direction, squares: Int) -> Spot? {
 
 pub spec fn is_within(spot: Spot, center: Spot, reach: Int) -> Bool {
   (spot % 40 - center % 40).abs() <= reach and (spot / 40 - center / 40).abs() <= reach
+}
+
+// She can climb this step, and it takes no more than this much water.
+pub spec fn can_step(depths: Depths, from: Spot, direction: Direction, water: Int) -> Bool {
+  to = toward(from, direction, 1) else return false
+  depths[to] - depths[from] <= 2 and 1 + max(depths[to] - depths[from], 0) <= water
 }
 
 // The well and the halt are included.

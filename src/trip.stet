@@ -2,6 +2,7 @@
 import ./game { Game, News }
 import ./grid { Spot }
 import ./route { Route }
+import ./weather { season_turns }
 import ./worker { Water }
 
 pub data Trip { there: Route, back: Route }
@@ -23,7 +24,27 @@ pub fn Trip.is_affordable(self, water: Water) -> Bool { water > @there.water + @
 // Walks toward the goal by ordinary steps, and plans afresh before each. Adds each piece of news
 // once.
 pub fn walk(edit game: Game, goal: Spot, edit news: List<News>) -> Stop? {
+  claim terminates
+
+  // However wrong her chart is further off, no step is refused, and her water never runs out.
+  claim if (old game).knows_her_ground() {
+    succeeds and Game.rescue never called and (game.worker.water > 0 or identical(game, old game))
+  }
+
+  // The game changes only by one ordinary step after another.
+  claim before Game.act(found, action) { action is :walk(_) and is_as_left(found, old game) }
+  claim if succeeds { is_as_left(game, old game) }
+
   while game.worker.spot != goal and not game.is_between_seasons {
+    invariant is_as_left(game, old game)
+    invariant if (old game).knows_her_ground() {
+      game.knows_her_ground()
+        and Game.rescue never called
+        and (game.worker.water > 0 or identical(game, old game))
+    }
+
+    decreases if game.is_between_seasons { 0 } else { season_turns - game.turn % season_turns }
+
     trip = plan(game, goal) else return :no_way
     if not trip.is_affordable(game.worker.water) { return :too_far }
     was_stormy = is_stormy(game)
@@ -34,6 +55,15 @@ pub fn walk(edit game: Game, goal: Spot, edit news: List<News>) -> Stop? {
   }
 
   none
+}
+
+// The game is as the last action left it, or as it was at first if there hasn't been one.
+spec fn is_as_left(game: Game, first: Game) -> Bool {
+  if Game.act.calls.size == 0 {
+    identical(game, first)
+  } else {
+    last Game.act(left, _) returned _ and identical(left, game)
+  }
 }
 
 fn is_stormy(game: Game) -> Bool {
