@@ -77,6 +77,8 @@ pub fn App.open_cursor(edit self) { @cursor = Cursor.new(@game.worker.spot) }
 
 // Closes the cursor, and sets off.
 pub fn App.walk_to(edit self, goal: Spot) {
+  claim if (old @game).knows_her_ground() { Game.rescue never called }
+
   @cursor = none
   if goal == @game.worker.spot { return }
   start = @game.turn

@@ -36,6 +36,17 @@ pub fn price(game: Game, goal: Spot) -> Text {
   "{steps}, {plan.there.water} water, then {water_to(plan.back)}.{warning}"
 }
 
+// Two games that she knows alike read alike, however their land, flags and lost bundles differ.
+pub proof fn reveals_nothing_hidden(one: Game, other: Game, spot: Spot) {
+  require one.chart == other.chart and one.worker == other.worker
+  require one.seed == other.seed and one.turn == other.turn
+  require one.halt_has_water == other.halt_has_water
+  claim price(one, spot) == price(other, spot)
+  claim if spot != one.worker.spot and one.in_view()[spot] == other.in_view()[spot] {
+    at(one, spot) == at(other, spot)
+  }
+}
+
 pub fn water_to(way_home: Route) -> Text {
   "{way_home.water} to the {if way_home.goal == road.halt { "halt" } else { "well" }}"
 }
