@@ -8,7 +8,7 @@ a well and a railway halt, until a corridor of shrubs can do it for you.
     tmp/main mine.save --seed 7   # a new game in desert 7, saved in a file of its own
 
 It needs a UTF-8 terminal of at least 80 by 24, and looks best in full color. With fewer than 256
-colors, the map is drawn without any. A new game opens with a page that explains it. If the save's
+colors, the map is drawn without any. A new game opens with two pages of help. If the save's
 folder is missing, or it or the save can't be written, the game says so and doesn't start.
 
 ## Playing
@@ -19,7 +19,8 @@ folder is missing, or it or the save can't be written, the game says so and does
 | space | Press a bundle of straw into a grid of three squares by three |
 | `p` | Plant a seedling on a sheltered square |
 | `f` | Set a flag, which keeps the ground around it in sight until it's buried or falls |
-| `r` | Take a step toward the well, by the dunes as you last saw them |
+| `r` | Take a step toward the nearest water, by the dunes as you last saw them |
+| `x` | Look over the map, plan a trip, and walk it with Enter |
 | `.` and `z` | Wait for a turn, or rest until the wind changes |
 | `?` and `q` | Show the help, or quit |
 
@@ -32,6 +33,13 @@ Water, seedlings and flags are at the well. Straw is at the well and the halt, a
 bundles that earlier crews lost. Straw gets buried and rots, and in its last season it shows as
 `XX`, `Xx` or `xx`. But shrubs climb with the sand and seed the straw around them. A good start is a
 line of grids two rows north of the road, with a seedling in the middle of each.
+
+Looking is free. The walking keys move the cursor by one square, and their capitals by five. Tab
+jumps to the well, the halt, and then your flags, lost bundles and seedlings. Escape or `x` closes
+it. One line describes the square as you see or remember it. Another prices the trip there, and on
+to the nearest water, which is the well, or the halt while it has any. Enter walks there, for as long
+as you have more water than both parts take. A walk also stops for found straw, a stuck cart, a
+rising sandstorm or the season's end. Between seasons you can look, but not walk.
 
 A season has 160 turns. Between seasons, Enter saves and goes on, `q` saves and quits, and `c` goes
 on without saving. If something else has changed the file, such as a second run, it isn't
@@ -62,6 +70,14 @@ These are proved too:
 - During a season you can always wait, every action takes at least a turn, and none runs past the
   season's end. No action or rest hangs, and no action crashes unless a count passes 2^56. Drawing
   the screen and starting a game or a season aren't covered by that.
+- A walk always ends, and changes the game only by one ordinary step after another. Which steps it
+  takes, and where it stops, are only tested.
+- A walk never runs you out of water. That rests on your chart being right about the squares next to
+  you, which is proved of a new game, and to stay so through every action and season.
+- A trip's price, and the description of any square but your own, depend only on your chart, where
+  you stand, what you carry, the turn, the weather, whether the halt has water and whether the square
+  is in sight. That the rest of the screen gives nothing away, and that looking costs nothing, are
+  only tested.
 - You win just when a season ends with the road open and lined. You lose just when a fourth season
   in a row ends with no cart in the logbook, and never after a win or with the road open. That a
   cart is logged just when it gets through is only tested.
@@ -82,6 +98,8 @@ The proofs rely on the claims of Stet's own libraries, and on memory not running
   lost bundles.
 - What an action costs.
 - Supplies, sight, the cart, that the way home is the cheapest, the screen and the keys.
+- Which water is nearest, that descriptions and prices are right, and what you're told after a walk.
+- That the cursor shows on every terminal, and what a trail hides.
 - That rotting straw has marks of its own on every terminal.
 - Damage to more than one byte of a save, and loading a save from the first release.
 - Writing the save file, on a full or failing disk, through a power cut and with two runs at once.
