@@ -286,7 +286,11 @@ pub fn Game.act(edit self, action: Action) -> List<News> fails Refusal {
   found = supplies.gather(edit @caches, @land.sand, edit @worker)
   if found > 0 { news.push(:found_straw(found)) }
   @restock()
+
+  // These two steps spare the prover a long search.
+  prove is_as_the_wind_left_it(@land)
   if @worker.water == 0 { @rescue(edit news) }
+  prove is_as_the_wind_left_it(@land)  // A rescue keeps it so.
   if @turn % season_turns == 0 { @end_season() }
   @look_around()
   news

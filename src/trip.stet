@@ -36,7 +36,6 @@ pub fn walk(edit game: Game, goal: Spot, edit news: List<News>) -> Stop? {
   claim if succeeds { is_as_left(game, old game) }
 
   while game.worker.spot != goal and not game.is_between_seasons {
-    invariant is_as_left(game, old game)
     invariant if (old game).knows_her_ground() {
       game.knows_her_ground()
         and Game.rescue never called
