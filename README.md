@@ -37,8 +37,8 @@ line of grids two rows north of the road, with a seedling in the middle of each.
 Looking is free. The walking keys move the cursor by one square, and their capitals by five. Tab
 jumps to the well, the halt, and then your flags, lost bundles and seedlings. Escape or `x` closes
 it. One line describes the square as you see or remember it. Another prices the trip there, and on
-to the nearest water, which is the well, or the halt while it has any. Enter walks there, for as long
-as you have more water than both parts take. A walk also stops for found straw, a stuck cart, a
+to the nearest water, which is the well, or the halt while it has any. Enter walks there, for as
+long as you have more water than both parts take. A walk also stops for found straw, a stuck cart, a
 rising sandstorm or the season's end. Between seasons you can look, but not walk.
 
 A season has 160 turns. Between seasons, Enter saves and goes on, `q` saves and quits, and `c` goes
@@ -75,8 +75,8 @@ These are proved too:
 - A walk never runs you out of water. That rests on your chart being right about the squares next to
   you, which is proved of a new game, and to stay so through every action and season.
 - A trip's price, and the description of any square but your own, depend only on your chart, where
-  you stand, what you carry, the turn, the weather, whether the halt has water and whether the square
-  is in sight. That the rest of the screen gives nothing away, and that looking costs nothing, are
+  you stand, what you carry, the turn, the weather, whether the halt has water and whether the
+  square is in sight. That the trail and Tab give nothing away, and that looking costs nothing, are
   only tested.
 - You win just when a season ends with the road open and lined. You lose just when a fourth season
   in a row ends with no cart in the logbook, and never after a win or with the road open. That a
