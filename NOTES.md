@@ -1,17 +1,18 @@
 # Notes
 
 ## Open questions about the spec
-- **What are the wind and the shelter at the edge of her sight?** "Here" would count a dune or a
-  shrub just out of sight, which would reveal that it has changed. Rule 12 wins, so the cursor takes
-  those as she remembers them. On her own square it always agrees with "Here".
-- **Does Tab take flags, bundles and seedlings together, or kind by kind?** Together, in one reading
-  order.
+- **May she dig where the wind doesn't beat the shelter?** The shovel's ticket refuses only a bare
+  square and a full one downwind, but SPEC.md and rule 2 say that sheltered sand stays, and the
+  ticket doesn't lift that. Rule 2 wins, so such a dig is refused. It never is on the road, or on
+  any other square with no shelter. To allow it, rule 2 and SPEC.md need an exception for digging.
 
 ## What must always hold
 1. Sand moves in whole units, and none appears or vanishes except at the map's edge.
-2. A square loses sand only when the wind there beats its shelter. A slip counts as losing sand.
+2. A square loses sand only when the wind there beats its shelter. A slip counts as losing sand,
+   and so does a dig.
 3. A shrub takes root only after its ground has stayed stable for the required turns, counted from
-   planting. Stable means that no grain lands or leaves, even if the two would cancel out.
+   planting. Stable means that no grain lands or leaves, even if the two would cancel out. A grain
+   that she throws counts too.
 4. A key that's refused costs me nothing: no turn, no water and no straw. The reason that I'm given
    is true.
 5. I'm never stuck in the dunes. Whatever the sand does, the season comes to its end.
@@ -22,6 +23,8 @@
 10. A walk begun with Enter never runs her out of water, and always ends.
 11. A walk leaves the game just as the same steps by hand would.
 12. Looking costs nothing, and never reveals what has changed out of her sight.
+13. A dig throws exactly one unit.
+14. If I never dig, every desert plays just as it did before the shovel, and saves from then load.
 
 ## Other rules
 ### Wind and sand
@@ -35,7 +38,17 @@
 - New sand comes over the north or the south edge, whichever is upwind. It leaves by any edge.
 - It comes three times as fast while the map holds fewer than 600 units, so the dunes never run out.
 - Sand slips when it stands more than 2 above a neighbor, but only while the wind beats its shelter.
-  She has no shovel, so only the wind clears the road.
+
+### Digging
+- A dig throws from her square to the next one downwind, by the wind at the top of the screen. If
+  that's off the map, the sand is gone. She stays where she is, and it has no message of its own.
+- It's refused with "There's no sand here to dig." on a bare square, then with "The sand downwind is
+  piled too high." if that's 9 deep, and then with "The sand here is too sheltered to dig." unless
+  the wind that "Here" shows is more than the shelter.
+- The sand is thrown first, so that turn's wind and cart find the ground as she left it.
+- The thrown unit is one more grain of that turn. On both squares it wipes out footprints and puts a
+  seedling's count back to 0. Plants, straw, flags and lost bundles go by the turn's last depth.
+- Between seasons, `e` does nothing. The hints leave out `f` to make room for it.
 
 ### Straw and shrubs
 - Fresh straw gives a shelter of 7, which falls to 5, 3 and 0 as three units of sand bury it.
@@ -55,8 +68,8 @@
 
 ### The worker
 - She carries 100 water, 6 bundles, 6 seedlings and 3 flags, and loads up by standing at a supply.
-- A step takes 1 water and 1 more for each unit climbed, and she can't climb more than 2. Pressing
-  and planting take 2, and waiting or setting a flag takes 1.
+- A step takes 1 water and 1 more for each unit climbed, and she can't climb more than 2. Pressing,
+  planting and digging take 2, and waiting or setting a flag takes 1.
 - Home is the nearest water: the well, or the halt while it has water, whichever takes less to reach
   by her chart. The well wins ties. The water warning, its trail, `r` and a rest all go by it. At a
   halt with water, `r` is refused with "You're at the halt."
@@ -73,10 +86,13 @@
 - The cursor opens on her square, stops at the edges, and shows even on a terminal with no styles.
   While it's open, only its own keys, `?` and Ctrl-C do anything.
 - The first Tab goes to the well, wherever the cursor is. Later ones go on to the halt, and then to
-  each other square where her chart has a flag, lost bundles or a seedling, in reading order.
+  each other square where her chart has a flag, lost bundles or a seedling, all together in one
+  reading order.
 - Squares are counted from the well. One in sight is described as "Here" would. Any other has its
   remembered depth, how long ago she saw it, and any remembered plant. She saw everything as the
   season began, and a cart's word of the road counts as seeing.
+- At the edge of her sight, wind and shelter go by what she remembers of the squares beyond it. On
+  her own square, the cursor always agrees with "Here".
 - Between seasons, even after a loss, she can look, but there's no route and Enter does nothing.
 - A trip is the cheapest way to the cursor by her chart, and from there to the nearest water. She
   can afford it only with more water than both parts together. If just the way back is missing,
