@@ -1,4 +1,5 @@
 // Whole games, to check that the numbers in the rules add up to a fair one.
+import crc
 import ./corridor
 import ./game { Game }
 import ./player
@@ -66,4 +67,17 @@ test "a finished corridor keeps the road open after its straw has rotted" {
   }
 
   expect game.land.straws.all(straw => straw is none) and corridor.green_percent(game.land) == 100
+}
+
+// These checksums come from the program as it was before she had a shovel, so don't remake them.
+test "without a dig, a desert plays as it always has" {
+  (seed, expected) = each((7, 2861613705), (188, 3087787856))
+  var game = Game.new(u32(seed)), checksum: u32 = 0
+  for _ in 0..7 {
+    player.play_season(edit game)
+    ground = "{game.land.sand.depths} {game.land.straws} {game.land.plants} {game.caches}"
+    checksum = crc.crc32(checksum, "{ground} {game.chart} {game.landings} {game.worker}")
+  }
+
+  expect checksum == expected
 }
