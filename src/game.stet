@@ -10,9 +10,11 @@ import ./marks { Marks }
 import ./road
 import ./route { Route }
 import ./rulebook
+import ./sand { Move }
 import ./supplies { Cache }
 import ./survey
 import ./weather { Weather, season_turns }
+import ./wind
 import ./worker { Worker }
 
 // The turns that she loses after her water runs out.
@@ -30,7 +32,7 @@ pub const train_bundles = 4
 // The water that a turn of work takes.
 const work_cost = 2
 
-pub type Action = walk(Direction) | wait | press | plant | set_flag | head_home
+pub type Action = walk(Direction) | wait | press | plant | dig | set_flag | head_home
 
 pub table Refusal | message: Str {
   season_over     | "The season is over."
@@ -43,6 +45,9 @@ pub table Refusal | message: Str {
   on_road         | "Nothing can be planted on the road."
   unsheltered     | "A seedling needs shelter, from straw or a grown shrub."
   already_planted | "Something is already growing here."
+  no_sand         | "There's no sand here to dig."
+  piled_too_high  | "The sand downwind is piled too high."
+  too_sheltered   | "The sand here is too sheltered to dig."
   no_flags        | "You have no flags. There are more at the well."
   already_flagged | "A flag already stands here."
   already_home    | "You're at the well."
@@ -161,7 +166,7 @@ pub fn Game.way_home(self) -> Route? { @way_to_water(@worker.spot) }
 spec fn season_end(turn: Int) -> Int { turn - turn % season_turns + season_turns }
 
 spec fn is_as_the_wind_left_it(land: Land) -> Bool {
-  last Land.blow(left, _, _, _) returned _ and left == land
+  last Land.blow(left, _, _, _, _) returned _ and left == land
 }
 
 // Whether this is the true reason to refuse any action but heading home. No supplies is told first.
@@ -170,6 +175,7 @@ spec fn Game.is_true_reason(self, action: Action, refusal: Refusal) -> Bool {
   spot = @worker.spot
   presses = action is :press and @worker.bundles > 0
   plants = action is :plant and @worker.seedlings > 0 and not rulebook.is_road(spot)
+  digs = action is :dig and @land.sand.depths[spot] > 0
   match refusal {
     :off_map => action is :walk(way) and rulebook.toward(spot, way, 1) is none
     :too_steep => action is :walk(way)
@@ -183,6 +189,11 @@ spec fn Game.is_true_reason(self, action: Action, refusal: Refusal) -> Bool {
     :on_road => action is :plant and @worker.seedlings > 0 and rulebook.is_road(spot)
     :unsheltered => plants and @land.plants[spot] is none and rulebook.shelter(@land, spot) == 0
     :already_planted => plants and @land.plants[spot] is not none
+    :no_sand => action is :dig and @land.sand.depths[spot] == 0
+    :piled_too_high => digs and rulebook.is_full_downwind(@land.sand, @weather(), spot)
+    :too_sheltered => digs
+      and not rulebook.is_full_downwind(@land.sand, @weather(), spot)
+      and rulebook.wind(@land.sand, @weather(), spot) <= rulebook.shelter(@land, spot)
     :no_flags => action is :set_flag and @worker.flags == 0
     :already_flagged =>
       action is :set_flag and @worker.flags > 0 and @marks.has_flag(@land.sand, spot)
@@ -222,12 +233,12 @@ pub fn Game.act(edit self, action: Action) -> List<News> fails Refusal {
 
   // The wind blows once for each turn, in that turn's weather, even while she's being rescued.
   claim if succeeds { Land.blow.calls.size == @turn - old @turn }
-  claim before Land.blow(_, blowing, _, _) {
+  claim before Land.blow(_, blowing, _, _, _) {
     blowing == weather.at(old @seed, old @turn + Land.blow.calls.size)
   }
 
   // Apart from her own work before the first of those, the land changes in no other way.
-  claim before Land.blow(found, _, _, _) {
+  claim before Land.blow(found, _, _, _, _) {
     if Land.blow.calls.size == 0 {
       rulebook.is_handiwork(old @land, found) and (action is :press | :plant or found == old @land)
     } else {
@@ -272,17 +283,19 @@ pub fn Game.act(edit self, action: Action) -> List<News> fails Refusal {
   claim if succeeds and rulebook.is_road_open(@land) { not @logbook.is_lost() }
 
   if @is_between_seasons { fail Refusal.season_over }
+  var thrown = List<Move>()
   match action {
     :walk(direction) => @walk(direction)
     :wait => @worker.drink(1)
     :press => @press()
     :plant => @plant()
+    :dig => thrown.push(@dig())
     :set_flag => @set_flag()
     :head_home => @head_home()
   }
 
   var news = List<News>()
-  @pass_turn(edit news)
+  @pass_turn(edit news, thrown)
   found = supplies.gather(edit @caches, @land.sand, edit @worker)
   if found > 0 { news.push(:found_straw(found)) }
   @restock()
@@ -358,6 +371,18 @@ fn Game.plant(edit self) {
   @worker.drink(work_cost)
 }
 
+// Returns the grain that she threw.
+fn Game.dig(edit self) -> Move {
+  spot = @worker.spot
+  grain = wind.short_hop(@weather(), spot)
+  if @land.depth(spot) == 0 { fail Refusal.no_sand }
+  if grain.to is some(to) and @land.depth(to) == sand.max_depth { fail Refusal.piled_too_high }
+  if not @land.is_exposed(@weather(), spot) { fail Refusal.too_sheltered }
+  @land.throw(grain)
+  @worker.drink(work_cost)
+  grain
+}
+
 fn Game.set_flag(edit self) {
   if @worker.flags == 0 { fail Refusal.no_flags }
   if @marks.has_flag(@land.sand, @worker.spot) { fail Refusal.already_flagged }
@@ -411,14 +436,15 @@ fn Game.rescue(edit self, edit news: List<News>) {
 // This would panic past 2^56, which no game lasts long enough to reach.
 fn count_up(edit count: Size, more: Size) { count += more }
 
-fn Game.pass_turn(edit self, edit news: List<News>) {
+// `thrown` is the sand that she dug as this turn began.
+fn Game.pass_turn(edit self, edit news: List<News>, thrown: [Move] = []) {
   proved require not @is_between_seasons
   claim @has_counted_cart()
 
   // The weather takes the seed's streams from 0 up, so the turns take those below.
   var rng = random.stream(@seed, -1 - @turn)
   had_shrub = List.filled_by(grid.area, spot => @land.has_shrub(spot))
-  moves = @land.blow(@weather(), @seed + 5 * (@turn / season_turns), edit rng)
+  moves = thrown + @land.blow(@weather(), @seed + 5 * (@turn / season_turns), edit rng, thrown)
   @landings = moves.filter_map(move => move.to)
   @marks.wear(@land.sand, moves)
   supplies.settle(edit @caches, @land.sand)

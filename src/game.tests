@@ -9,7 +9,6 @@ import ./player
 import ./sand { Depth }
 import ./trip
 import ./view
-import ./wind
 
 fn with_heaps(heaps: [(Spot, Depth)]) -> Game {
   Game { ..Game.new(1), land: fixtures.land_with_heaps(heaps), caches: [] }
@@ -478,6 +477,97 @@ test "looking costs nothing, and shows the same whatever has happened out of her
   }
 }
 
+// She stands among these heaps, in a wind too faint to make a grain hop.
+fn in_calm(spot: Spot, heaps: [(Spot, Depth)], source: Direction = :south) -> Game {
+  var game = Game { ..with_heaps(heaps), turn: 3 * season_turns, worker: Worker { spot } }
+  while game.weather() != (Weather { source, strength: :calm, force: 1 }) { game.seed += 1 }
+  game
+}
+
+const dig_spot = grid.at(20, 5)
+const north_of_dig = grid.at(20, 4)
+
+test "a dig throws one unit downwind, for 2 water and a turn" {
+  (source, to) = each(
+    (Direction.south, grid.at(20, 4)),
+    (Direction.south_west, grid.at(21, 4)),
+    (Direction.south_east, grid.at(19, 4)),
+  )
+  var game = in_calm(dig_spot, [(dig_spot, 2)], source)
+  expect game.act(:dig) == []
+  expect game.land == fixtures.land_with_heaps([(dig_spot, 1), (to, 1)])
+  expect game.turn == 481 and game.worker == Worker { spot: dig_spot, water: 98 }
+}
+
+test "sand that's thrown off the map is gone" {
+  spot = each(grid.at(20, 0), grid.at(39, 5), grid.at(39, 0))
+  var game = in_calm(spot, [(spot, 2)], :south_west)
+  _ = game.act(:dig)
+  expect game.land == fixtures.land_with_heaps([(spot, 1)])
+}
+
+test "a dig needs sand, then room downwind, and then a wind that beats the shelter" {
+  (here, there, refusal) =
+    each((0, 9, Refusal.no_sand), (7, 9, Refusal.piled_too_high), (7, 8, Refusal.too_sheltered))
+  var game = in_calm(dig_spot, [(dig_spot, here), (north_of_dig, there)])
+  game.land.press_grid(dig_spot)
+  before = copy game
+  expect game.act(:dig) fails found and found == refusal
+  expect game == before
+}
+
+test "fresh straw can be dug only in a wind of more than 7" {
+  force = each(7, 8)
+  var game = Game { ..with_heaps([(dig_spot, 1)]), turn: 2 * season_turns }
+  game.worker.spot = dig_spot
+  game.land.press_grid(dig_spot)
+  while game.weather().force != force { game.seed += 1 }
+  if force == 7 {
+    expect game.act(:dig) fails :too_sheltered
+  } else {
+    expect game.act(:dig) == [] and game.land.depth(dig_spot) == 0
+  }
+}
+
+// The seedling has no straw left, so that its square can be dug.
+fn Game.add_seedling(edit self, spot: Spot, seedling: plant.Seedling) {
+  var scenes = List.filled_by(grid.area, square => @scene(square))
+  scenes[spot].plant = :seedling(seedling)
+  @land = Land.as_charted(scenes)
+}
+
+test "a seedling that's about to root starts again if she digs its square, or throws sand on it" {
+  spot = each(dig_spot, north_of_dig, dig_spot + 1)
+  var game = in_calm(dig_spot, [(dig_spot, 1), (north_of_dig, 1), (dig_spot + 1, 1)])
+  game.add_seedling(spot, plant.Seedling { base: 1, stable_turns: 39 })
+  news = game.act(:dig)
+  if spot == dig_spot + 1 {
+    expect news == [:took_root]
+  } else {
+    expect news == [] and game.land.plants[spot] == :seedling(plant.Seedling { base: 1 })
+  }
+}
+
+test "a second dig kills a seedling, by baring it or by burying it" {
+  spot = each(dig_spot, north_of_dig)
+  var game = in_calm(dig_spot, [(dig_spot, 2)])
+  game.add_seedling(spot, plant.Seedling { base: game.land.depth(spot) })
+  _ = game.act(:dig)
+  expect game.land.plants[spot] is not none
+  _ = game.act(:dig)
+  expect game.land.plants[spot] is none
+}
+
+test "digging wipes out footprints, fells a flag and uncovers lost straw, as the wind would" {
+  var game = in_calm(dig_spot, [(dig_spot, 2), (north_of_dig, 1)])
+  game.caches = [Cache { spot: dig_spot, base: 0, bundles: 3 }]
+  game.marks.tread(game.land.sand, north_of_dig)
+  game.marks.set_flag(game.land.sand, dig_spot)
+  expect game.act(:dig) == []
+  expect game.chart[north_of_dig].mark is none and game.chart[dig_spot].mark is some(:flag(_))
+  expect game.act(:dig) == [:found_straw(3)] and game.chart[dig_spot].mark is none
+}
+
 // A key that's held down for up to 16 turns.
 type Burst { action: Action, count: Int where 1 <= it <= 16 }
 
@@ -493,14 +583,43 @@ fn lost_only_exposed_sand(before: Game, after: Game) -> Bool {
   }
 }
 
+// The game as a dig leaves it for the wind. This doesn't use the code that digs.
+fn after_fair_throw(before: Game) -> Game {
+  (spot, now) = (before.worker.spot, before.weather())
+  expect wind.at(before.land.sand, now, spot) > before.land.shelter(spot)
+  var scenes = List.filled_by(grid.area, square => Scene {
+    ..before.scene(square),
+    straw: before.land.straws[square],
+  })
+
+  scenes[spot].depth -= 1
+  (x, y) = (spot % 40 - now.source.east_by, spot / 40 - now.source.south_by)
+  if 0 <= x < 40 and 0 <= y < 18 { scenes[40 * y + x].depth += 1 }
+  Game { ..before, land: Land.as_charted(scenes) }
+}
+
+type YearTurn = Int where 0 <= it < 4 * 160
+
+test "in any wind, a dig leaves the sand just as one thrown unit and a wait would" (
+  seed: u32,
+  turn: YearTurn,
+  spot: Spot,
+) {
+  var game = Game { ..Game.new(seed), turn, land: fixtures.land_with_heaps([(spot, 5)]) }
+  game.worker.spot = spot
+  var waiting = after_fair_throw(game)
+  expect game.act(:dig) == waiting.act(:wait) and game.land == waiting.land
+}
+
 // One action takes many turns if she's rescued. To see each of them, this plays them again with a
 // canteen that never runs dry.
 fn expect_fair_turns(before: Game, action: Action, after: Game) {
   var twin = copy before
   while twin.turn < after.turn {
     twin.worker.water = worker.canteen_size
-    earlier = copy twin
-    _ = twin.act(if twin.turn == before.turn { action } else { :wait })
+    step = if twin.turn == before.turn { action } else { :wait }
+    earlier = if step is :dig { after_fair_throw(twin) } else { copy twin }
+    _ = twin.act(step)
     expect twin.turn == earlier.turn + 1 and lost_only_exposed_sand(earlier, twin)
   }
 
@@ -510,7 +629,7 @@ fn expect_fair_turns(before: Game, action: Action, after: Game) {
 test "while she's being rescued, the sand moves just as if she had waited" {
   var game = Game { ..Game.new(3), turn: each(15, 150, 2 * season_turns + 30) }
   game.worker = Worker { spot: grid.at(15, 3), water: 1, bundles: 2 }
-  action = each(Action.press, Action.wait)
+  action = each(Action.press, Action.dig, Action.wait)
   before = copy game
   expect game.act(action).has(:rescued) and game.land.sand != before.land.sand
   expect_fair_turns(before, action, game)

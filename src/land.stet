@@ -120,8 +120,21 @@ pub fn Land.plant(edit self, spot: Spot) {
   @plants[spot] = :seedling(Seedling { base: @depth(spot) })
 }
 
-// Blows for one turn, and returns the grains that moved.
-pub fn Land.blow(edit self, weather: Weather, stream_offset: Size, edit rng: Rng) -> List<Move> {
+pub fn Land.is_exposed(self, weather: Weather, spot: Spot) -> Bool {
+  wind.at(@sand, weather, spot) > @shelter(spot)
+}
+
+// Moves a grain by hand. What covers the ground only feels that when `blow` is told of it.
+pub fn Land.throw(edit self, grain: Move) { _ = @sand.carry([grain]) }
+
+// Blows for one turn, and returns the grains that it moved. `thrown` moved earlier in the turn.
+pub fn Land.blow(
+  edit self,
+  weather: Weather,
+  stream_offset: Size,
+  edit rng: Rng,
+  thrown: [Move] = [],
+) -> List<Move> {
   // Every change in depth is a grain that moved, and the map gains just what the outside loses.
   claim every spot in 0..grid.area {
     @sand.depths[spot] == old @sand.depths[spot] + net_gain(result, spot)
@@ -189,8 +202,9 @@ pub fn Land.blow(edit self, weather: Weather, stream_offset: Size, edit rng: Rng
     if square is some(straw) { square = straw.after_turn(@sand.depth(spot)) }
   }
 
+  all_moves = thrown + moves
   var grown = List<Plant?>()
-  for spot in 0..grid.area { grown.push(@plant_after_turn(spot, moves, edit rng)) }
+  for spot in 0..grid.area { grown.push(@plant_after_turn(spot, all_moves, edit rng)) }
   @plants = grown
   moves
 }

@@ -151,6 +151,12 @@ pub spec fn is_handiwork(before: Land, after: Land) -> Bool {
   }
 }
 
+pub spec fn downwind(weather: Weather, spot: Spot) -> Spot? { toward(spot, weather.source, -1) }
+
+pub spec fn is_full_downwind(sand: Sand, weather: Weather, spot: Spot) -> Bool {
+  downwind(weather, spot) is some(to) and sand.depths[to] == 9
+}
+
 // No sand is 3 deep between the well and the halt.
 pub spec fn is_road_open(land: Land) -> Bool {
   every stretch in 10 * 40 + 4..10 * 40 + 36 { land.sand.depths[stretch] < 3 }

@@ -54,6 +54,12 @@ pub fn at(sand: Sand, weather: Weather, spot: Spot) -> Int {
   if sand.depth(spot) >= crest_depth { weather.force + 1 } else { weather.force }
 }
 
+// One square downwind, which may be off the map.
+pub fn short_hop(weather: Weather, from: Spot) -> Move {
+  to = grid.next(from, weather.source.opposite()) else return Move.leaving(from)
+  Move.between(from, to)
+}
+
 // Returns the lowest neighbor that this square's sand is too steep above.
 fn slip_target(sand: Sand, spot: Spot) -> Spot? {
   var target: Spot? = none, lowest = sand.depth(spot) - steepest_rest
