@@ -14,7 +14,7 @@ const advice = """
   most 3 rows from the road, and end a season with it open.
 
   Sand leaves a square only when the wind beats its shelter, so straw pressed on
-  a dune pins it down. Only the wind can clear the road. A seedling roots once
+  a dune pins it down. A dig throws loose sand downwind. A seedling roots once
   no sand has come or gone for {plant.rooting_turns} turns, so plant behind a row of straw. Straw
   rots, but shrubs last, and they seed the straw around them.
 
@@ -24,7 +24,7 @@ const advice = """
 
 const keys = """
   arrows, wasd or hjkl  walk        space  press a grid of straw    p  plant
-  r  take a step toward home        f      set a flag               .  wait
+  r  take a step toward home        f      set a flag    .  wait    e  dig
   z  rest until the wind changes    ?      show this page           q  quit
   """
 

@@ -95,7 +95,7 @@ fn at_work(edit app: App, way_home: Route?) {
     ui.label(rest, style: notice)
   } else {
     ui.label(
-      "wasd walk  x look  space straw  p plant  f flag  r home  z rest  ? help  q quit",
+      "wasd walk  x look  space straw  p plant  e dig  r home  z rest  ? help  q quit",
       style: hint,
     )
   }
@@ -153,6 +153,7 @@ fn working_keys(edit app: App) {
 
   if ui.is_pressed(:char(' ')) { app.act(:press) }
   if ui.is_pressed(:char('p')) { app.act(:plant) }
+  if ui.is_pressed(:char('e')) { app.act(:dig) }
   if ui.is_pressed(:char('f')) { app.act(:set_flag) }
   if ui.is_pressed(:char('r')) { app.act(:head_home) }
   if ui.is_pressed(:char('z')) { app.rest() }

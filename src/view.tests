@@ -356,6 +356,105 @@ test "news that needs a second row takes the place of the hints" {
   expect frame.text().lines()[22..] == ["First.", "Second."]
 }
 
+// The keys that open the cursor, and move it this far east and north.
+fn cursor_by(east: Int, north: Int) -> Text {
+  across = if east < 0 { "a" } else { "d" }
+  along = if north < 0 { "s" } else { "w" }
+  "x{across.repeat(east.abs())}{along.repeat(north.abs())}"
+}
+
+// The keys that close the help, rest through these seasons and spells, and walk from the well.
+fn rest_and_walk(seasons: Size, spells: Size, east: Int, north: Int) -> Text {
+  "\r{"zzzzzzzzc".repeat(seasons)}{"z".repeat(spells)}{cursor_by(east, north)}\r"
+}
+
+test "there's nothing to dig at the well" {
+  expect_all(desert_7("e"), ["There's no sand here to dig.", "turn 1/160", "Water 100"])
+}
+
+test "a dig lets the season's last cart through, and between seasons e does nothing" {
+  (game, keys) = (Game.new(72), rest_and_walk(3, 7, 13, 0) + "......")
+  expect_all(screen_of(game, keys), [
+    "turn 160/160",
+    "Road blocked",
+    "Here: sand 3",
+    "Wind 1 from the south.",
+  ])
+  report = screen_of(game, keys + "e")
+  expect_all(report, ["Road open", "The cart got through.", "2 of 4 carts got through."])
+  expect screen_of(game, keys + "ex").contains("13E 0N: sand 2")
+  expect screen_of(game, keys + "exw").contains("13E 1N: sand 4")
+  expect screen_of(game, keys + "ee") == report
+  expect screen_of(game, keys + ".").contains("Cart stuck 13 squares from the well!")
+}
+
+test "a wind from the south-west carries her sand north-east" {
+  (game, keys) = (Game.new(188), rest_and_walk(3, 2, 2, -1) + "....")
+  expect_all(screen_of(game, keys), [
+    "turn 48/160",
+    "Water 93",
+    "Here: sand 1",
+    "Wind 1 from the south-west.",
+  ])
+  expect screen_of(game, keys + "xdw").contains("3E 0N: sand 1")
+  dug = screen_of(game, keys + "e")
+  expect_all(dug, ["turn 49/160", "Water 91", "Here: sand 0"])
+  expect dug.lines()[22].is_blank()
+  expect screen_of(game, keys + "exdw").contains("3E 0N: sand 2")
+  expect screen_of(game, keys + "ee").contains("There's no sand here to dig.")
+}
+
+test "on the top row, a wind from the south carries her sand off the map" {
+  (game, keys) = (Game.new(72), rest_and_walk(3, 6, 2, 10) + ".")
+  expect_all(screen_of(game, keys), [
+    "turn 134/160",
+    "Water 84",
+    "Here: sand 3",
+    "Wind 1 from the south.",
+  ])
+  expect_all(screen_of(game, keys + "e"), ["turn 135/160", "Water 82", "Here: sand 2"])
+  for (step, line) in [("a", "1E 10N: sand 2"), ("d", "3E 10N: sand 4"), ("s", "2E 9N: sand 2")] {
+    expect screen_of(game, "{keys}ex{step}").contains(line)
+  }
+}
+
+test "she can't throw sand onto a square that's 9 deep" {
+  (game, keys) = (Game.new(188), rest_and_walk(2, 6, 8, 5) + ".".repeat(18))
+  expect_all(screen_of(game, keys + "xas"), ["turn 152/160", "north-east. In", "7E 4N: sand 9"])
+  expect_all(screen_of(game, keys + "e"), [
+    "The sand downwind is piled too high.",
+    "turn 152/160",
+    "Water 61",
+    "Here: sand 5",
+  ])
+}
+
+const onto_a_dune = cursor_by(3, 6) + "\r"
+
+test "e does nothing while the cursor is open, or while she's asked about quitting" {
+  expect_all(desert_7(onto_a_dune + "xe"), ["turn 10/160", "Water 87", "3E 6N: sand 4"])
+  expect desert_7(onto_a_dune + "xe") == desert_7(onto_a_dune + "x")
+  expect desert_7(onto_a_dune + "qen") == desert_7(onto_a_dune)
+}
+
+test "a dig can take her last water" {
+  keys = onto_a_dune + "xex" + ".".repeat(85)
+  expect_all(desert_7(keys), ["turn 95/160", "Water 2 "])
+  expect_all(desert_7(keys + "e"), ["Out of water! The carter took you home.", "turn 116/160"])
+  expect cursor_after(keys + "ex") == (0, 0)
+}
+
+test "she can't dig the sand that her straw holds" {
+  expect_all(desert_7(onto_a_dune + " e"), ["too sheltered to dig.", "turn 11/160", "Water 85"])
+}
+
+test "the hints and the help tell of e, and the help has the key that the hints leave out" {
+  expect desert_7("").lines()[23].contains(each("e dig", "? help", "q quit"))
+  page = desert_7("?")
+  expect_all(page, ["e  dig", "throws loose sand downwind", "f      set a flag", "Enter to play."])
+  expect not page.contains("Only the wind") and not page.contains("…")
+}
+
 // This goes on past the win, until the first straw has rotted.
 test "every season of a whole game can be drawn, and the win is announced" {
   var game = Game.new(each(1, 2))

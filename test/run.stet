@@ -46,6 +46,7 @@ fn main() {
     [
       ("", "Press Enter to play."),
       ("\r", "turn 1/160"),
+      ("e", "There's no sand here to dig."),
       ("ww ", "Straw 5"),
       ("x\t\t", "then 0 to the halt."),
       ("\r", "Water 100 (0 to the halt)"),
