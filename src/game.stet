@@ -238,11 +238,18 @@ pub fn Game.act(edit self, action: Action) -> List<News> fails Refusal {
   }
 
   // Apart from her own work before the first of those, the land changes in no other way.
-  claim before Land.blow(found, _, _, _, _) {
-    if Land.blow.calls.size == 0 {
-      rulebook.is_handiwork(old @land, found) and (action is :press | :plant or found == old @land)
+  // A dig throws exactly one grain, which counts against the stability of that turn and no other.
+  claim before Land.blow(found, blowing, _, _, thrown) {
+    if Land.blow.calls.size > 0 {
+      is_as_the_wind_left_it(found) and thrown.size == 0
+    } else if action is :dig {
+      thrown.size == 1
+        and rulebook.is_fair_throw(old @land, blowing, old @worker.spot, thrown[0])
+        and rulebook.moves_one_grain(old @land, found, thrown[0])
     } else {
-      is_as_the_wind_left_it(found)
+      rulebook.is_handiwork(old @land, found)
+        and (action is :press | :plant or found == old @land)
+        and thrown.size == 0
     }
   }
 

@@ -24,8 +24,8 @@ type Plants = List<Plant?> where it.size == grid.area
 type Straws = List<Straw?> where it.size == grid.area
 
 pub type Land { pub readonly sand: Sand, pub readonly straws: Straws, pub readonly plants: Plants }
-  // Only the wind moves sand.
-  claim every method except [blow] { @sand == old @sand }
+  // Only the wind and her shovel move sand.
+  claim every method except [blow, throw] { @sand == old @sand }
 
   // Only passing turns make a shrub, or add to a seedling's count.
   claim every method except [blow] {
@@ -121,11 +121,19 @@ pub fn Land.plant(edit self, spot: Spot) {
 }
 
 pub fn Land.is_exposed(self, weather: Weather, spot: Spot) -> Bool {
+  claim result == (rulebook.wind(@sand, weather, spot) > rulebook.shelter(self, spot))
+
   wind.at(@sand, weather, spot) > @shelter(spot)
 }
 
 // Moves a grain by hand. What covers the ground only feels that when `blow` is told of it.
-pub fn Land.throw(edit self, grain: Move) { _ = @sand.carry([grain]) }
+pub fn Land.throw(edit self, grain: Move) {
+  proved require grain.from is some(from) and @sand.depths[from] > 0
+  proved require if grain.to is some(to) { @sand.depths[to] < sand.max_depth }
+  claim rulebook.moves_one_grain(old self, self, grain)
+
+  _ = @sand.carry([grain])
+}
 
 // Blows for one turn, and returns the grains that it moved. `thrown` moved earlier in the turn.
 pub fn Land.blow(
@@ -182,7 +190,11 @@ pub fn Land.blow(
 
   // Shrubs take root only after the ground has stayed stable for the required turns.
   claim every spot in 0..grid.area {
-    roots_fairly(old @plants[spot], @plants[spot], sand.is_stable(result, spot))
+    roots_fairly(
+      old @plants[spot],
+      @plants[spot],
+      sand.is_stable(thrown, spot) and sand.is_stable(result, spot),
+    )
   }
 
   // The wind lays no straw, and a seed only comes up on straw that shows beside a grown shrub.

@@ -5,7 +5,7 @@
 import ./grid { Direction, Spot }
 import ./land { Land }
 import ./plant { Plant }
-import ./sand { Depths, Sand }
+import ./sand { Depths, Move, Sand }
 import ./weather { Weather }
 
 // The square that's this far east and south of another, or none if that's off the map.
@@ -139,8 +139,8 @@ pub proof fn roots_only_after_forty_stable_turns(history: [Plant?], was_stable: 
   }
 }
 
-// All that her own hands can do to the land. She moves no sand, makes no shrub, and can't add to a
-// seedling's count. She can only plant where there's shelter.
+// All that she can do to the land without digging. She moves no sand, makes no shrub, and can't add
+// to a seedling's count. She can only plant where there's shelter.
 pub spec fn is_handiwork(before: Land, after: Land) -> Bool {
   after.sand == before.sand and every spot in 0..grid.area {
     after.plants[spot] == before.plants[spot]
@@ -155,6 +155,21 @@ pub spec fn downwind(weather: Weather, spot: Spot) -> Spot? { toward(spot, weath
 
 pub spec fn is_full_downwind(sand: Sand, weather: Weather, spot: Spot) -> Bool {
   downwind(weather, spot) is some(to) and sand.depths[to] == 9
+}
+
+// One unit has gone from where this grain starts to where it ends, and nothing else has changed.
+pub spec fn moves_one_grain(before: Land, after: Land, grain: Move) -> Bool {
+  after.straws == before.straws and after.plants == before.plants and every spot in 0..grid.area {
+    after.sand.depths[spot] - before.sand.depths[spot]
+      == (if grain.to == spot { 1 } else { 0 }) - (if grain.from == spot { 1 } else { 0 })
+  }
+}
+
+// A dig's grain goes one square downwind, and only from where the wind beats the shelter.
+pub spec fn is_fair_throw(land: Land, weather: Weather, spot: Spot, grain: Move) -> Bool {
+  grain.from == spot
+    and grain.to == downwind(weather, spot)
+    and wind(land.sand, weather, spot) > shelter(land, spot)
 }
 
 // No sand is 3 deep between the well and the halt.

@@ -56,6 +56,8 @@ pub fn at(sand: Sand, weather: Weather, spot: Spot) -> Int {
 
 // One square downwind, which may be off the map.
 pub fn short_hop(weather: Weather, from: Spot) -> Move {
+  claim result.from == from and result.to == rulebook.downwind(weather, from)
+
   to = grid.next(from, weather.source.opposite()) else return Move.leaving(from)
   Move.between(from, to)
 }
