@@ -18,6 +18,7 @@ folder is missing, or it or the save can't be written, the game says so and does
 | arrows, `wasd` or `hjkl` | Walk. Climbing takes more water, and a steep face can't be climbed |
 | space | Press a bundle of straw into a grid of three squares by three |
 | `p` | Plant a seedling on a sheltered square |
+| `e` | Dig, and throw one unit of sand onto the next square downwind |
 | `f` | Set a flag, which keeps the ground around it in sight until it's buried or falls |
 | `r` | Take a step toward the nearest water, by the dunes as you last saw them |
 | `x` | Look over the map, plan a trip, and walk it with Enter |
@@ -28,6 +29,10 @@ The sand moves with every turn. A cart tries the road every 40 turns, and sand t
 Four seasons in a row without a cart lose the game. You win when a season ends with the road open
 and shrubs along both of its sides, and you can play on after that. A finished corridor may silt up
 after years without tending, but the win stands.
+
+Digging takes 2 water and a turn, on the road or off it, and may be just enough to let a cart by. It
+needs a wind that beats the square's shelter, and less than 9 deep where the sand lands. Mind your
+seedlings, since one on either square has to start its count again.
 
 Water, seedlings and flags are at the well. Straw is at the well and the halt, and the wind uncovers
 bundles that earlier crews lost. Straw gets buried and rots, and in its last season it shows as
@@ -51,22 +56,24 @@ The spec's three rules hold for every turn of a game, on any ground:
 
 - Every change in a square's depth is a whole grain that moved, and a grain enters or leaves the map
   only at its edge.
-- No grain leaves a square, by hopping or slipping, unless the wind there beats its shelter. Both
-  are just what NOTES.md says, for lees, crests, the road, straw and shrubs. So straw that isn't
-  buried holds its sand in anything but a sandstorm, and a shrub holds it in any wind.
+- No grain leaves a square, by hopping, slipping or digging, unless the wind there beats its
+  shelter. Both are just what NOTES.md says, for lees, crests, the road, straw and shrubs. So straw
+  that isn't buried holds its sand in anything but a sandstorm, and a shrub holds it in any wind.
 - A seedling takes root on its 40th turn in a row in which no grain lands on its square or leaves
-  it, and no shrub appears in any other way. A seedling has to be planted in shelter, or come up on
-  straw beside a grown shrub.
+  it, blown or thrown, and no shrub appears in any other way. A seedling has to be planted in
+  shelter, or come up on straw beside a grown shrub.
 
 These are proved too:
 
 - The wind blows once for each turn, in that turn's weather, even during a rescue. Otherwise only
-  pressing and planting change the land, and they move no sand and make no shrub. A new season
-  leaves the land as it was.
+  pressing, planting and digging change the land. None of them makes a shrub, and only digging moves
+  sand. A new season leaves the land as it was.
+- A dig moves exactly one unit, from your square to the next one downwind or off the map, before
+  that turn's wind blows.
 - An action that's refused changes nothing in the game.
-- Walking, pressing, planting and setting a flag are refused just when a rule forbids them, and the
-  reason that you're given is true. Whether a flag counts as standing is only tested, and so are the
-  reasons for refusing a step toward home.
+- Walking, pressing, planting, digging and setting a flag are refused just when a rule forbids them,
+  and the reason that you're given is true. Whether a flag counts as standing is only tested, and so
+  are the reasons for refusing a step toward home.
 - During a season you can always wait, every action takes at least a turn, and none runs past the
   season's end. No action or rest hangs, and no action crashes unless a count passes 2^56. Drawing
   the screen and starting a game or a season aren't covered by that.
@@ -97,6 +104,7 @@ The proofs rely on the claims of Stet's own libraries, and on memory not running
 - How straw rots or blows away, how plants grow and die, and what sand does to flags, footprints and
   lost bundles.
 - What an action costs.
+- That without a dig, a desert plays as it did before there was a shovel.
 - Supplies, sight, the cart, that the way home is the cheapest, the screen and the keys.
 - Which water is nearest, that descriptions and prices are right, and what you're told after a walk.
 - That the cursor shows on every terminal, and what a trail hides.
