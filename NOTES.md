@@ -127,6 +127,6 @@
   A game is never saved under another name.
 - A save that's damaged is refused too, which its checksum shows. A save from before there were
   checksums still loads, unchecked, and gets one when it's next saved.
-- An earlier release refuses a save from this one, as if it were damaged.
+- A release from before she could look with `x` refuses a save from this one, as if it were damaged.
 - A file of over 16 MB is refused without being read in.
 - `--seed` is refused if the file already holds a game.
