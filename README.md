@@ -57,8 +57,8 @@ The spec's three rules hold for every turn of a game, on any ground:
 - Every change in a square's depth is a whole grain that moved, and a grain enters or leaves the map
   only at its edge.
 - No grain leaves a square, by hopping, slipping or digging, unless the wind there beats its
-  shelter. Both are just what NOTES.md says, for lees, crests, the road, straw and shrubs. So straw
-  that isn't buried holds its sand in anything but a sandstorm, and a shrub holds it in any wind.
+  shelter, as NOTES.md reckons the two. So straw with no new sand on it holds its ground in anything
+  but a sandstorm, and a shrub holds it in any wind. Partly buried straw holds less.
 - A seedling takes root on its 40th turn in a row in which no grain lands on its square or leaves
   it, blown or thrown, and no shrub appears in any other way. A seedling has to be planted in
   shelter, or come up on straw beside a grown shrub.
@@ -66,36 +66,39 @@ The spec's three rules hold for every turn of a game, on any ground:
 These are proved too:
 
 - The wind blows once for each turn, in that turn's weather, even during a rescue. Otherwise only
-  pressing, planting and digging change the land. None of them makes a shrub, and only digging moves
-  sand. A new season leaves the land as it was.
+  pressing, planting and digging change the sand, straw or plants. None of those makes a shrub, and
+  only digging moves sand. A new season leaves the ground as it was.
 - A dig moves exactly one unit, from your square to the next one downwind or off the map, before
   that turn's wind blows.
 - An action that's refused changes nothing in the game.
-- Walking, pressing, planting, digging and setting a flag are refused just when a rule forbids them,
-  and the reason that you're given is true. Whether a flag counts as standing is only tested, and so
-  are the reasons for refusing a step toward home.
+- Stepping, pressing, planting, digging and setting a flag are refused just when a rule forbids
+  them, and for a true reason. Whether a flag counts as standing is only tested, and so are the
+  reasons for refusing `r`.
 - During a season you can always wait, every action takes at least a turn, and none runs past the
-  season's end. No action or rest hangs, and no action crashes unless a count passes 2^56. Drawing
-  the screen and starting a game or a season aren't covered by that.
-- A walk always ends, and changes the game only by one ordinary step after another. Which steps it
-  takes, and where it stops, are only tested.
-- A walk never runs you out of water. That rests on your chart being right about the squares next to
-  you, which is proved of a new game, and to stay so through every action and season.
-- A trip's price, and the description of any square but your own, depend only on your chart, where
-  you stand, what you carry, the turn, the weather, whether the halt has water and whether the
-  square is in sight. That the trail and Tab give nothing away, and that looking costs nothing, are
-  only tested.
-- You win just when a season ends with the road open and lined. You lose just when a fourth season
-  in a row ends with no cart in the logbook, and never after a win or with the road open. That a
-  cart is logged just when it gets through is only tested.
-- The bytes of a game that's saved between seasons read back as the same game, and are refused if
-  any one of them has changed. A save from before there were checksums has no such protection.
-- The only way that the program writes a file is to replace it whole, by one call of Stet's
-  `io.update`. That this survives a failing disk is only tested.
-- The check at the start, of whether a game can be saved, calls its save off without giving it any
-  bytes. That it judges rightly, and that starting leaves every file as it was, are only tested.
+  season's end.
+- No action, rest or walk with Enter hangs. Carrying out a single action never crashes, unless a
+  count passes 2^56. That the rest never crashes, such as the screen or saving, is only tested.
+- A walk with Enter changes the game only by one ordinary step after another. Which steps it takes,
+  and where it stops, are only tested.
+- You never run out of water during such a walk. But it can stop where you have too little to get
+  home, as when a stuck cart leaves the halt dry.
+- A trip's price, and the description of any square but your own, depend only on what you know: the
+  map as you last saw it, where you stand, what you carry, the turn, the weather, whether the halt
+  has water and whether the square is in sight. It's only tested that your map learns nothing that
+  you haven't seen, that the trail and Tab give nothing away, and that looking costs nothing.
+- You win just when a season ends with the road open and lined with shrubs. You lose just when a
+  fourth season in a row ends with no cart counted, and never after a win or with the road open.
+  That a cart is counted just when it gets through is only tested.
+- A save reads back as the same game, and is refused if any one of its bytes has changed. A save
+  from before there were checksums may load even if it's damaged.
+- The program writes a file only by replacing it whole, in one step. That this survives a failing
+  disk is only tested.
+- To find out at the start whether it can save, the game begins a save, and always calls it off
+  before there's anything to write. That it judges rightly, and that starting leaves every file as
+  it was, are only tested.
 
-The proofs rely on the claims of Stet's own libraries, and on memory not running out.
+The proofs don't cover which key does what, or the words and marks on the screen. They rely on the
+claims of Stet's own libraries, and on memory not running out.
 
 ## What's only tested
 
