@@ -33,3 +33,38 @@ These look deliberate. Each starts a new game in desert 7, with its help closed.
 
 Already settled by the owner: a save from before there were checksums can load with damage. Of 20
 such files with one bit changed, 10 loaded without a word.
+
+## 2027-01-08, a second look (463ed5d)
+**No bug found.** The three points above still stand.
+
+### What I tried
+- Four earlier releases, built from the history. Each one's save loads with the same map, and plays
+  on. They take or refuse today's save as NOTES.md says. In 12 deserts, the same 400 random moves
+  with no dig gave the same screen and the same saves, before and after the shovel.
+- Deserts beyond README.md's run. Doing nothing lost all of 20,000 to 79,999, and the simple player
+  won all of 20,000 to 37,999, within 8 seasons. Six games were played for 100 years each.
+- 139,008 affordable walks from the well in 900 untended deserts, each followed by `r` until home.
+  None took more than 8 steps over its plan. The way home ended in a rescue 74 times. In the four
+  that I replayed, the halt had dried or the dunes had moved. Sand never shut her in at the well.
+- Ctrl-Z and `fg`, signals, a closed terminal, a limit on file size, and 25 kills at random moments
+  in a run of seasons and saves. No save was spoiled, and a private save stayed private.
+- Odd command lines, keys that come hard on Escape, broken UTF-8, and keys under the quit dialog.
+  Read-only files still weren't tried, since I too ran as root.
+
+### For the owner to decide
+Each starts a new game, with its help closed.
+
+4. **What she does with her last water isn't on her map.** In desert 7, press `d` 20 times, `w`, `w`,
+   space, `.` 74 times, and `p`. She plants at `20E 2N`, drops 5 bundles there, and is rescued. The
+   map shows neither the seedling nor the bundles, Tab skips the square, and the cursor says "sand
+   0, seen 21 turns ago." Both are there, as a walk to `20E 3N` shows. The message doesn't say that
+   she dropped any straw, either. Should her chart keep the square where she fell?
+5. **In desert 56484, doing nothing takes eight years to lose.** Press `z` eight times and `c`, over
+   and over. The halt closes after season 32. Rule 7 holds, but README.md and the test "in any
+   desert, steady work wins and doing nothing loses" allow six years, and that check fails for this
+   desert. It's the only one of 60,000, so the gate could very rarely fail by drawing it. Is six
+   years a rule of the game, or only the test's limit?
+6. **A flag hides a blocked road.** In desert 72, rest through three seasons, press `z` seven times,
+   walk to `13E 0N`, and press `.` four times, `f` and `a`. The top line says "Road blocked", but the
+   map has no `><`, since the flag stands on the only drift. The cursor does show sand 3 there.
+   NOTES.md says only that a flag hides straw's marks.
