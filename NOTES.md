@@ -1,10 +1,7 @@
 # Notes
 
 ## Open questions about the spec
-- **May she dig where the wind doesn't beat the shelter?** The shovel's ticket refuses only a bare
-  square and a full one downwind, but SPEC.md and rule 2 say that sheltered sand stays, and the
-  ticket doesn't lift that. Rule 2 wins, so such a dig is refused. It never is on the road, or on
-  any other square with no shelter. To allow it, rule 2 and SPEC.md need an exception for digging.
+None.
 
 ## What must always hold
 1. Sand moves in whole units, and none appears or vanishes except at the map's edge.
@@ -25,6 +22,10 @@
 12. Looking costs nothing, and never reveals what has changed out of her sight.
 13. A dig throws exactly one unit.
 14. If I never dig, every desert plays just as it did before the shovel, and saves from then load.
+    This leaves out what I'm told and shown, and what my chart takes in when I fall, with any route
+    that follows from that.
+15. The same steps and work leave the same sand, straw, plants and carts as in the release that
+    brought the shovel, and its saves load.
 
 ## Other rules
 ### Wind and sand

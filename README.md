@@ -107,7 +107,7 @@ claims of Stet's own libraries, and on memory not running out.
 - How straw rots or blows away, how plants grow and die, and what sand does to flags, footprints and
   lost bundles.
 - What an action costs.
-- That without a dig, a desert plays as it did before there was a shovel.
+- That the same steps and work leave the same sand, straw, plants and carts as in earlier releases.
 - Supplies, sight, the cart, that the way home is the cheapest, the screen and the keys.
 - Which water is nearest, that descriptions and prices are right, and what you're told after a walk.
 - That the cursor shows on every terminal, and what a trail hides.

@@ -1,7 +1,8 @@
 // Whole games, to check that the numbers in the rules add up to a fair one.
 import crc
+import random
 import ./corridor
-import ./game { Game }
+import ./game { Action, Game }
 import ./player
 
 // Returns how many seasons the player takes to win, or none if these years aren't enough.
@@ -80,4 +81,26 @@ test "without a dig, a desert plays as it always has" {
   }
 
   expect checksum == expected
+}
+
+// These come from the release that brought the shovel, so don't remake them either. She wanders
+// with no regard for her chart or her water, and is often rescued.
+test "the same steps and work leave the same sand, straw, plants and carts as they always have" {
+  (seed, expected) = each((7, 3003243217), (72, 3258314639))
+  steps = [Action.walk(:north), :walk(:east), :walk(:east), :walk(:south), :walk(:west)]
+  actions = steps[..] + [Action.press, :plant, :dig, :set_flag]
+  var game = Game.new(u32(seed)), rng = random.new(seed), rescues = 0, checksum: u32 = 0
+  for _ in 0..4 {
+    if game.is_between_seasons { game.begin_season() }
+    while not game.is_between_seasons {
+      news = game.act(actions[rng.below(actions.size)]) catch _ { continue }
+      if news.has(:rescued) { rescues += 1 }
+    }
+
+    ground = "{game.land.sand.depths} {game.land.straws} {game.land.plants} {game.caches}"
+    carried = "{game.worker} {game.well_straw} {game.halt_straw} {game.logbook.carts}"
+    checksum = crc.crc32(checksum, "{ground} {carried}")
+  }
+
+  expect rescues >= 4 and checksum == expected
 }
