@@ -276,6 +276,38 @@ test "a trip is priced there, and from there to the nearest water" {
   expect desert_7(keys).lines().has(line)
 }
 
+const dry_halt_warning = "A stuck cart could dry the halt first."
+
+test "a price warns of the stuck cart that then strands her on the way to the halt" {
+  keys = "zzzzzzzzczzd" + ".".repeat(52)
+  priced = desert_7(keys + "x\t\t")
+  expect_all(priced, ["Water 47", "Cart in 27"])
+  expect priced.lines()[22] == "32 steps, 36 water, then 0 to the halt. {dry_halt_warning}"
+  expect_all(desert_7(keys + to_the_halt), [
+    "turn 121/160",
+    "Water 15",
+    "Cart stuck 28 squares from the well!",
+  ])
+}
+
+test "the warning begins once the cart is due by her last step" {
+  (keys, price) = ("d" + ".".repeat(46) + "x\t\t", "32 steps, 34 water, then 0 to the halt.")
+  expect_all(desert_7(keys), ["Water 53", "Cart in 33"])
+  expect desert_7(keys).lines()[22] == price
+  later = desert_7(keys + "x.x\t\t")
+  expect later.contains("Cart in 32") and later.lines()[22] == "{price} {dry_halt_warning}"
+}
+
+test "there's no warning if she could go on to the well, or the cart is the season's last" {
+  (keys, waits, water, cart, price) = each(
+    ("z", 0, 100, 20, "33 steps, 34 water, then 0 to the halt."),
+    ("zzzzzzd", 35, 64, 4, "32 steps, 32 water, then 0 to the halt."),
+  )
+  screen = desert_7("{keys}{".".repeat(waits)}x\t\t")
+  expect_all(screen, ["Water {water} ", "Cart in {cart} "])
+  expect screen.lines()[22] == price
+}
+
 test "while she looks, the trail leads to the cursor and not home" {
   expect desert_7("ddddrxddd").contains("()────@ o o o«──")
   expect desert_7("ddddrxdddx").contains("()o o @ ────────")
