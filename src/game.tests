@@ -308,6 +308,37 @@ test "a walk doesn't begin if either the way there or the way back is missing" {
   expect game == with_pit() and news == []
 }
 
+// She walks to the goal, and then heads home, over dunes that are put back after every step.
+fn is_stranded(start: Game, goal: Spot) -> Bool {
+  var game = copy start, planned = start.way(start.worker.spot, goal)?.steps else []
+  while not game.is_between_seasons {
+    action: Action = if planned.is_empty() { :head_home } else { :walk(planned.remove(0)) }
+    news = game.act(action) catch refusal { return refusal is :no_way_home }
+    if news.has(:rescued) { return true }
+    (game.land, game.chart) = (start.land, start.chart)
+  }
+
+  false
+}
+
+test "unless its price warns her or the dunes move, a trip gets her to water whatever the carts do" (
+  seed: u32,
+) {
+  var game = Game.new(seed), rng = random.new(seed)
+  game.chart[road.well + rng.between(1, 32)].depth = 9  // This stops every cart.
+  game.land = Land.as_charted(game.chart)
+  for _ in 0..8 {
+    game.turn = rng.below(season_turns)
+    game.worker = Worker { spot: rng.below(grid.area), water: rng.between(1, 100) }
+    goal = rng.below(grid.area)
+    price = look.price(game, goal)
+    expect price.size <= 80
+    if price.ends_with(" to the well.") or price.ends_with(" to the halt.") {
+      expect not is_stranded(game, goal)
+    }
+  }
+}
+
 test "a walk stops for straw, unless she has no room for it" {
   var game = Game { ..with_heaps([]), caches: [Cache { spot: road.well + 2, base: 0, bundles: 3 }] }
   var news = List<News>()
