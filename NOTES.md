@@ -98,6 +98,10 @@ None.
 - A trip is the cheapest way to the cursor by her chart, and from there to the nearest water. She
   can afford it only with more water than both parts together. If just the way back is missing,
   there's no price, but the trail still shows the way there.
+- A price ends with "A stuck cart could dry the halt first." just when all of these hold. She can
+  afford the trip, and its way back ends at the halt. "Cart in" is no more than the steps of both
+  parts, and that cart isn't the season's last. By her chart, she has no more water than both parts
+  and the way on from the halt to the well take, or she knows no such way. Enter ignores the warning.
 - Before every step of a walk she plans afresh, and stops if the trip isn't known or affordable.
   Enter on her own square only closes the cursor. Single steps may take any risk.
 - She also stops on arriving, when the season ends, when she finds straw, when a cart gets stuck, or

@@ -46,6 +46,10 @@ to the nearest water, which is the well, or the halt while it has any. Enter wal
 long as you have more water than both parts take. A walk also stops for found straw, a stuck cart, a
 rising sandstorm or the season's end. Between seasons you can look, but not walk.
 
+If a trip counts on the halt's water, its price warns you when a stuck cart could dry the halt first
+and leave you short of the well. Enter still walks it. A price goes by the dunes as you last saw
+them, so dunes that move can still strand you, with no warning.
+
 A season has 160 turns. Between seasons, Enter saves and goes on, `q` saves and quits, and `c` goes
 on without saving. If something else has changed the file, such as a second run, it isn't
 overwritten. Move it away, and save again.
@@ -81,7 +85,7 @@ These are proved too:
 - A walk with Enter changes the game only by one ordinary step after another. Which steps it takes,
   and where it stops, are only tested.
 - You never run out of water during such a walk. But it can stop where you have too little to get
-  home, as when a stuck cart leaves the halt dry.
+  home, as when the dunes move or a stuck cart leaves the halt dry.
 - A trip's price, and the description of any square but your own, depend only on what you know: the
   map as you last saw it, where you stand, what you carry, the turn, the weather, whether the halt
   has water and whether the square is in sight. It's only tested that your map learns nothing that
@@ -110,6 +114,7 @@ claims of Stet's own libraries, and on memory not running out.
 - That the same steps and work leave the same sand, straw, plants and carts as in earlier releases.
 - Supplies, sight, the cart, that the way home is the cheapest, the screen and the keys.
 - Which water is nearest, that descriptions and prices are right, and what you're told after a walk.
+- That while the dunes stand still, a trip whose price has no warning gets you to water.
 - That the cursor shows on every terminal, and what a trail hides.
 - That rotting straw has marks of its own on every terminal.
 - Damage to more than one byte of a save, and loading a save from the first release.

@@ -103,6 +103,8 @@ pub fn Game.new(seed: u32) -> Game {
 
 pub fn Game.weather(self) -> Weather { weather.at(@seed, @turn) }
 
+pub fn Game.turns_to_cart(self) -> Int { cart_turns - @turn % cart_turns }
+
 // Says of each square whether she can see it now. Between seasons she walks the whole map.
 pub fn Game.in_view(self) -> List<Bool> {
   claim result.size == grid.area and every spot in 0..grid.area {

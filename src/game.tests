@@ -308,6 +308,33 @@ test "a walk doesn't begin if either the way there or the way back is missing" {
   expect game == with_pit() and news == []
 }
 
+test "a price warns of a dry halt just when a cart is due in time, and the well is too far" {
+  // The trip takes 5 steps and then 8, and it's 33 more from the halt to the well.
+  (turn, water, knows_way_on, warns) = each(
+    (27, 46, true, true),
+    (26, 46, true, false),
+    (27, 47, true, false),
+    (27, 100, false, true),
+    (26, 100, false, false),
+    (27, 14, true, true),
+    (27, 13, true, false),
+    (season_turns + 119, 46, true, true),
+    (season_turns + 147, 46, true, false),
+  )
+  var game = Game { ..with_heaps([]), chart: chart.blank(), turn }
+  game.worker = Worker { spot: road.well + 20, water }
+  if not knows_way_on { game.chart[road.well].depth = 3 }
+  price = look.price(game, road.well + 25)
+  expect price.starts_with("5 steps, 5 water, then 8 to the halt.")
+  expect price.ends_with(" A stuck cart could dry the halt first.") == warns
+}
+
+test "a trip that ends at the well has no warning, however soon the cart is due" {
+  var game = Game { ..with_heaps([]), chart: chart.blank(), turn: 39 }
+  game.worker = Worker { spot: road.well + 20, water: 21 }
+  expect look.price(game, road.well + 5) == "15 steps, 15 water, then 5 to the well."
+}
+
 // She walks to the goal, and then heads home, over dunes that are put back after every step.
 fn is_stranded(start: Game, goal: Spot) -> Bool {
   var game = copy start, planned = start.way(start.worker.spot, goal)?.steps else []

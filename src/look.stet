@@ -32,7 +32,14 @@ pub fn position(spot: Spot) -> Text {
 pub fn price(game: Game, goal: Spot) -> Text {
   plan = trip.plan(game, goal) else return trip.Stop.no_way.message
   steps = plan.there.steps.size.with_noun("step", "steps")
-  warning = if plan.is_affordable(game.worker.water) { "" } else { " Not enough water." }
+  warning = if not plan.is_affordable(game.worker.water) {
+    " Not enough water."
+  } else if plan.risks_dry_halt(game) {
+    " A stuck cart could dry the halt first."
+  } else {
+    ""
+  }
+
   "{steps}, {plan.there.water} water, then {water_to(plan.back)}.{warning}"
 }
 

@@ -1,6 +1,7 @@
 // A trip to a square of the map, and on from there to water.
 import ./game { Game, News }
 import ./grid { Spot }
+import ./road
 import ./route { Route }
 import ./weather { season_turns }
 import ./worker { Water }
@@ -20,6 +21,16 @@ pub fn plan(game: Game, goal: Spot) -> Trip? {
 }
 
 pub fn Trip.is_affordable(self, water: Water) -> Bool { water > @there.water + @back.water }
+
+// Whether a stuck cart could dry the halt before she gets there, and leave her short of the well.
+pub fn Trip.risks_dry_halt(self, game: Game) -> Bool {
+  if @back.goal != road.halt { return false }
+  cart_in = game.turns_to_cart()
+  is_last_cart = game.turn % season_turns + cart_in == season_turns
+  if is_last_cart or cart_in > @there.steps.size + @back.steps.size { return false }
+  onward = game.way(road.halt, road.well) else return true
+  game.worker.water <= @there.water + @back.water + onward.water
+}
 
 // Walks toward the goal by ordinary steps, and plans afresh before each. Adds each piece of news
 // once.

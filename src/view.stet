@@ -218,7 +218,7 @@ fn header(game: Game) {
       ui.label("Road blocked", style: Style { color: :red, bold: true })
     }
 
-    ui.label("Cart in {cart_turns - game.turn % cart_turns}")
+    ui.label("Cart in {game.turns_to_cart()}")
     ui.label("Green {corridor.green_percent(game.land)}%", style: Style { color: :green })
   })
 
