@@ -207,6 +207,26 @@ test "a rescue leaves room to say where the cart is stuck" {
   expect screen.contains("Out of water!") and screen.contains("32 squares from the well!")
 }
 
+test "what she does with her last water is on her map, and she's told of the straw that she drops" {
+  keys = "d".repeat(20) + "ww " + ".".repeat(74) + "p"
+  screen = desert_7(keys)
+  rows = screen.lines()
+  expect rows[0].contains("turn 119/160") and cursor_after(keys + "x") == (0, 0)
+  expect rows[10].char_list()[46..48] == ['[', ']']
+  expect desert_7(keys + "x\t\t\t").lines()[21] == "20E 2N: sand 0, seen 20 turns ago. A seedling."
+  expect rows[22] == "Out of water! The carter took you home. You dropped 5 bundles at 20E 2N."
+}
+
+test "word of dropped straw takes the place of the hints if it needs to, until the next key" {
+  keys = ".".repeat(10) + "d" + ".".repeat(99)
+  expect desert_7(keys).contains("turn 131/160")
+  expect desert_7(keys).lines()[22..] == [
+    "Out of water! The carter took you home. The cart got through.",
+    "You dropped 6 bundles at 1E 0N.",
+  ]
+  expect desert_7(keys + ".").lines()[23] == desert_7("").lines()[23]
+}
+
 // Where the cursor's mark is, east and south of the well.
 fn cursor_after(keys: Str) -> (Int, Int)? {
   for row, line in desert_7(keys).lines() {
