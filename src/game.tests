@@ -460,6 +460,11 @@ test "she sees 11 squares, or 6 in a strong wind, and 3 around a flag" {
   expect in_view[road.halt - 3] and not in_view[road.halt - 4]
 }
 
+fn is_told_by_cart(news: [News], spot: Spot) -> Bool {
+  road.is_paved(spot)
+    and news.any(item => item is :cart_passed or (item is :cart_stopped(at) and spot <= at))
+}
+
 test "a square's age counts from when she last saw it, or a cart did, or the season began" {
   var game = Game.new(7), seen = List.filled(grid.area, 0)
   for turn in 1..=3 * 160 {
@@ -474,9 +479,7 @@ test "a square's age counts from when she last saw it, or a cart did, or the sea
 
     news = game.act(action) catch _ { game.act(:wait) }
     for spot, is_in_view in game.in_view() {
-      was_told = road.is_paved(spot)
-        and news.any(item => item is :cart_passed or (item is :cart_stopped(at) and spot <= at))
-      if is_in_view or was_told { seen[spot] = turn }
+      if is_in_view or is_told_by_cart(news, spot) { seen[spot] = turn }
       expect game.chart[spot].age(game.turn) == turn - seen[spot]
     }
   }
@@ -693,6 +696,61 @@ test "while she's being rescued, the sand moves just as if she had waited" {
   expect_fair_turns(before, action, game)
 }
 
+// Her chart has each square as it last was in her sight, or in a cart's word of the road. If she's
+// rescued, she sees nothing between the turn that she falls and the turn that she wakes.
+fn expect_true_chart(before: Game, action: Action, after: Game) {
+  var twin = copy before, expected = copy before.chart
+  while twin.turn < after.turn {
+    is_first = twin.turn == before.turn
+    twin.worker.water = worker.canteen_size
+    news = twin.act(if is_first { action } else { :wait })
+    in_view = twin.in_view()
+    if is_first and after.turn > twin.turn {
+      (spot, bundles) = (twin.worker.spot, twin.worker.bundles)
+      if bundles > 0 {
+        twin.caches.push(Cache { spot, base: twin.land.depth(spot), bundles })
+      }
+
+      twin.worker.spot = road.well
+    }
+
+    for spot in 0..grid.area {
+      is_seen = in_view[spot] and (is_first or twin.turn == after.turn)
+      if is_seen or is_told_by_cart(news, spot) { expected[spot] = twin.scene(spot) }
+    }
+  }
+
+  for spot, scene in after.chart {
+    // A fall in the season's last turn takes no more turns, and then she sees everything.
+    expect scene == if after.is_between_seasons { after.scene(spot) } else { expected[spot] }
+  }
+}
+
+test "wherever she falls, her chart keeps what she saw there, and she's told what she dropped" (
+  seed: u32,
+  turn: YearTurn,
+  fallen: Worker,
+) {
+  var game = Game { ..Game.new(seed), turn, worker: Worker { ..fallen, water: 1 } }
+  game.land.press_grid(fallen.spot)
+  for action in [Action.wait, :plant, :dig, :set_flag, :walk(:north)] {
+    var app = App { game }
+    app.act(action)
+    if not app.news.has(:rescued) { continue }
+    expect_true_chart(game, action, app.game)
+
+    // With water to spare, she'd have been standing here with this straw.
+    var twin = Game { ..game, worker: Worker { ..fallen, water: 100 } }
+    _ = twin.act(action)
+    count = twin.worker.bundles.with_noun("bundle", "bundles")
+    if twin.worker.bundles > 0 and not app.game.is_between_seasons {
+      expect app.message.ends_with("You dropped {count} at {look.position(twin.worker.spot)}.")
+    } else {
+      expect not app.message.contains("dropped")
+    }
+  }
+}
+
 test "whatever she does, straw and sheltered sand stay, and she sees her ground" (
   seed: u32,
   bursts: [Burst; 12],
@@ -727,6 +785,7 @@ test "whatever she does, straw and sheltered sand stay, and she sees her ground"
       expect game.loose_straw() == before.loose_straw() - used + delivered
       expect game.worker.water > 0
       expect_fair_turns(before, burst.action, game)
+      expect_true_chart(before, burst.action, game)
       expect grid.around(game.worker.spot, 1)
         .all(spot => game.chart[spot].depth == game.land.depth(spot))
     }
