@@ -1,7 +1,10 @@
 # Notes
 
 ## Open questions about the spec
-None.
+- **Does a cart's word of the road reach her chart while she's being rescued?** The ticket on what
+  she's told says that her chart learns nothing more, where she fell, from the turns that she loses.
+  But it may learn what she's told, and she's still told of that cart. So its word counts, as it does
+  at any other time, even for the stretch of road that she fell on or beside.
 
 ## What must always hold
 1. Sand moves in whole units, and none appears or vanishes except at the map's edge.
@@ -26,6 +29,8 @@ None.
     that follows from that.
 15. The same steps and work leave the same sand, straw, plants and carts as in the release that
     brought the shovel, and its saves load.
+16. My chart keeps what I did with my last water, and learns nothing that I haven't seen or been told.
+17. No news is cut off on a screen of 80 by 24.
 
 ## Other rules
 ### Wind and sand
@@ -78,6 +83,11 @@ None.
   no way home.
 - When her water runs out, her straw stays where she fell. She wakes at the well 20 turns later, or
   at the season's end if that's sooner.
+- Before the carter takes her, her chart takes in all that's in sight from where she fell, as that
+  turn left it, with the dropped straw. In the turns that she loses, it learns only a cart's word of
+  the road.
+- If she drops any straw, she's told, as in "You dropped 5 bundles at 20E 2N." That counts any that
+  she found in the same turn, which isn't told by itself.
 - She sees 11 squares, or 6 in a strong wind and 2 in a sandstorm, and 3 around a standing flag.
   Between seasons she sees everything, and she starts the next at the well.
 - A flag is hidden by 2 units of new sand, and falls if its sand drops by 2.
@@ -106,10 +116,15 @@ None.
   Enter on her own square only closes the cursor. Single steps may take any risk.
 - She also stops on arriving, when the season ends, when she finds straw, when a cart gets stuck, or
   when a sandstorm follows other weather. A storm that will open the next season isn't announced.
-- A walk's news is told as it ends, each item once. If that needs two rows, it covers the hints.
-  Between seasons it instead leaves a cart that got through to the count in the season's report.
 - A trail hides only sand, footprints and open road. Anything else keeps its marks, and is tinted
   where the map has color.
+
+### News
+- A key's news is told as its turns end, each item once. If that needs two rows, it covers the hints.
+  Between seasons it has one row, and if need be leaves a cart that got through to the count in the
+  season's report.
+- Word of dropped straw comes after everything else. It never pushes out other news, and is left
+  out if it doesn't fit.
 
 ### The railway
 - A cart that gets through leaves one bundle at the well. The halt has water only while the last

@@ -39,6 +39,9 @@ bundles that earlier crews lost. Straw gets buried and rots, and in its last sea
 `XX`, `Xx` or `xx`. But shrubs climb with the sand and seed the straw around them. A good start is a
 line of grids two rows north of the road, with a seedling in the middle of each.
 
+If your water runs out, the carter takes you home, and your straw stays where you fell. Your map
+keeps the place as you last saw it.
+
 Looking is free. The walking keys move the cursor by one square, and their capitals by five. Tab
 jumps to the well, the halt, and then your flags, lost bundles and seedlings. Escape or `x` closes
 it. One line describes the square as you see or remember it. Another prices the trip there, and on
@@ -115,6 +118,7 @@ claims of Stet's own libraries, and on memory not running out.
 - Supplies, sight, the cart, that the way home is the cheapest, the screen and the keys.
 - Which water is nearest, that descriptions and prices are right, and what you're told after a walk.
 - That while the dunes stand still, a trip whose price has no warning gets you to water.
+- That your map keeps what you did with your last water, and that no news is cut off at 80 by 24.
 - That the cursor shows on every terminal, and what a trail hides.
 - That rotting straw has marks of its own on every terminal.
 - Damage to more than one byte of a save, and loading a save from the first release.

@@ -2,6 +2,7 @@
 import ./cursor { Cursor }
 import ./game { Action, Game, News }
 import ./grid { Spot }
+import ./look
 import ./road
 import ./route { Route }
 import ./trip { Stop }
@@ -46,7 +47,7 @@ pub fn App.act(edit self, action: Action) {
   }
 
   @is_heading_home = action is :head_home
-  @message = report(@news)
+  @message = report(@news, none, @game.is_between_seasons)
 }
 
 // Shrubs root so often late in a game that they'd crowd out the other news.
@@ -89,7 +90,7 @@ pub fn App.walk_to(edit self, goal: Spot) {
   }
 
   if @game.turn > start { @is_heading_home = false }
-  @message = walk_report(@news, stop, @game.is_between_seasons)
+  @message = report(@news, stop, @game.is_between_seasons)
 }
 
 // `store` returns why it couldn't save the game, or none if it did.
@@ -115,19 +116,41 @@ pub fn App.begin_season(edit self) {
 // Starts again in the next desert.
 pub fn App.start_over(edit self) { self = App { game: Game.new(@game.seed +% 1) } }
 
-// The news of one action, which has to fit on one line.
-fn report(news: [News]) -> Text { sentences(news).join(" ") }
+// What she's told after a key. It may take two rows, but the season's report leaves only one.
+fn report(news: [News], stop: Stop?, is_between_seasons: Bool) -> Text {
+  max_rows = if is_between_seasons { 1 } else { 2 }
+  var told = main_sentences(news)
+  if stop is some(reason) { told.push(reason.message) }
 
-// The news of a whole walk, which may need a second row.
-fn walk_report(news: [News], stop: Stop?, is_between_seasons: Bool) -> Text {
-  // The season's report leaves no second row, but it counts the carts that got through.
-  if is_between_seasons and report(news).size > row_size {
-    return report(news.filter(item => item is not :cart_passed))
+  // The season's report counts the carts that got through.
+  if is_between_seasons and in_rows(told).size > max_rows {
+    told.retain(sentence => sentence != describe(:cart_passed))
   }
 
-  var told = sentences(news), rows = List<Text>()
-  if stop is some(reason) { told.push(reason.message) }
-  for sentence in told {
+  // This comes last, and only gets the room that's left.
+  for item in news.filter(item => item is :dropped_straw(_, _)) {
+    longer = told + [describe(item)]
+    if in_rows(longer).size <= max_rows { told = longer }
+  }
+
+  in_rows(told).join("\n")
+}
+
+fn main_sentences(news: [News]) -> List<Text> {
+  shown = news.filter(item => match item {
+    :rescued | :cart_passed | :cart_stopped(_) => true
+    :found_straw(_) => not news.has(:rescued)  // She has dropped it again.
+    :took_root => not is_urgent(news)
+    :dropped_straw(_, _) => false
+  })
+
+  shown.map(item => describe(item))
+}
+
+// No sentence is split between rows.
+fn in_rows(sentences: [Text]) -> List<Text> {
+  var rows = List<Text>()
+  for sentence in sentences {
     if edit rows.last() is some(row) and row.size + 1 + sentence.size <= row_size {
       row.add(" {sentence}")
     } else {
@@ -135,17 +158,7 @@ fn walk_report(news: [News], stop: Stop?, is_between_seasons: Bool) -> Text {
     }
   }
 
-  rows.join("\n")
-}
-
-fn sentences(news: [News]) -> List<Text> {
-  shown = news.filter(item => match item {
-    :took_root => not is_urgent(news)
-    :found_straw(_) => not news.has(:rescued)  // She has dropped it again.
-    else => true
-  })
-
-  shown.map(item => describe(item))
+  rows
 }
 
 fn describe(news: News) -> Text {
@@ -153,6 +166,8 @@ fn describe(news: News) -> Text {
     :rescued => "Out of water! The carter took you home."
     :took_root => "A shrub has taken root."
     :found_straw(count) => "You found {count.with_noun("lost bundle", "lost bundles")}."
+    :dropped_straw(count, spot) =>
+      "You dropped {count.with_noun("bundle", "bundles")} at {look.position(spot)}."
     :cart_passed => "The cart got through."
     :cart_stopped(spot) =>
       "Cart stuck {(spot - road.well).with_noun("square", "squares")} from the well!"

@@ -3,13 +3,14 @@ test "whatever one action leads to fits on the line, with any rescue and any car
   var carts: List<News?> = [none, :cart_passed]
   for spot in road.well + 1..road.halt { carts.push(:cart_stopped(spot)) }
   (found, has_rooted, is_rescued) = (each(0..=6), each(false, true), each(false, true))
+  is_between_seasons = each(false, true)
   for cart in carts {
     var news = List<News>()
     if has_rooted { news.push(:took_root) }
     if found > 0 { news.push(:found_straw(found)) }
     if is_rescued { news.extend([:rescued, :took_root, :took_root]) }
     if cart is some(item) { news.push(item) }
-    line = report(news)
+    line = report(news, none, is_between_seasons)
     expect line.size <= 80
     expect line.contains("Out of water!") == is_rescued
     if cart is some(item) { expect line.contains(describe(item)) }
@@ -27,7 +28,7 @@ test "all the news of a walk is told, in two rows at most, or in one between sea
 
   is_between_seasons = each(false, true)
   stop: Stop? = if is_between_seasons or each(false, true) { none } else { each(Stop.all) }
-  told = walk_report(news, stop, is_between_seasons)
+  told = report(news, stop, is_between_seasons)
   expect told.lines().all(row => row.size <= 80)
   expect told.lines().size <= if is_between_seasons { 1 } else { 2 }
   if stop is some(reason) { expect told.contains(reason.message) }
@@ -39,4 +40,11 @@ test "all the news of a walk is told, in two rows at most, or in one between sea
       else => true
     }
   }
+}
+
+test "dropped straw is told last, and is left out if it doesn't fit beside the season's report" {
+  news = [News.found_straw(1), :rescued, :dropped_straw(1, road.well + 1), :cart_passed]
+  others = "Out of water! The carter took you home. The cart got through."
+  expect report(news, none, false) == "{others}\nYou dropped 1 bundle at 1E 0N."
+  expect report(news, none, true) == others
 }

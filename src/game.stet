@@ -56,7 +56,13 @@ pub table Refusal | message: Str {
 }
 
 // Something that the player should hear about.
-pub type News = rescued | took_root | found_straw(Int) | cart_passed | cart_stopped(Spot)
+pub type News =
+  | rescued
+  | took_root
+  | found_straw(Int)
+  | dropped_straw(Int, Spot)
+  | cart_passed
+  | cart_stopped(Spot)
 
 pub type Game {
   pub readonly seed: u32,
@@ -428,8 +434,11 @@ fn Game.rescue(edit self, edit news: List<News>) {
   spot = @worker.spot
   if @worker.bundles > 0 {
     @caches.push(Cache { spot, base: @land.depth(spot), bundles: @worker.bundles })
+    news.push(:dropped_straw(@worker.bundles, spot))
   }
 
+  // This is her last sight of the place, so it comes before the turns that she loses.
+  @look_around()
   @worker.bundles = 0
   @worker.spot = road.well
   for _ in 0..recovery_turns {

@@ -46,7 +46,8 @@ test "when her water runs out, she wakes at the well some turns later" {
   var game = with_heaps([])
   _ = game.act(:walk(:north))
   game.worker.water = 2
-  expect game.act(:wait) == [] and game.act(:wait) == [:rescued]
+  expect game.act(:wait) == []
+  expect game.act(:wait) == [:rescued, :dropped_straw(6, road.well - grid.width)]
   expect game.worker.spot == road.well and game.worker.water == 100 and game.turn == 23
 }
 
