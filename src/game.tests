@@ -4,6 +4,7 @@ import ./app { App }
 import ./cursor { Cursor }
 import ./fixtures
 import ./look
+import ./map
 import ./plant
 import ./player
 import ./sand { Depth }
@@ -536,6 +537,26 @@ test "looking costs nothing, and shows the same whatever has happened out of her
   for tabs, spot in spots {
     keys = "\t".repeat(tabs)
     expect screen_with_cursor(changed, spot, keys) == screen_with_cursor(game, spot, keys)
+  }
+}
+
+type Column = Int where 0 <= it < 40
+
+test "whatever else is on it, the road shows as blocked just where her chart says so" (
+  scenes: [Scene; 40],
+  column: Column,
+  has_trail: Bool,
+) {
+  var game = Game.new(1), frame = tui.Frame.new((80, 18))
+  squares = List.filled_by(40, x => grid.at(x, 10))
+  for x, spot in squares { game.chart[spot] = scenes[x] }
+  game.worker.spot = squares[column]
+  map.draw(edit frame, game, if has_trail { squares } else { [] }, none, :no_color)
+  marks = frame.text().lines()[10].pad_end(80).char_list()
+  expect marks[2 * column] == '@'
+  for x, scene in scenes {
+    is_blocked = 3 < x < 36 and scene.depth >= 3
+    expect (marks[2 * x..2 * x + 2] == ['>', '<']) == (is_blocked and x != column)
   }
 }
 
