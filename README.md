@@ -120,6 +120,7 @@ claims of Stet's own libraries, and on memory not running out.
 - That while the dunes stand still, a trip whose price has no warning gets you to water.
 - That your map keeps what you did with your last water, and that no news is cut off at 80 by 24.
 - That the cursor shows on every terminal, and what a trail hides.
+- That a flag or lost bundles never hide a blocked road.
 - That rotting straw has marks of its own on every terminal.
 - Damage to more than one byte of a save, and loading a save from the first release.
 - Writing the save file, on a full or failing disk, through a power cut and with two runs at once.

@@ -105,10 +105,12 @@ table road_line(north: Bool, south: Bool) -> Str {
 
 fn drift_tile(ground: Rgb) -> Tile { Tile { glyph: "><", ink: alarm, ground, is_bold: true } }
 
-fn road_tile(land: Land, spot: Spot, depth: Depth) -> Tile {
-  ground = if depth == 0 { paving } else { sand_tile(depth).ground.toward(paving, 30) }
-  if depth >= corridor.blocking_depth { return drift_tile(ground) }
+fn road_ground(depth: Depth) -> Rgb {
+  if depth == 0 { paving } else { sand_tile(depth).ground.toward(paving, 30) }
+}
 
+fn open_road_tile(land: Land, spot: Spot, depth: Depth) -> Tile {
+  ground = road_ground(depth)
   north = corridor.is_lined(land, spot, :north)
   south = corridor.is_lined(land, spot, :south)
   Tile {
@@ -154,14 +156,19 @@ fn plant_tile(living: Plant, under: Tile) -> Tile {
   }
 }
 
+// A square shows the first of these that it has, so nothing that she leaves hides a blocked road.
 fn tile(game: Game, spot: Spot) -> Tile {
   if spot == game.worker.spot { return worker_tile }
   if spot == road.well { return well_tile }
   if spot == road.halt { return halt_tile }
   scene = game.chart[spot]
+  if road.has(spot) and scene.depth >= corridor.blocking_depth {
+    return drift_tile(road_ground(scene.depth))
+  }
+
   if scene.has_cache { return cache_tile }
   if scene.mark is some(:flag(_)) { return flag_tile }
-  if road.has(spot) { return road_tile(game.land, spot, scene.depth) }
+  if road.has(spot) { return open_road_tile(game.land, spot, scene.depth) }
   under = ground_tile(scene)
   if scene.plant is some(living) { plant_tile(living, under) } else { under }
 }

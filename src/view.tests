@@ -443,7 +443,7 @@ test "a dig lets the season's last cart through, and between seasons e does noth
 test "a flag doesn't hide a blocked road, and Tab still stops on it" {
   (game, keys) = (Game.new(72), rest_and_walk(3, 7, 13, 0) + "....fa")
   expect_all(screen_of(game, keys), ["Road blocked", "Flags 2", "@ ><"])
-  expect_all(screen_of(game, keys + "x\t\t\t"), ["13E 0N: sand 3", "@ >«"])
+  expect_all(screen_of(game, keys + "x" + "\t".repeat(5)), ["13E 0N: sand 3", "@ >«"])
 }
 
 test "a wind from the south-west carries her sand north-east" {
