@@ -196,6 +196,17 @@ test "a shrub that takes root doesn't end a rest" {
   expect screen_after("ww pzzz").contains("turn 61/160")
 }
 
+test "a shrub that takes root during a walk is told after the walk's other news" {
+  screen = desert_7("ww pss" + ".".repeat(29) + cursor_by(12, 0) + "\r")
+  expect screen.contains("turn 48/160")
+  expect screen.lines()[22] == "The cart got through. A shrub has taken root."
+}
+
+test "a shrub that takes root partway through a rest is told at its end" {
+  screen = desert_7("ww psszzz")
+  expect screen.contains("turn 61/160") and screen.lines()[22] == "A shrub has taken root."
+}
+
 test "a rescue is reported, and so is the straw that she gets back" {
   rescued = "d" + ".".repeat(99)
   expect screen_after(rescued).contains("Out of water! The carter took you home.")
