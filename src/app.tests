@@ -1,3 +1,6 @@
+import ./grid
+import ./player
+
 // An action takes at most 21 turns, so it meets at most one cart.
 test "whatever one action leads to fits on the line, with any rescue and any cart" {
   var carts: List<News?> = [none, :cart_passed]
@@ -47,4 +50,48 @@ test "dropped straw is told last, and is left out if it doesn't fit beside the s
   others = "Out of water! The carter took you home. The cart got through."
   expect report(news, none, false) == "{others}\nYou dropped 1 bundle at 1E 0N."
   expect report(news, none, true) == others
+}
+
+// Waits at the well until this turn, and returns whether any shrub took root meanwhile.
+fn watch_until(edit game: Game, turn: Int) -> Bool {
+  var has_rooted = false
+  while game.turn < turn {
+    if game.is_between_seasons { game.begin_season() }
+    before = copy game.land
+    _ = game.act(:wait)
+    if any spot in 0..grid.area { game.land.has_shrub(spot) and not before.has_shrub(spot) } {
+      has_rooted = true
+    }
+  }
+
+  has_rooted
+}
+
+// None of these changes the land, which goes on just as it would if she waited at the well.
+type Key = step(grid.Direction) | rest | walk_to(Spot)
+
+test "whatever turns a key takes, she's told last and once if a shrub took root in any of them" (
+  seed: u32,
+  keys: [Key; 16],
+) {
+  set_time_limit(120s)
+  var watched = Game.new(seed)
+  for _ in 0..2 { player.play_season(edit watched) }  // This leaves seedlings that are yet to root.
+  var app = App { game: watched }
+  for key in keys {
+    if app.game.is_between_seasons { app.begin_season() }
+    app.message = ""
+    match key {
+      :step(direction) => app.act(:walk(direction))
+      :rest => app.rest()
+      :walk_to(goal) => app.walk_to(goal)
+    }
+
+    sentence = "A shrub has taken root."
+    others = app.message.trim_suffix(sentence).trim()
+    has_room = not app.game.is_between_seasons or others.size + 1 + sentence.size <= 80
+    has_rooted = watch_until(edit watched, app.game.turn)
+    expect app.message.ends_with(sentence) == (has_rooted and has_room)
+    expect not others.contains(sentence)
+  }
 }
