@@ -125,8 +125,10 @@
 - A key's news is told as its turns end, each item once. If that needs two rows, it covers the hints.
   Between seasons it has one row, and if need be leaves a cart that got through to the count in the
   season's report.
-- Word of dropped straw comes after everything else. It never pushes out other news, and is left
-  out if it doesn't fit.
+- "A shrub has taken root." is told once if any rooted in the turns that a key took, even those of a
+  rescue. It stops neither a rest nor a walk.
+- Word of dropped straw, and then of a shrub, comes after everything else. Neither pushes out other
+  news, and one that doesn't fit is left out.
 
 ### The railway
 - A cart that gets through leaves one bundle at the well. The halt has water only while the last

@@ -116,7 +116,7 @@ claims of Stet's own libraries, and on memory not running out.
 - What an action costs.
 - That the same steps and work leave the same sand, straw, plants and carts as in earlier releases.
 - Supplies, sight, the cart, that the way home is the cheapest, the screen and the keys.
-- Which water is nearest, that descriptions and prices are right, and what you're told after a walk.
+- Which water is nearest, that descriptions and prices are right, and what you're told after a key.
 - That while the dunes stand still, a trip whose price has no warning gets you to water.
 - That your map keeps what you did with your last water, and that no news is cut off at 80 by 24.
 - That the cursor shows on every terminal, and what a trail hides.

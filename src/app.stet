@@ -50,7 +50,7 @@ pub fn App.act(edit self, action: Action) {
   @message = report(@news, none, @game.is_between_seasons)
 }
 
-// Shrubs root so often late in a game that they'd crowd out the other news.
+// Shrubs root so often late in a game that they don't end a rest.
 fn is_urgent(news: [News]) -> Bool { news.any(item => item is not :took_root) }
 
 // Waits until the wind changes. It stops early for urgent news, or if she'd be short of water.
@@ -59,14 +59,19 @@ pub fn App.rest(edit self) {
   claim terminates
   claim @game.turn > old @game.turn
 
+  var news = List<News>()
   loop {
     invariant not @game.is_between_seasons
     decreases season_turns - @game.turn % season_turns
 
     @act(:wait)
+    news.extend(@news)
     has_wind_changed = @game.turn % spell_turns == 0
-    if has_wind_changed or is_urgent(@news) or @is_short_of_water(@game.way_home()) { return }
+    if has_wind_changed or is_urgent(@news) or @is_short_of_water(@game.way_home()) { break }
   }
+
+  @news = news
+  @message = report(@news, none, @game.is_between_seasons)
 }
 
 pub fn App.is_short_of_water(self, way_home: Route?) -> Bool {
@@ -127,8 +132,10 @@ fn report(news: [News], stop: Stop?, is_between_seasons: Bool) -> Text {
     told.retain(sentence => sentence != describe(:cart_passed))
   }
 
-  // This comes last, and only gets the room that's left.
-  for item in news.filter(item => item is :dropped_straw(_, _)) {
+  // These come last, and only get the room that's left.
+  var asides = news.filter(item => item is :dropped_straw(_, _))
+  if news.has(:took_root) { asides.push(:took_root) }
+  for item in asides {
     longer = told + [describe(item)]
     if in_rows(longer).size <= max_rows { told = longer }
   }
@@ -140,8 +147,7 @@ fn main_sentences(news: [News]) -> List<Text> {
   shown = news.filter(item => match item {
     :rescued | :cart_passed | :cart_stopped(_) => true
     :found_straw(_) => not news.has(:rescued)  // She has dropped it again.
-    :took_root => not is_urgent(news)
-    :dropped_straw(_, _) => false
+    :dropped_straw(_, _) | :took_root => false
   })
 
   shown.map(item => describe(item))

@@ -1,29 +1,46 @@
 import ./grid
 import ./player
 
-// An action takes at most 21 turns, so it meets at most one cart.
-test "whatever one action leads to fits on the line, with any rescue and any cart" {
+// An action takes at most 21 turns, so it meets at most one cart. A rest stops at the first.
+test "whatever one action leads to fits, and word of dropped straw or a shrub only follows it" {
   var carts: List<News?> = [none, :cart_passed]
   for spot in road.well + 1..road.halt { carts.push(:cart_stopped(spot)) }
   (found, has_rooted, is_rescued) = (each(0..=6), each(false, true), each(false, true))
   is_between_seasons = each(false, true)
   for cart in carts {
     var news = List<News>()
-    if has_rooted { news.push(:took_root) }
     if found > 0 { news.push(:found_straw(found)) }
-    if is_rescued { news.extend([:rescued, :took_root, :took_root]) }
+    if is_rescued { news.push(:rescued) }
     if cart is some(item) { news.push(item) }
     line = report(news, none, is_between_seasons)
     expect line.size <= 80
     expect line.contains("Out of water!") == is_rescued
     if cart is some(item) { expect line.contains(describe(item)) }
     if found > 0 and not is_rescued { expect line.contains("You found {found}") }
+
+    var more = List<News>(), asides = List<Str>()
+    if has_rooted { more.extend([:took_root, :took_root]) }
+    if is_rescued {
+      more.push(:dropped_straw(6, grid.at(39, 0)))
+      asides.push("You dropped 6 bundles at 36E 10N.")
+    }
+
+    if has_rooted { asides.push("A shrub has taken root.") }
+    var expected = copy line
+    for aside in asides {
+      longer = "{expected} {aside}"
+      if not is_between_seasons or longer.size <= 80 { expected = longer.trim() }
+    }
+
+    told = report(more + news, none, is_between_seasons)
+    expect told.replace("\n", " ") == expected and told.lines().all(row => row.size <= 80)
+    expect told.lines().size <= if is_between_seasons { 1 } else { 2 }
   }
 }
 
 test "every refusal fits on the line" { expect each(game.Refusal.all).message.size <= 80 }
 
-test "all the news of a walk is told, in two rows at most, or in one between seasons" {
+test "a walk's news takes two rows at most, or one between seasons, and a shrub gets what's left" {
   var news = List<News>()
   for item in [News.took_root, :cart_passed, :cart_stopped(road.halt - 1), :found_straw(6)] {
     if each(false, true) { news.push(item) }
@@ -36,13 +53,22 @@ test "all the news of a walk is told, in two rows at most, or in one between sea
   expect told.lines().size <= if is_between_seasons { 1 } else { 2 }
   if stop is some(reason) { expect told.contains(reason.message) }
   urgent = news.count(item => item is not :took_root)
+  others = report(news.filter(item => item is not :took_root), stop, is_between_seasons)
+  expect told.starts_with(others)
+  has_spare_row = not is_between_seasons and not others.contains("\n")
+  has_room = has_spare_row or "{others.lines().last() else ""} A shrub has taken root.".size <= 80
   for item in news {
     expect told.contains(describe(item)) == match item {
-      :took_root => urgent == 0
+      :took_root => has_room
       :cart_passed => not is_between_seasons or urgent < 3
       else => true
     }
   }
+}
+
+test "a shrub is told after the reason that a walk stopped" {
+  expect report([:took_root, :cart_passed], :sandstorm, false)
+    == "The cart got through. A sandstorm has risen. A shrub has taken root."
 }
 
 test "dropped straw is told last, and is left out if it doesn't fit beside the season's report" {

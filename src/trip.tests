@@ -17,7 +17,7 @@ fn walk_by_hand(edit app: App, goal: Spot) -> List<Text> {
     was_stormy = app.game.weather().force > 6
     app.act(:walk(there.steps[0]))
     expect app.game.worker.spot == there.spots[0] and not app.news.has(:rescued)
-    if app.message is not "" | "A shrub has taken root." { told.push_unique(app.message) }
+    if app.message != "" { told.push_unique(app.message) }
     if app.game.is_between_seasons { break }
     if app.game.weather().force > 6 and not was_stormy { return told + ["A sandstorm has risen."] }
     if app.message.contains("You found") or app.message.contains("Cart stuck") { break }
@@ -43,7 +43,6 @@ test "any walks leave the game as the same steps by hand would, and never run he
     told = walk_by_hand(edit twin, errand.goal)
     app.walk_to(errand.goal)
     expect app.game == twin.game
-    heard = app.message.replace("A shrub has taken root.", "")
-    expect Set.of(heard.words().list()) == Set.of(told.join(" ").words().list())
+    expect Set.of(app.message.words().list()) == Set.of(told.join(" ").words().list())
   }
 }
