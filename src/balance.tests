@@ -36,11 +36,26 @@ test "steady work wins where the shrubs leave one narrow gap" {
   expect seasons_to_win(each(4133, 5144, 5243, 9194, 17754, 19917), 2) is not none
 }
 
+fn expect_fair_desert(seed: u32) {
+  expect seasons_to_win(seed, 3) is not none
+  expect is_lost_by_idling(seed, 6)
+}
+
 // To search more deserts, run `stet test src/balance.tests --for 10m`.
 test "in any desert, steady work wins and doing nothing loses" (seed: u32) {
   set_time_limit(120s)
-  expect seasons_to_win(seed, 3) is not none
-  expect is_lost_by_idling(seed, 6)
+  expect_fair_desert(seed)
+}
+
+test "the check on any desert accepts the slowest loss that's known, which takes 32 seasons" {
+  var game = Game.new(56484)
+  while not game.logbook.is_lost() and game.turn < 32 * 160 {
+    if game.is_between_seasons { game.begin_season() }
+    _ = game.act(:wait)
+  }
+
+  expect game.logbook.is_lost() and game.turn == 32 * 160
+  expect_fair_desert(56484)
 }
 
 test "doing nothing loses within three years, though the first cart gets through" {
