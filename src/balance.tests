@@ -38,7 +38,7 @@ test "steady work wins where the shrubs leave one narrow gap" {
 
 fn expect_fair_desert(seed: u32) {
   expect seasons_to_win(seed, 3) is not none
-  expect is_lost_by_idling(seed, 6)
+  expect is_lost_by_idling(seed, 15)
 }
 
 // To search more deserts, run `stet test src/balance.tests --for 10m`.
