@@ -429,6 +429,7 @@ spec fn Game.has_counted_cart(self) -> Bool {
 fn Game.rescue(edit self, edit news: List<News>) {
   proved require not @is_between_seasons and @has_counted_cart()
   claim @has_counted_cart()
+  claim @logbook.carts >= old @logbook.carts
 
   news.push(:rescued)
   spot = @worker.spot
@@ -458,6 +459,7 @@ fn count_up(edit count: Size, more: Size) { count += more }
 fn Game.pass_turn(edit self, edit news: List<News>, thrown: [Move] = []) {
   proved require not @is_between_seasons
   claim @has_counted_cart()
+  claim @logbook.carts >= old @logbook.carts
 
   // The weather takes the seed's streams from 0 up, so the turns take those below.
   var rng = random.stream(@seed, -1 - @turn)
