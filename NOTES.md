@@ -29,7 +29,8 @@
     that follows from that.
 15. The same steps and work leave the same sand, straw, plants and carts as in the release that
     brought the shovel, and its saves load.
-16. My chart keeps what I did with my last water, and learns nothing that I haven't seen or been told.
+16. My chart keeps what I did with my last water, and learns nothing that I haven't seen or been
+    told.
 17. No news is cut off on a screen of 80 by 24.
 
 ## Other rules
@@ -91,8 +92,8 @@
 - She sees 11 squares, or 6 in a strong wind and 2 in a sandstorm, and 3 around a standing flag.
   Between seasons she sees everything, and she starts the next at the well.
 - A flag is hidden by 2 units of new sand, and falls if its sand drops by 2.
-- A road square that her chart has as blocked shows `><`, even under a flag or lost bundles. Tab still
-  stops there, and the flag still keeps watch. Her own mark hides it, and the cursor makes it `>«`.
+- A road square that her chart has as blocked shows `><`, even under a flag or lost bundles. Tab
+  stops there, and the flag keeps watch. Her own mark hides it, and the cursor makes it `>«`.
 - The line at the top and the green marks on the road are always current, even out of her sight.
 
 ### Looking and trips

@@ -126,6 +126,6 @@ claims of Stet's own libraries, and on memory not running out.
 - Writing the save file, on a full or failing disk, through a power cut and with two runs at once.
 - That the game is fair. A simple player that knows only what she has seen wins 46 fixed deserts
   within two years, and doing nothing loses 14 within three. In generated deserts, the player has to
-  win within three years, and doing nothing has to lose within fifteen. Those limits are the
-  tests', and no rules of the game. In a single run over deserts 0 to 19,999, the slowest win took 8
+  win within three years, and doing nothing has to lose within fifteen. These are limits of the
+  tests, and not rules of the game. In a single run over deserts 0 to 19,999, the slowest win took 8
   seasons and the slowest loss 20. The slowest loss that's known is desert 56484's, which takes 32.
