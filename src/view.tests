@@ -551,3 +551,73 @@ test "no run of keys breaks the screen" (choices: [u8; 40]) {
     session.send_event(events[choice % events.size])
   }
 }
+
+test "the second row has the wind, and the one that's coming" {
+  expect desert_7("").lines()[1]
+    == "Wind 3 from the north-east. In 20 turns, a fresh wind from the north-east."
+  expect desert_7("zzzzzzzzc".repeat(2) + "zzzz").lines()[1]
+    == "Wind 3 from the north. In 20 turns, a sandstorm from the north-east."
+}
+
+test "a season's report has the outlook, the carts and the verdict, and then the train comes" {
+  expect_all(desert_7("zzzzzzzz"), [
+    "Outlook: Strong winds from the north and north-west.",
+    "Desert 7: 4 of 4 carts got through. 0 shrubs stand rooted.",
+    "The railway is content.",
+  ])
+  expect_all(desert_7("zzzzzzzzc"), [
+    "The train has left 4 bundles of straw at the halt.",
+    "Straw 6 (well 10, halt 8)",
+  ])
+}
+
+test "the railway counts down the seasons without a cart, and then closes the halt" {
+  (season, verdict) = each(
+    (3, "The railway will close the halt unless a cart comes within 3 seasons."),
+    (5, "The railway will close the halt unless a cart comes within 1 season."),
+    (6, "A year without water. The railway has closed the halt."),
+  )
+  expect desert_7("zzzzzzzzc".repeat(season - 1) + "zzzzzzzz").lines()[21] == verdict
+}
+
+test "a season's report counts the shrubs that have rooted" {
+  expect desert_7("ww pss" + "zzzzzzzz").lines()[20]
+    == "Desert 7: 4 of 4 carts got through. 1 shrub stands rooted."
+}
+
+test "Escape closes the question about quitting, and costs nothing" {
+  expect desert_7("ddq").contains("Quit?") and desert_7("ddq\x1b") == desert_7("dd")
+  expect_all(desert_7("ddq\x1b"), ["turn 3/160", "Water 98"])
+}
+
+test "her water turns from cyan to red once she has only 12 to spare" {
+  (waits, text, color) = each(
+    (79, "Water 17 (4 to the well)", tui.Color.cyan),
+    (80, "Water 16 (4 to the well)", tui.Color.red),
+  )
+  var app = App.new(Game.new(7)), session = ui.Session.new((80, 24))
+  session.send_keys("\rdddd" + ".".repeat(waits))
+  frame = session.render((edit provider) => with ui.View = edit provider {
+    show(edit app, :true_color, _ => none)
+  })
+
+  expect frame.runs()[20][0] == tui.Run { text, style: Style { color } }
+}
+
+test "if a rescue ends the season, her dropped straw is on the map though there's no room to say so" {
+  rows = desert_7(".".repeat(50) + "d" + ".".repeat(99)).lines()
+  expect rows[0].starts_with("Before Winter, year 1")
+  expect rows[22] == "Out of water! The carter took you home. The cart got through."
+  expect rows[12].char_list()[8..10] == ['[', ']']
+}
+
+test "straw that she drops on a drift is told, and Tab finds it, but the road shows as blocked" {
+  stopped = "zzzzzzzzczzd" + ".".repeat(52) + to_the_halt
+  expect cursor_after(stopped + "x") == (28, 0)
+  keys = stopped + ".".repeat(14) + "d"
+  rows = desert_7(keys).lines()
+  expect rows[0].contains("turn 156/160")
+  expect rows[22] == "Out of water! The carter took you home. You dropped 6 bundles at 29E 0N."
+  expect rows[12].char_list()[64..66] == ['>', '<']
+  expect desert_7(keys + "x\t\t\t\t").lines()[21] == "29E 0N: sand 3, seen 20 turns ago."
+}
