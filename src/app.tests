@@ -1,4 +1,5 @@
 import ./grid
+import ./idle
 import ./player
 
 // An action takes at most 21 turns, so it meets at most one cart. A rest stops at the first.
@@ -82,9 +83,8 @@ test "dropped straw is told last, and is left out if it doesn't fit beside the s
 fn watch_until(edit game: Game, turn: Int) -> Bool {
   var has_rooted = false
   while game.turn < turn {
-    if game.is_between_seasons { game.begin_season() }
     before = copy game.land
-    _ = game.act(:wait)
+    idle.for_turns(edit game, 1)
     if any spot in 0..grid.area { game.land.has_shrub(spot) and not before.has_shrub(spot) } {
       has_rooted = true
     }

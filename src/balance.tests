@@ -3,6 +3,7 @@ import crc
 import random
 import ./corridor
 import ./game { Action, Game }
+import ./idle
 import ./player
 
 // Returns how many seasons the player takes to win, or none if these years aren't enough.
@@ -17,14 +18,11 @@ fn seasons_to_win(seed: u32, years: Int) -> Int? {
   game.logbook.won_after
 }
 
-fn is_lost_by_idling(seed: u32, years: Int) -> Bool {
+// Returns how many seasons it takes to lose by doing nothing, or none if these years aren't enough.
+fn seasons_to_lose(seed: u32, years: Int) -> Int? {
   var game = Game.new(seed)
-  while not game.logbook.is_lost() and game.turn < years * 4 * 160 {
-    if game.is_between_seasons { game.begin_season() }
-    _ = game.act(:wait)
-  }
-
-  game.logbook.is_lost()
+  idle.until(edit game, now => now.logbook.is_lost() or now.turn == years * 4 * 160)
+  if game.logbook.is_lost() { game.turn / 160 } else { none }
 }
 
 test "steady work wins within two years, though not in the first two seasons" {
@@ -38,7 +36,7 @@ test "steady work wins where the shrubs leave one narrow gap" {
 
 fn expect_fair_desert(seed: u32) {
   expect seasons_to_win(seed, 3) is not none
-  expect is_lost_by_idling(seed, 15)
+  expect seasons_to_lose(seed, 15) is not none
 }
 
 // To search more deserts, run `stet test src/balance.tests --for 10m`.
@@ -48,38 +46,28 @@ test "in any desert, steady work wins and doing nothing loses" (seed: u32) {
 }
 
 test "the check on any desert accepts the slowest loss that's known, which takes 32 seasons" {
-  var game = Game.new(56484)
-  while not game.logbook.is_lost() and game.turn < 32 * 160 {
-    if game.is_between_seasons { game.begin_season() }
-    _ = game.act(:wait)
-  }
-
-  expect game.logbook.is_lost() and game.turn == 32 * 160
+  expect seasons_to_lose(56484, 8) == 32
   expect_fair_desert(56484)
 }
 
 test "doing nothing loses within three years, though the first cart gets through" {
   var game = Game.new(u32(each(1..=6)))
-  while not game.logbook.is_lost() {
-    expect game.turn < 12 * 160
-    if game.is_between_seasons { game.begin_season() }
-    _ = game.act(:wait)
-    if game.turn == 40 { expect game.logbook.carts == 1 }
-  }
+  idle.for_turns(edit game, 40)
+  expect game.logbook.carts == 1
+  expect seasons_to_lose(game.seed, 3) is not none
 }
 
 // In each of these, the first dunes used to blow away without closing the road, and no more came.
 test "doing nothing loses even in a desert that starts with little sand" {
-  expect is_lost_by_idling(each(1838, 3322, 3397, 3400, 6273, 6986, 7056, 9070), 3)
+  expect seasons_to_lose(each(1838, 3322, 3397, 3400, 6273, 6986, 7056, 9070), 3) is not none
 }
 
 test "a finished corridor keeps the road open after its straw has rotted" {
   var game = Game.new(1)
   for _ in 0..8 { player.play_season(edit game) }
   for _ in 0..8 {
-    game.begin_season()
-    while not game.is_between_seasons { _ = game.act(:wait) }
-    expect game.logbook.carts == 4
+    idle.for_turns(edit game, 160)
+    expect game.is_between_seasons and game.logbook.carts == 4
   }
 
   expect game.land.straws.all(straw => straw is none) and corridor.green_percent(game.land) == 100

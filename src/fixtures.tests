@@ -9,6 +9,16 @@ import ./weather { Weather }
 
 pub const calm = Weather { source: :north, strength: :calm, force: 1 }
 
+pub fn level_sand(depth: Depth) -> Sand { Sand.new(List.filled(grid.area, depth)) }
+
+pub fn level_land(depth: Depth) -> Land { Land.new(level_sand(depth)) }
+
+// Leaves the land in the same weather for this many turns.
+pub fn endure(edit land: Land, weather: Weather, turns: Int) {
+  var rng = random.new(1)
+  for _ in 0..turns { _ = land.blow(weather, 0, edit rng) }
+}
+
 // Bare ground, apart from these heaps.
 pub fn land_with_heaps(heaps: [(Spot, Depth)]) -> Land {
   var depths: sand.Depths = List.filled(grid.area, 0)
@@ -18,25 +28,23 @@ pub fn land_with_heaps(heaps: [(Spot, Depth)]) -> Land {
 
 // Bare ground with a rooted shrub on each of these squares.
 pub fn land_with_shrubs(spots: [Spot]) -> Land {
-  var land = land_with_heaps([]), rng = random.new(1)
+  var land = level_land(0)
   for spot in spots {
     land.press_grid(spot)
     land.plant(spot)
   }
 
-  for _ in 0..plant.rooting_turns { _ = land.blow(calm, 0, edit rng) }
+  endure(edit land, calm, plant.rooting_turns)
   land
 }
 
 // Bare ground with one grown shrub. Its straw rots away before it can be seeded.
 pub fn land_with_lone_shrub(spot: Spot) -> Land {
-  var land = land_with_heaps([]), rng = random.new(1)
+  var land = level_land(0)
   land.press_grid(spot)
-  for turn in 0..7 * 160 {
-    if turn == 900 { land.plant(spot) }
-    _ = land.blow(calm, 0, edit rng)
-  }
-
+  endure(edit land, calm, 900)
+  land.plant(spot)
+  endure(edit land, calm, 220)
   land
 }
 

@@ -110,9 +110,8 @@ test "shrubs hold a grid only if they fill it, with straw under them or without"
   expect game.act(:press) fails :already_gridded
 
   // The last seedling roots, and then all of the straw rots away.
-  var rng = random.new(1)
   for turns in [40, 6 * season_turns] {
-    for _ in 0..turns { _ = game.land.blow(fixtures.calm, 0, edit rng) }
+    fixtures.endure(edit game.land, fixtures.calm, turns)
     expect game.act(:press) fails :already_rooted
   }
 

@@ -5,6 +5,7 @@ import system { FakeDisk, FakeEnv, FakeLog, FakeStdin, FakeStdout }
 import tasks
 import unix { FakeTerminal }
 import extra/tui
+import ./idle
 import ./player
 
 with Env = FakeEnv.new(),
@@ -57,11 +58,7 @@ test "a game is saved between seasons, and the next run carries on from there" {
 test "quitting after a loss keeps the last save" {
   run_as_written()
   var game = Game.new(1), slot = save.open("straw.save").0
-  while game.logbook.shut_seasons < 3 {
-    if game.is_between_seasons { game.begin_season() }
-    _ = game.act(:wait)
-  }
-
+  idle.until(edit game, now => now.logbook.shut_seasons == 3)
   slot.store("straw.save", game)
   Stdin.after(1s, "c" + idle_season + "\rq")
   expect main() == 0 and save.open("straw.save").1 == game
@@ -169,12 +166,6 @@ test "a missing folder is refused before the game starts" {
   expect Log.lines == [`straw: can't save "nowhere/mine.save": no such file or folder`]
 }
 
-fn finished_season() -> Game {
-  var game = Game.new(7)
-  while not game.is_between_seasons { _ = game.act(:wait) }
-  game
-}
-
 // Makes folders, saves and links that may and may not be written.
 fn furnish_disk(game: Game) {
   for name in ["old", "open/old", "open/locked", "locked/old"] {
@@ -213,7 +204,7 @@ fn listing() -> List<(Text, io.Stat?)> {
 
 test "a game starts just where it can be saved, and starting leaves the disk as it was" {
   run_as_written()
-  game = finished_season()
+  game = idle.after_one_season(7)
   furnish_disk(game)
   (name, problem) = each(places)
   Env.arguments = [name]
@@ -236,7 +227,7 @@ test "a game starts just where it can be saved, and starting leaves the disk as 
 test "in a folder that can't be written, --seed and a damaged save are refused first" {
   run_as_written()
   Fs.files["locked/list"] = copy "shopping list".bytes
-  furnish_disk(finished_season())
+  furnish_disk(idle.after_one_season(7))
   Env.arguments = ["locked/old", "--seed", "7"]
   expect main() == 2
   Env.arguments = ["locked/list"]

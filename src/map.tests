@@ -1,3 +1,4 @@
+import ./idle
 import ./player
 
 // The height of the rotting straw that she should see on this square, or 0 if there's none.
@@ -78,11 +79,7 @@ test "rotting straw is still gray where there's color" {
 fn weathered_game() -> Game {
   var game = Game.new(1)
   player.play_season(edit game)
-  for _ in 0..4 * 160 + 60 {
-    if game.is_between_seasons { game.begin_season() }
-    _ = game.act(:wait)
-  }
-
+  idle.for_turns(edit game, 4 * 160 + 60)
   for action in [game.Action.walk(:west), :press, :plant, :walk(:west), :set_flag, :walk(:west)] {
     _ = game.act(action)
   }

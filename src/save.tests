@@ -1,15 +1,10 @@
 import sim
 import system { FakeDisk }
 import tasks
+import ./idle { after_one_season }
 import ./player
 
 with Fs, Disk, FileInfo, FileControl = FakeDisk.new()
-
-fn after_one_season(seed: u32) -> Game {
-  var game = Game.new(seed)
-  while not game.is_between_seasons { _ = game.act(:wait) }
-  game
-}
 
 test "a game that's saved and loaded plays on just as it would have" {
   var game = Game.new(1), slot = open("game").0
@@ -29,11 +24,7 @@ test "a save that's cut short, or is from the middle of a season, is refused" {
 
 test "a lost game isn't a save" {
   var game = after_one_season(1)
-  while game.can_go_on() {
-    game.begin_season()
-    while not game.is_between_seasons { _ = game.act(:wait) }
-  }
-
+  idle.until(edit game, now => now.logbook.is_lost())
   expect decode(encode(game)) is none
 }
 
