@@ -1,4 +1,3 @@
-import extra/term_ui as ui
 import extra/tui
 import ./app { App }
 import ./cursor { Cursor }
@@ -8,8 +7,8 @@ import ./map
 import ./plant
 import ./player
 import ./sand { Depth }
+import ./screens
 import ./trip
-import ./view
 
 fn with_heaps(heaps: [(Spot, Depth)]) -> Game {
   Game { ..Game.new(1), land: fixtures.land_with_heaps(heaps), caches: [] }
@@ -504,12 +503,8 @@ test "a dune or a shrub that has come up just out of sight doesn't show in the s
 
 // The whole screen, apart from its top line, which is always current.
 fn screen_with_cursor(game: Game, spot: Spot, keys: Str) -> List<List<tui.Run>> {
-  var app = App { game, cursor: Cursor.new(spot) }, session = ui.Session.new((80, 24))
-  session.send_keys(keys)
-  frame = session.render((edit provider) => with ui.View = edit provider {
-    view.show(edit app, :true_color, _ => none)
-  })
-
+  var app = App { game, cursor: Cursor.new(spot) }
+  frame = screens.frame_after(edit app, keys)
   expect app.game == game
   copy frame.runs()[1..]
 }

@@ -7,6 +7,7 @@ import unix { FakeTerminal }
 import extra/tui
 import ./idle
 import ./player
+import ./screens { idle_season, rest_through }
 
 with Env = FakeEnv.new(),
   Fs, Disk, FileInfo, FileControl = FakeDisk.new(),
@@ -42,8 +43,6 @@ test "it says so if there's no terminal" {
   Terminal.attached = false
   expect main() == 1 and Log.lines.any(line => line.contains("can't use the terminal"))
 }
-
-const idle_season = ".".repeat(160)
 
 fn saved_turn(path: Path) -> Size? { save.open(path).1?.turn }
 
@@ -244,7 +243,7 @@ test "a new game that's quit at once leaves its folder empty" {
 }
 
 // Runs the program with these keys, and returns the last screen that a terminal would have shown.
-fn screen_after(keys: Str) -> List<List<tui.Run>> {
+fn terminal_after(keys: Str) -> List<List<tui.Run>> {
   Stdout.out = []
   Stdin.after(1s, keys)
   Stdin.after(5s, "\x03")
@@ -260,20 +259,20 @@ test "the dunes and the road can be seen on a terminal with 16 colors" {
   run_as_written()
   Env.vars["TERM"] = "xterm"
   Env.arguments = ["--seed", "1"]
-  for row in screen_after("\r") { expect row.filter(run => not is_legible(run)) == [] }
+  for row in terminal_after("\r") { expect row.filter(run => not is_legible(run)) == [] }
 }
 
 test "without color, the road that's out of sight is still dim" {
   run_as_written()
   Env.vars["NO_COLOR"] = "1"
   Env.arguments = ["--seed", "1"]
-  road = screen_after("\r")[12].filter(run => run.text.contains("──"))
+  road = terminal_after("\r")[12].filter(run => run.text.contains("──"))
   expect road.map(run => run.style.dim) == [false, true]
 }
 
 fn halt_style(keys: Str) -> tui.Style {
   var column = 0
-  for run in screen_after(keys)[12] {
+  for run in terminal_after(keys)[12] {
     column += run.text.char_count()
     if column > 2 * 36 { return run.style }
   }
@@ -298,7 +297,7 @@ test "on any terminal, through a whole game, every mark shows and sight has an e
     player.play_season(edit game)
     Fs.files["straw.save"] = save.encode(game)
     for keys in ["", "?", "cdfdddzr"] {
-      for row in screen_after(keys) { expect row.filter(run => not is_legible(run)) == [] }
+      for row in terminal_after(keys) { expect row.filter(run => not is_legible(run)) == [] }
     }
 
     // From the well she can't see the halt, but between seasons she can.
@@ -308,7 +307,7 @@ test "on any terminal, through a whole game, every mark shows and sight has an e
 
 // The marks on the three rows of a grid that's just west of the well.
 fn grid_after(keys: Str) -> List<Text> {
-  screen_after(keys)[11..14].map(row => copy row.map(run => run.text).join("").first_bytes(6))
+  terminal_after(keys)[11..14].map(row => copy row.map(run => run.text).join("").first_bytes(6))
 }
 
 test "on any terminal, straw's marks change as it starts to rot" {
@@ -316,7 +315,7 @@ test "on any terminal, straw's marks change as it starts to rot" {
   (name, value) = each(terminals)
   Env.vars[name] = value
   Env.arguments = ["--seed", "7"]
-  keys = "\raa dd" + ("z".repeat(8) + "c").repeat(5) + "."
+  keys = "\raa dd" + rest_through(5) + "."
   expect grid_after(keys) == ["++++##", "#+####", "#+#+#+"]
   expect grid_after(keys + ".") == ["xxxxXX", "XxXXXX", "XxXxXx"]
 }

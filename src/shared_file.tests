@@ -3,9 +3,9 @@ import extra/tui
 import server/scenarios { HostProcess }
 import ./main as program
 import ./save
+import ./screens { restful_season }
 
 const file_changed = "Not saved: something else has changed the file. Move it away and try again."
-const restful_season = "z".repeat(8)
 const other_game: [u8] = embed "golden/desert-7.bytes"
 
 // Types the keys into a running game, and waits for its screen to show the text.

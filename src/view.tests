@@ -1,51 +1,38 @@
-// A Session runs the view with no terminal.
 import ./player
-
-fn first_screen_after(keys: Str, size: (Int, Int)) -> Text { screen_of(Game.new(1), keys, size) }
-
-fn screen_of(game: Game, keys: Str, size: (Int, Int) = (80, 24)) -> Text {
-  var app = App.new(game), session = ui.Session.new(size)
-  session.send_keys(keys, uses_alt: false)
-  frame = session.render((edit provider) => with ui.View = edit provider {
-    show(edit app, :true_color, _ => none)
-  })
-
-  frame.text()
+import ./screens {
+  cursor_by, cursor_on, expect_all, frame_after, idle_season, render, rest_and_walk, rest_through,
+  restful_season, screen_from_launch, screen_past_help, to_the_halt,
 }
 
-// Returns the text on the screen after the help page is closed and these keys are typed.
-fn screen_after(keys: Str) -> Text { first_screen_after("\r{keys}", (80, 24)) }
-
-// The same in desert 7.
-fn desert_7(keys: Str) -> Text { screen_of(Game.new(7), "\r{keys}") }
-
 test "the road runs from the well to the halt" {
-  expect screen_after("a").contains("@ (){"──".repeat(32)}╥╥")
+  expect screen_past_help(1, "a").contains("@ (){"──".repeat(32)}╥╥")
 }
 
 test "waiting passes a turn, and the dunes move" {
-  expect screen_after("..").contains("Autumn, year 1, turn 3/160")
-  expect screen_after(".".repeat(20)).lines()[2..20] != screen_after("").lines()[2..20]
+  expect screen_past_help(1, "..").contains("Autumn, year 1, turn 3/160")
+  expect screen_past_help(1, ".".repeat(20)).lines()[2..20]
+    != screen_past_help(1, "").lines()[2..20]
 }
 
 test "each set of keys walks the same way" {
-  expect screen_after("wdsaa") == screen_after(each("kljhh", "\x1b[A\x1b[C\x1b[B\x1b[D\x1b[D"))
-  expect screen_after("ww").contains("Water 98")
+  expect screen_past_help(1, "wdsaa")
+    == screen_past_help(1, each("kljhh", "\x1b[A\x1b[C\x1b[B\x1b[D\x1b[D"))
+  expect screen_past_help(1, "ww").contains("Water 98")
 }
 
 test "a refusal is explained, until the next step" {
-  expect screen_after("aaaa").contains("only more desert")
-  expect not screen_after("aaaad").contains("only more desert")
+  expect screen_past_help(1, "aaaa").contains("only more desert")
+  expect not screen_past_help(1, "aaaad").contains("only more desert")
 }
 
 test "space presses a grid around her" {
-  screen = screen_after("ww ")
+  screen = screen_past_help(1, "ww ")
   expect screen.contains("##@ ##") and screen.contains("Straw 5") and screen.contains("shelter 7")
 }
 
 test "p plants a seedling, which shows how long it has been stable" {
-  expect screen_after("ww p..").contains("stable for 3 of 40 turns")
-  expect screen_after("ww pd").contains("##v @\n")
+  expect screen_past_help(1, "ww p..").contains("stable for 3 of 40 turns")
+  expect screen_past_help(1, "ww pd").contains("##v @\n")
 }
 
 test "planting on the road, between fresh straw, is refused because of the road" {
@@ -53,71 +40,71 @@ test "planting on the road, between fresh straw, is refused because of the road"
     ("dd p", "Nothing can be planted on the road."),
     ("dd p ", "The straw here is still good."),
   )
-  screen = screen_of(Game.new(7), "\r{keys}")
+  screen = screen_past_help(7, keys)
   for text in [reason, "turn 4/160", "Water 96", "Straw 5", "Seedlings 6"] {
     expect screen.contains(text)
   }
 }
 
 test "pressing on the road, between six shrubs, is refused because of the shrubs" {
-  screen = screen_of(Game.new(1), "\rdd wpdpaapsspdpdpwaaa{"z".repeat(20)}cdd ")
+  screen = screen_past_help(1, "dd wpdpaapsspdpdpwaaa{"z".repeat(20)}cdd ")
   expect screen.contains("turn 3/160") and screen.contains("Shrubs already hold this ground.")
 }
 
 test "the cart is counted down, and reported" {
-  expect screen_after(".".repeat(39)).contains("Road open   Cart in 1   Green 0%")
-  expect screen_after(".".repeat(40)).contains("The cart got through.")
+  expect screen_past_help(1, ".".repeat(39)).contains("Road open   Cart in 1   Green 0%")
+  expect screen_past_help(1, ".".repeat(40)).contains("The cart got through.")
 }
 
-const idle_season = ".".repeat(season_turns)
-
 test "a season ends with a report, and Enter begins the next" {
-  report = screen_after(idle_season + "...")
+  report = screen_past_help(1, idle_season + "...")
   expect report.contains("Before Winter, year 1") and report.contains("of 4 carts got through")
-  expect screen_after(idle_season + "\r").contains("Winter, year 1, turn 1/160")
+  expect screen_past_help(1, idle_season + "\r").contains("Winter, year 1, turn 1/160")
 }
 
 test "after a loss, n starts in another desert" {
   lost = (idle_season + "\r").repeat(8)
-  expect screen_after(lost).contains("The railway has closed the halt.")
-  expect screen_after(lost + "n").contains("Autumn, year 1, turn 1/160")
-  expect screen_after(lost + "n" + idle_season).contains("Desert 2:")
+  expect screen_past_help(1, lost).contains("The railway has closed the halt.")
+  expect screen_past_help(1, lost + "n").contains("Autumn, year 1, turn 1/160")
+  expect screen_past_help(1, lost + "n" + idle_season).contains("Desert 2:")
 }
 
 test "f sets a flag" {
-  expect screen_after("wfd").contains("|>@") and screen_after("wfd").contains("Flags 2")
+  expect screen_past_help(1, "wfd").contains("|>@")
+    and screen_past_help(1, "wfd").contains("Flags 2")
 }
 
 test "the way home is shown while she follows it, and when her water is low" {
-  expect screen_after("dddd").contains("Water 96 (4 to the well)")
-  expect screen_after("dddd").contains("()──────@") and screen_after("ddddr").contains("()o o @")
-  expect screen_after("dddd" + ".".repeat(80)).contains("()o o o @")
+  expect screen_past_help(1, "dddd").contains("Water 96 (4 to the well)")
+  expect screen_past_help(1, "dddd").contains("()──────@")
+    and screen_past_help(1, "ddddr").contains("()o o @")
+  expect screen_past_help(1, "dddd" + ".".repeat(80)).contains("()o o o @")
 }
 
 test "beside a halt with water, that's where r leads" {
   at_halt = "d".repeat(33)
-  expect desert_7(at_halt + "r").contains(each("You're at the halt.", "turn 34/160"))
-  expect desert_7(at_halt + "a").contains("Water 99 (1 to the halt)")
-  expect desert_7(at_halt + "ar") == desert_7(at_halt + "ad")
+  expect screen_past_help(7, at_halt + "r").contains(each("You're at the halt.", "turn 34/160"))
+  expect screen_past_help(7, at_halt + "a").contains("Water 99 (1 to the halt)")
+  expect screen_past_help(7, at_halt + "ar") == screen_past_help(7, at_halt + "ad")
 }
 
 test "near the halt, a rest and the warning's trail go by the water there" {
-  screen = desert_7("d".repeat(30) + "zzzz")
+  screen = screen_past_help(7, "d".repeat(30) + "zzzz")
   expect screen.contains("Water 15 (3 to the halt)") and screen.contains("──@ o o ╥╥")
 }
 
 test "the trail home doesn't hide a seedling or straw" {
-  rows = desert_7("ww pwwfr").lines()
+  rows = screen_past_help(7, "ww pwwfr").lines()
   expect rows[10].char_list()[6..8] == ['v', ' '] and rows[11].char_list()[6..8] == ['#', '#']
 }
 
 test "quitting in the middle of a season asks first, and no turn passes meanwhile" {
-  expect screen_after("q..").contains("work would be lost")
-  expect screen_after("q..n") == screen_after("")
+  expect screen_past_help(1, "q..").contains("work would be lost")
+  expect screen_past_help(1, "q..n") == screen_past_help(1, "")
 }
 
 test "quitting warns of the earlier seasons that weren't saved" {
-  expect screen_after((idle_season + "c").repeat(3) + "q").contains("3 earlier seasons")
+  expect screen_past_help(1, (idle_season + "c").repeat(3) + "q").contains("3 earlier seasons")
 }
 
 // The ways to go on from the end of a season.
@@ -134,13 +121,11 @@ test "however each season ended, quitting names just the ones that the file lack
   var app = App.new(first), session = ui.Session.new((80, 24)), turn_in_file = first.turn
   if not is_loaded { session.send_keys("\r") }
   for parting in [each(Parting.all), each(Parting.all), each(Parting.all)] {
-    session.send_keys("z".repeat(8) + parting.keys + "q")
-    frame = session.render((edit provider) => with ui.View = edit provider {
-      show(edit app, :true_color, game => {
-        if not parting.has_room { return "no room" }
-        turn_in_file = game.turn
-        none
-      })
+    session.send_keys(restful_season + parting.keys + "q")
+    frame = render(edit app, edit session, game => {
+      if not parting.has_room { return "no room" }
+      turn_in_file = game.turn
+      none
     })
 
     missing = (app.game.turn - turn_in_file) / 160
@@ -152,132 +137,130 @@ test "however each season ended, quitting names just the ones that the file lack
 }
 
 test "z rests until the wind changes, but leaves her enough water to get home" {
-  expect screen_after("..z").contains("turn 21/160")
-  expect screen_after("ddddzzzzz").contains("Water 16 (4 to the well)")
+  expect screen_past_help(1, "..z").contains("turn 21/160")
+  expect screen_past_help(1, "ddddzzzzz").contains("Water 16 (4 to the well)")
 }
 
 test "hopping sand is drawn along the wind" {
-  expect not screen_after("").contains("¦") and screen_after("zdddddddddd").contains("¦")
+  expect not screen_past_help(1, "").contains("¦")
+    and screen_past_help(1, "zdddddddddd").contains("¦")
 }
 
 test "a new game opens with the whole help page, and ? brings it back" {
-  page = first_screen_after("", (80, 24))
+  page = screen_from_launch(Game.new(1), "")
   expect page.contains("Keep the road open") and page.contains("Press Enter to play.")
   expect page.contains(
     each("keeps watch for you.", "XX rotting straw", "both sides lined", "q  quit")
   )
-  expect screen_after("dd?") == page and screen_after("dd?dd?") == screen_after("dd")
+  expect screen_past_help(1, "dd?") == page
+    and screen_past_help(1, "dd?dd?") == screen_past_help(1, "dd")
 }
 
 test "Tab turns the help's page, and Enter closes it from either" {
-  page = desert_7("?\t")
+  page = screen_past_help(7, "?\t")
   expect_all(page, ["Looking is free.", "nearest water", "bundle and seedling", "Enter to play."])
-  expect not page.contains("…") and desert_7("?\t\t") == desert_7("?")
-  expect desert_7("?\t\r") == desert_7("") and desert_7("?\t\r?") == desert_7("?")
+  expect not page.contains("…") and screen_past_help(7, "?\t\t") == screen_past_help(7, "?")
+  expect screen_past_help(7, "?\t\r") == screen_past_help(7, "")
+    and screen_past_help(7, "?\t\r?") == screen_past_help(7, "?")
 }
 
 test "the hints fit, and name the keys for looking" {
   (keys, named) = each(
     ("", "x look"),
     ("x", "enter walk there"),
-    ("zzzzzzzz", "x look"),
-    ("zzzzzzzzx", "esc or x close"),
+    (restful_season, "x look"),
+    (restful_season + "x", "esc or x close"),
   )
-  hints = desert_7(keys).lines()[23]
+  hints = screen_past_help(7, keys).lines()[23]
   expect hints.contains(named) and not hints.contains("…")
 }
 
 test "a window that's too small says so" {
-  expect first_screen_after("\r", each((79, 24), (80, 23))).contains("needs a window of 80 by 24")
+  expect screen_from_launch(Game.new(1), "\r", each((79, 24), (80, 23)))
+    .contains("needs a window of 80 by 24")
 }
 
 test "a shrub that takes root doesn't end a rest" {
-  expect screen_after("ww p" + ".".repeat(39)).contains("A shrub has taken root.")
-  expect screen_after("ww pzzz").contains("turn 61/160")
+  expect screen_past_help(1, "ww p" + ".".repeat(39)).contains("A shrub has taken root.")
+  expect screen_past_help(1, "ww pzzz").contains("turn 61/160")
 }
 
 test "a shrub that takes root during a walk is told after the walk's other news" {
-  screen = desert_7("ww pss" + ".".repeat(29) + cursor_by(12, 0) + "\r")
+  screen = screen_past_help(7, "ww pss" + ".".repeat(29) + cursor_by(12, 0) + "\r")
   expect screen.contains("turn 48/160")
   expect screen.lines()[22] == "The cart got through. A shrub has taken root."
 }
 
 test "a shrub that takes root partway through a rest is told at its end" {
-  screen = desert_7("ww psszzz")
+  screen = screen_past_help(7, "ww psszzz")
   expect screen.contains("turn 61/160") and screen.lines()[22] == "A shrub has taken root."
 }
 
 test "a rescue is reported, and so is the straw that she gets back" {
   rescued = "d" + ".".repeat(99)
-  expect screen_after(rescued).contains("Out of water! The carter took you home.")
-  expect screen_after(rescued + "w ds").contains("You found 1 lost bundle.")
+  expect screen_past_help(1, rescued).contains("Out of water! The carter took you home.")
+  expect screen_past_help(1, rescued + "w ds").contains("You found 1 lost bundle.")
 }
 
 test "a rescue leaves room to say where the cart is stuck" {
-  screen = screen_after(idle_season + "ca" + ".".repeat(99))
+  screen = screen_past_help(1, idle_season + "ca" + ".".repeat(99))
   expect screen.contains("Out of water!") and screen.contains("32 squares from the well!")
 }
 
 test "what she does with her last water is on her map, and she's told of the straw that she drops" {
   keys = "d".repeat(20) + "ww " + ".".repeat(74) + "p"
-  screen = desert_7(keys)
+  screen = screen_past_help(7, keys)
   rows = screen.lines()
-  expect rows[0].contains("turn 119/160") and cursor_after(keys + "x") == (0, 0)
+  expect rows[0].contains("turn 119/160") and cursor_on(screen_past_help(7, keys + "x")) == (0, 0)
   expect rows[10].char_list()[46..48] == ['[', ']']
-  expect desert_7(keys + "x\t\t\t").lines()[21] == "20E 2N: sand 0, seen 20 turns ago. A seedling."
+  expect screen_past_help(7, keys + "x\t\t\t").lines()[21]
+    == "20E 2N: sand 0, seen 20 turns ago. A seedling."
   expect rows[22] == "Out of water! The carter took you home. You dropped 5 bundles at 20E 2N."
 }
 
 test "word of dropped straw takes the place of the hints if it needs to, until the next key" {
   keys = ".".repeat(10) + "d" + ".".repeat(99)
-  expect desert_7(keys).contains("turn 131/160")
-  expect desert_7(keys).lines()[22..] == [
+  expect screen_past_help(7, keys).contains("turn 131/160")
+  expect screen_past_help(7, keys).lines()[22..] == [
     "Out of water! The carter took you home. The cart got through.",
     "You dropped 6 bundles at 1E 0N.",
   ]
-  expect desert_7(keys + ".").lines()[23] == desert_7("").lines()[23]
-}
-
-// Where the cursor's mark is, east and south of the well.
-fn cursor_after(keys: Str) -> (Int, Int)? {
-  for row, line in desert_7(keys).lines() {
-    if line.char_list().find('«') is some(column) { return (column / 2 - 3, row - 12) }
-  }
-
-  none
+  expect screen_past_help(7, keys + ".").lines()[23] == screen_past_help(7, "").lines()[23]
 }
 
 test "x puts a cursor on her square, which walking keys move by one, and their capitals by five" {
-  expect cursor_after("w") is none and cursor_after("wx") == (0, -1)
-  expect cursor_after(each("xwddsa", "xklljh", "x\x1b[A\x1b[C\x1b[C\x1b[B\x1b[D")) == (1, 0)
-  expect cursor_after(each("xWDDSA", "xKLLJH")) == (5, 0)
-  expect cursor_after("xddAASS") == (-3, 7)
+  expect cursor_on(screen_past_help(7, "w")) is none
+    and cursor_on(screen_past_help(7, "wx")) == (0, -1)
+  expect cursor_on(screen_past_help(7, each("xwddsa", "xklljh", "x\x1b[A\x1b[C\x1b[C\x1b[B\x1b[D")))
+    == (1, 0)
+  expect cursor_on(screen_past_help(7, each("xWDDSA", "xKLLJH"))) == (5, 0)
+  expect cursor_on(screen_past_help(7, "xddAASS")) == (-3, 7)
 }
 
 test "while the cursor is open other keys do nothing, and closing it leaves all as it was" {
-  expect desert_7("xdd pzfr.qcnXy") == desert_7("xdd")
-  expect desert_7("xdd pzAASS\t" + each("\x1b", "x")) == desert_7("")
+  expect screen_past_help(7, "xdd pzfr.qcnXy") == screen_past_help(7, "xdd")
+  expect screen_past_help(7, "xdd pzAASS\t" + each("\x1b", "x")) == screen_past_help(7, "")
 }
 
 test "the help can be read while looking, and the key that closes it does no more" {
-  expect desert_7("xdd?").contains("Press Enter to play.")
-  expect desert_7("xdd?" + each("\r", "\x1b", "?")) == desert_7("xdd")
+  expect screen_past_help(7, "xdd?").contains("Press Enter to play.")
+  expect screen_past_help(7, "xdd?" + each("\r", "\x1b", "?")) == screen_past_help(7, "xdd")
 }
 
 test "Tab goes to the well, the halt, her flag, her seedling and the well again" {
-  stops = [1, 2, 3, 4, 5].filter_map(tabs => cursor_after("ww pwwfx" + "\t".repeat(tabs)))
+  stops = [1, 2, 3, 4, 5].filter_map(
+    tabs => cursor_on(screen_past_help(7, "ww pwwfx" + "\t".repeat(tabs)))
+  )
   expect stops == [(0, 0), (33, 0), (0, -4), (0, -2), (0, 0)]
 }
 
 test "between seasons she can look, and meanwhile no key saves, goes on or quits" {
   var app = App.new(Game.new(1)), session = ui.Session.new((80, 24)), saves = 0
   is_lost = each(false, true)
-  session.send_keys("\r" + "zzzzzzzzc".repeat(if is_lost { 7 } else { 0 }) + "zzzzzzzzxd\rcnq")
-  frame = session.render((edit provider) => with ui.View = edit provider {
-    show(edit app, :true_color, _ => {
-      saves += 1
-      none
-    })
+  session.send_keys("\r" + rest_through(if is_lost { 7 } else { 0 }) + restful_season + "xd\rcnq")
+  frame = render(edit app, edit session, _ => {
+    saves += 1
+    none
   })
 
   expect saves == 0 and not session.has_quit() and frame.text().contains("@ ─«")
@@ -291,7 +274,7 @@ test "the cursor's square is described as she sees it, or as she remembers it" {
     ("ww pwwfx\t\t\t\t", "0E 2N: sand 0, wind 4, shelter 7. Seedling: stable for 4 of 40 turns."),
     ("zz...x\t\t", "33E 0N: sand 0, seen 3 turns ago."),  // The cart brought word of it.
   )
-  expect desert_7(keys).lines().has(line)
+  expect screen_past_help(7, keys).lines().has(line)
 }
 
 test "a trip is priced there, and from there to the nearest water" {
@@ -304,17 +287,17 @@ test "a trip is priced there, and from there to the nearest water" {
     ("dzzzzzxD", "5 steps, 5 water, then 6 to the well."),
     ("dzzzzzxDd", "6 steps, 6 water, then 7 to the well. Not enough water."),
   )
-  expect desert_7(keys).lines().has(line)
+  expect screen_past_help(7, keys).lines().has(line)
 }
 
 const dry_halt_warning = "A stuck cart could dry the halt first."
 
 test "a price warns of the stuck cart that then strands her on the way to the halt" {
-  keys = "zzzzzzzzczzd" + ".".repeat(52)
-  priced = desert_7(keys + "x\t\t")
+  keys = rest_through(1) + "zzd" + ".".repeat(52)
+  priced = screen_past_help(7, keys + "x\t\t")
   expect_all(priced, ["Water 47", "Cart in 27"])
   expect priced.lines()[22] == "32 steps, 36 water, then 0 to the halt. {dry_halt_warning}"
-  expect_all(desert_7(keys + to_the_halt), [
+  expect_all(screen_past_help(7, keys + to_the_halt), [
     "turn 121/160",
     "Water 15",
     "Cart stuck 28 squares from the well!",
@@ -323,9 +306,9 @@ test "a price warns of the stuck cart that then strands her on the way to the ha
 
 test "the warning begins once the cart is due by her last step" {
   (keys, price) = ("d" + ".".repeat(46) + "x\t\t", "32 steps, 34 water, then 0 to the halt.")
-  expect_all(desert_7(keys), ["Water 53", "Cart in 33"])
-  expect desert_7(keys).lines()[22] == price
-  later = desert_7(keys + "x.x\t\t")
+  expect_all(screen_past_help(7, keys), ["Water 53", "Cart in 33"])
+  expect screen_past_help(7, keys).lines()[22] == price
+  later = screen_past_help(7, keys + "x.x\t\t")
   expect later.contains("Cart in 32") and later.lines()[22] == "{price} {dry_halt_warning}"
 }
 
@@ -334,75 +317,70 @@ test "there's no warning if she could go on to the well, or the cart is the seas
     ("z", 0, 100, 20, "33 steps, 34 water, then 0 to the halt."),
     ("zzzzzzd", 35, 64, 4, "32 steps, 32 water, then 0 to the halt."),
   )
-  screen = desert_7("{keys}{".".repeat(waits)}x\t\t")
+  screen = screen_past_help(7, "{keys}{".".repeat(waits)}x\t\t")
   expect_all(screen, ["Water {water} ", "Cart in {cart} "])
   expect screen.lines()[22] == price
 }
 
 test "while she looks, the trail leads to the cursor and not home" {
-  expect desert_7("ddddrxddd").contains("()────@ o o o«──")
-  expect desert_7("ddddrxdddx").contains("()o o @ ────────")
+  expect screen_past_help(7, "ddddrxddd").contains("()────@ o o o«──")
+  expect screen_past_help(7, "ddddrxdddx").contains("()o o @ ────────")
 }
 
 test "between seasons there's no route and no price" {
-  screen = desert_7("zzzzzzzzxddd")
+  screen = screen_past_help(7, restful_season + "xddd")
   expect screen.contains("@ ─────«") and not screen.contains("steps")
 }
 
-fn expect_all(screen: Str, texts: [Str]) {
-  expect texts.filter(text => not screen.contains(text)) == []
-}
-
-const to_the_halt = "x\t\t\r"
-
 test "Enter walks to the halt just as 33 steps would" {
-  expect_all(desert_7(to_the_halt), ["turn 34/160", "Water 100 (0 to the halt)"])
-  expect desert_7(to_the_halt) == desert_7("d".repeat(33))
+  expect_all(screen_past_help(7, to_the_halt), ["turn 34/160", "Water 100 (0 to the halt)"])
+  expect screen_past_help(7, to_the_halt) == screen_past_help(7, "d".repeat(33))
 }
 
 test "a walk that she can't afford is refused, though single steps aren't" {
-  refused = desert_7("dzzzzzxDd\r")
+  refused = screen_past_help(7, "dzzzzzxDd\r")
   expect_all(refused, [
     "Not enough water to get there and back.",
     "turn 88/160",
     "Water 13",
     "Here:",
   ])
-  expect_all(desert_7("dzzzzzxD\r"), ["turn 93/160", "Water 8 (6 to the well)"])
-  expect desert_7("dzzzzzxD\rdd").contains("Water 6 (8 to the well)")
+  expect_all(screen_past_help(7, "dzzzzzxD\r"), ["turn 93/160", "Water 8 (6 to the well)"])
+  expect screen_past_help(7, "dzzzzzxD\rdd").contains("Water 6 (8 to the well)")
 }
 
 test "Enter on her own square only closes the cursor" {
   keys = each("", "aaaa", "ddddr", "dzzzzzddddddd")
-  expect desert_7(keys + "x\r") == desert_7(keys)
+  expect screen_past_help(7, keys + "x\r") == screen_past_help(7, keys)
 }
 
 test "a walk puts away the trail home, as a step does" {
-  expect desert_7("ddddrxdd\r") == desert_7("ddddrdd")
+  expect screen_past_help(7, "ddddrxdd\r") == screen_past_help(7, "ddddrdd")
 }
 
 test "a walk stops when the season ends, and she can look from there" {
   keys = "zzzzzzz" + to_the_halt
-  expect_all(desert_7(keys), ["Before Winter", "of 4 carts got through", "enter save"])
-  screen = desert_7(keys + "x")
+  expect_all(screen_past_help(7, keys), ["Before Winter", "of 4 carts got through", "enter save"])
+  screen = screen_past_help(7, keys + "x")
   expect screen.contains("20E 0N: sand 0, wind") and not screen.contains("steps")
-  expect desert_7(keys + "x\rcq") == screen
+  expect screen_past_help(7, keys + "x\rcq") == screen
 }
 
 test "a walk stops when a cart gets stuck, and the dry halt is no longer home" {
-  screen = desert_7("zzzzzzzzczzzzz" + to_the_halt)
+  screen = screen_past_help(7, rest_through(1) + "zzzzz" + to_the_halt)
   expect_all(screen, ["turn 121/160", "Cart stuck 28 squares from the well!", "to the well)"])
 }
 
 test "a walk stops when a sandstorm rises, but goes on through one" {
-  keys = "zzzzzzzzc".repeat(2) + "zzzz" + ".".repeat(17) + "xS\r"
-  expect_all(desert_7(keys), ["turn 101/160", "Water 97", "A sandstorm has risen."])
-  expect cursor_after(keys + "x") == (0, 3) and cursor_after(keys + "xss\rx") == (0, 5)
-  expect_all(desert_7(keys + "xss\r"), ["turn 103/160", "Water 95"])
+  keys = rest_through(2) + "zzzz" + ".".repeat(17) + "xS\r"
+  expect_all(screen_past_help(7, keys), ["turn 101/160", "Water 97", "A sandstorm has risen."])
+  expect cursor_on(screen_past_help(7, keys + "x")) == (0, 3)
+    and cursor_on(screen_past_help(7, keys + "xss\rx")) == (0, 5)
+  expect_all(screen_past_help(7, keys + "xss\r"), ["turn 103/160", "Water 95"])
 }
 
 test "a cart that gets through doesn't stop a walk, and is reported at its end" {
-  expect_all(desert_7("z" + to_the_halt), [
+  expect_all(screen_past_help(7, "z" + to_the_halt), [
     "turn 56/160",
     "(0 to the halt)",
     "The cart got through.",
@@ -411,86 +389,71 @@ test "a cart that gets through doesn't stop a walk, and is reported at its end" 
 
 test "news that needs a second row takes the place of the hints" {
   var app = App { game: Game.new(7), message: "First.\nSecond." }
-  var session = ui.Session.new((80, 24))
-  frame = session.render((edit provider) => with ui.View = edit provider {
-    show(edit app, :true_color, _ => none)
-  })
-
-  expect frame.text().lines()[22..] == ["First.", "Second."]
-}
-
-// The keys that open the cursor, and move it this far east and north.
-fn cursor_by(east: Int, north: Int) -> Text {
-  across = if east < 0 { "a" } else { "d" }
-  along = if north < 0 { "s" } else { "w" }
-  "x{across.repeat(east.abs())}{along.repeat(north.abs())}"
-}
-
-// The keys that close the help, rest through these seasons and spells, and walk from the well.
-fn rest_and_walk(seasons: Size, spells: Size, east: Int, north: Int) -> Text {
-  "\r{"zzzzzzzzc".repeat(seasons)}{"z".repeat(spells)}{cursor_by(east, north)}\r"
+  expect frame_after(edit app, "").text().lines()[22..] == ["First.", "Second."]
 }
 
 test "there's nothing to dig at the well" {
-  expect_all(desert_7("e"), ["There's no sand here to dig.", "turn 1/160", "Water 100"])
+  expect_all(screen_past_help(7, "e"), ["There's no sand here to dig.", "turn 1/160", "Water 100"])
 }
 
 test "a dig lets the season's last cart through, and between seasons e does nothing" {
-  (game, keys) = (Game.new(72), rest_and_walk(3, 7, 13, 0) + "......")
-  expect_all(screen_of(game, keys), [
+  keys = rest_and_walk(3, 7, 13, 0) + "......"
+  expect_all(screen_past_help(72, keys), [
     "turn 160/160",
     "Road blocked",
     "Here: sand 3",
     "Wind 1 from the south.",
   ])
-  report = screen_of(game, keys + "e")
+  report = screen_past_help(72, keys + "e")
   expect_all(report, ["Road open", "The cart got through.", "2 of 4 carts got through."])
-  expect screen_of(game, keys + "ex").contains("13E 0N: sand 2")
-  expect screen_of(game, keys + "exw").contains("13E 1N: sand 4")
-  expect screen_of(game, keys + "ee") == report
-  expect screen_of(game, keys + ".").contains("Cart stuck 13 squares from the well!")
+  expect screen_past_help(72, keys + "ex").contains("13E 0N: sand 2")
+  expect screen_past_help(72, keys + "exw").contains("13E 1N: sand 4")
+  expect screen_past_help(72, keys + "ee") == report
+  expect screen_past_help(72, keys + ".").contains("Cart stuck 13 squares from the well!")
 }
 
 test "a flag doesn't hide a blocked road, and Tab still stops on it" {
-  (game, keys) = (Game.new(72), rest_and_walk(3, 7, 13, 0) + "....fa")
-  expect_all(screen_of(game, keys), ["Road blocked", "Flags 2", "@ ><"])
-  expect_all(screen_of(game, keys + "x" + "\t".repeat(5)), ["13E 0N: sand 3", "@ >«"])
+  keys = rest_and_walk(3, 7, 13, 0) + "....fa"
+  expect_all(screen_past_help(72, keys), ["Road blocked", "Flags 2", "@ ><"])
+  expect_all(screen_past_help(72, keys + "x" + "\t".repeat(5)), ["13E 0N: sand 3", "@ >«"])
 }
 
 test "a wind from the south-west carries her sand north-east" {
-  (game, keys) = (Game.new(188), rest_and_walk(3, 2, 2, -1) + "....")
-  expect_all(screen_of(game, keys), [
+  keys = rest_and_walk(3, 2, 2, -1) + "...."
+  expect_all(screen_past_help(188, keys), [
     "turn 48/160",
     "Water 93",
     "Here: sand 1",
     "Wind 1 from the south-west.",
   ])
-  expect screen_of(game, keys + "xdw").contains("3E 0N: sand 1")
-  dug = screen_of(game, keys + "e")
+  expect screen_past_help(188, keys + "xdw").contains("3E 0N: sand 1")
+  dug = screen_past_help(188, keys + "e")
   expect_all(dug, ["turn 49/160", "Water 91", "Here: sand 0"])
   expect dug.lines()[22].is_blank()
-  expect screen_of(game, keys + "exdw").contains("3E 0N: sand 2")
-  expect screen_of(game, keys + "ee").contains("There's no sand here to dig.")
+  expect screen_past_help(188, keys + "exdw").contains("3E 0N: sand 2")
+  expect screen_past_help(188, keys + "ee").contains("There's no sand here to dig.")
 }
 
 test "on the top row, a wind from the south carries her sand off the map" {
-  (game, keys) = (Game.new(72), rest_and_walk(3, 6, 2, 10) + ".")
-  expect_all(screen_of(game, keys), [
+  keys = rest_and_walk(3, 6, 2, 10) + "."
+  expect_all(screen_past_help(72, keys), [
     "turn 134/160",
     "Water 84",
     "Here: sand 3",
     "Wind 1 from the south.",
   ])
-  expect_all(screen_of(game, keys + "e"), ["turn 135/160", "Water 82", "Here: sand 2"])
+  expect_all(screen_past_help(72, keys + "e"), ["turn 135/160", "Water 82", "Here: sand 2"])
   for (step, line) in [("a", "1E 10N: sand 2"), ("d", "3E 10N: sand 4"), ("s", "2E 9N: sand 2")] {
-    expect screen_of(game, "{keys}ex{step}").contains(line)
+    expect screen_past_help(72, "{keys}ex{step}").contains(line)
   }
 }
 
 test "she can't throw sand onto a square that's 9 deep" {
-  (game, keys) = (Game.new(188), rest_and_walk(2, 6, 8, 5) + ".".repeat(18))
-  expect_all(screen_of(game, keys + "xas"), ["turn 152/160", "north-east. In", "7E 4N: sand 9"])
-  expect_all(screen_of(game, keys + "e"), [
+  keys = rest_and_walk(2, 6, 8, 5) + ".".repeat(18)
+  expect_all(screen_past_help(188, keys + "xas"), [
+    "turn 152/160", "north-east. In", "7E 4N: sand 9",
+  ])
+  expect_all(screen_past_help(188, keys + "e"), [
     "The sand downwind is piled too high.",
     "turn 152/160",
     "Water 61",
@@ -501,25 +464,32 @@ test "she can't throw sand onto a square that's 9 deep" {
 const onto_a_dune = cursor_by(3, 6) + "\r"
 
 test "e does nothing while the cursor is open, or while she's asked about quitting" {
-  expect_all(desert_7(onto_a_dune + "xe"), ["turn 10/160", "Water 87", "3E 6N: sand 4"])
-  expect desert_7(onto_a_dune + "xe") == desert_7(onto_a_dune + "x")
-  expect desert_7(onto_a_dune + "qen") == desert_7(onto_a_dune)
+  expect_all(screen_past_help(7, onto_a_dune + "xe"), ["turn 10/160", "Water 87", "3E 6N: sand 4"])
+  expect screen_past_help(7, onto_a_dune + "xe") == screen_past_help(7, onto_a_dune + "x")
+  expect screen_past_help(7, onto_a_dune + "qen") == screen_past_help(7, onto_a_dune)
 }
 
 test "a dig can take her last water" {
   keys = onto_a_dune + "xex" + ".".repeat(85)
-  expect_all(desert_7(keys), ["turn 95/160", "Water 2 "])
-  expect_all(desert_7(keys + "e"), ["Out of water! The carter took you home.", "turn 116/160"])
-  expect cursor_after(keys + "ex") == (0, 0)
+  expect_all(screen_past_help(7, keys), ["turn 95/160", "Water 2 "])
+  expect_all(screen_past_help(7, keys + "e"), [
+    "Out of water! The carter took you home.",
+    "turn 116/160",
+  ])
+  expect cursor_on(screen_past_help(7, keys + "ex")) == (0, 0)
 }
 
 test "she can't dig the sand that her straw holds" {
-  expect_all(desert_7(onto_a_dune + " e"), ["too sheltered to dig.", "turn 11/160", "Water 85"])
+  expect_all(screen_past_help(7, onto_a_dune + " e"), [
+    "too sheltered to dig.",
+    "turn 11/160",
+    "Water 85",
+  ])
 }
 
 test "the hints and the help tell of e, and the help has the key that the hints leave out" {
-  expect desert_7("").lines()[23].contains(each("e dig", "? help", "q quit"))
-  page = desert_7("?")
+  expect screen_past_help(7, "").lines()[23].contains(each("e dig", "? help", "q quit"))
+  page = screen_past_help(7, "?")
   expect_all(page, ["e  dig", "throws loose sand downwind", "f      set a flag", "Enter to play."])
   expect not page.contains("Only the wind") and not page.contains("…")
 }
@@ -529,23 +499,21 @@ test "every season of a whole game can be drawn, and the win is announced" {
   var game = Game.new(each(1, 2))
   for _ in 0..7 {
     player.play_season(edit game)
-    report = screen_of(game, "")
+    report = screen_from_launch(game, "")
     expect report.contains("You won!") == (game.logbook.won_after is not none)
-    at_work = screen_of(game, "\rddddz")
+    at_work = screen_from_launch(game, "\rddddz")
     expect at_work.contains("turn 21/160") and not (report + at_work).contains("…")
   }
 
-  expect screen_of(game, "").contains("You won!") and screen_of(game, "").contains("♣♣")
+  expect screen_from_launch(game, "").contains("You won!")
+    and screen_from_launch(game, "").contains("♣♣")
 }
 
 // A panic in the view would only undo the key, so a player might never report one.
 test "no run of keys breaks the screen" (choices: [u8; 40]) {
   var app = App.new(Game.new(2)), session = ui.Session.new((80, 24))
   for choice in choices {
-    frame = session.render((edit provider) => with ui.View = edit provider {
-      show(edit app, :true_color, _ => "no room")
-    })
-
+    frame = render(edit app, edit session, _ => "no room")
     expect not frame.text().contains("…")
     events = session.active_events()
     session.send_event(events[choice % events.size])
@@ -553,19 +521,19 @@ test "no run of keys breaks the screen" (choices: [u8; 40]) {
 }
 
 test "the second row has the wind, and the one that's coming" {
-  expect desert_7("").lines()[1]
+  expect screen_past_help(7, "").lines()[1]
     == "Wind 3 from the north-east. In 20 turns, a fresh wind from the north-east."
-  expect desert_7("zzzzzzzzc".repeat(2) + "zzzz").lines()[1]
+  expect screen_past_help(7, rest_through(2) + "zzzz").lines()[1]
     == "Wind 3 from the north. In 20 turns, a sandstorm from the north-east."
 }
 
 test "a season's report has the outlook, the carts and the verdict, and then the train comes" {
-  expect_all(desert_7("zzzzzzzz"), [
+  expect_all(screen_past_help(7, restful_season), [
     "Outlook: Strong winds from the north and north-west.",
     "Desert 7: 4 of 4 carts got through. 0 shrubs stand rooted.",
     "The railway is content.",
   ])
-  expect_all(desert_7("zzzzzzzzc"), [
+  expect_all(screen_past_help(7, rest_through(1)), [
     "The train has left 4 bundles of straw at the halt.",
     "Straw 6 (well 10, halt 8)",
   ])
@@ -577,17 +545,18 @@ test "the railway counts down the seasons without a cart, and then closes the ha
     (5, "The railway will close the halt unless a cart comes within 1 season."),
     (6, "A year without water. The railway has closed the halt."),
   )
-  expect desert_7("zzzzzzzzc".repeat(season - 1) + "zzzzzzzz").lines()[21] == verdict
+  expect screen_past_help(7, rest_through(season - 1) + restful_season).lines()[21] == verdict
 }
 
 test "a season's report counts the shrubs that have rooted" {
-  expect desert_7("ww pss" + "zzzzzzzz").lines()[20]
+  expect screen_past_help(7, "ww pss" + restful_season).lines()[20]
     == "Desert 7: 4 of 4 carts got through. 1 shrub stands rooted."
 }
 
 test "Escape closes the question about quitting, and costs nothing" {
-  expect desert_7("ddq").contains("Quit?") and desert_7("ddq\x1b") == desert_7("dd")
-  expect_all(desert_7("ddq\x1b"), ["turn 3/160", "Water 98"])
+  expect screen_past_help(7, "ddq").contains("Quit?")
+    and screen_past_help(7, "ddq\x1b") == screen_past_help(7, "dd")
+  expect_all(screen_past_help(7, "ddq\x1b"), ["turn 3/160", "Water 98"])
 }
 
 test "her water turns from cyan to red once she has only 12 to spare" {
@@ -595,29 +564,25 @@ test "her water turns from cyan to red once she has only 12 to spare" {
     (79, "Water 17 (4 to the well)", tui.Color.cyan),
     (80, "Water 16 (4 to the well)", tui.Color.red),
   )
-  var app = App.new(Game.new(7)), session = ui.Session.new((80, 24))
-  session.send_keys("\rdddd" + ".".repeat(waits))
-  frame = session.render((edit provider) => with ui.View = edit provider {
-    show(edit app, :true_color, _ => none)
-  })
-
+  var app = App.new(Game.new(7))
+  frame = frame_after(edit app, "\rdddd" + ".".repeat(waits))
   expect frame.runs()[20][0] == tui.Run { text, style: Style { color } }
 }
 
 test "if a rescue ends the season, her dropped straw is on the map though there's no room to say so" {
-  rows = desert_7(".".repeat(50) + "d" + ".".repeat(99)).lines()
+  rows = screen_past_help(7, ".".repeat(50) + "d" + ".".repeat(99)).lines()
   expect rows[0].starts_with("Before Winter, year 1")
   expect rows[22] == "Out of water! The carter took you home. The cart got through."
   expect rows[12].char_list()[8..10] == ['[', ']']
 }
 
 test "straw that she drops on a drift is told, and Tab finds it, but the road shows as blocked" {
-  stopped = "zzzzzzzzczzd" + ".".repeat(52) + to_the_halt
-  expect cursor_after(stopped + "x") == (28, 0)
+  stopped = rest_through(1) + "zzd" + ".".repeat(52) + to_the_halt
+  expect cursor_on(screen_past_help(7, stopped + "x")) == (28, 0)
   keys = stopped + ".".repeat(14) + "d"
-  rows = desert_7(keys).lines()
+  rows = screen_past_help(7, keys).lines()
   expect rows[0].contains("turn 156/160")
   expect rows[22] == "Out of water! The carter took you home. You dropped 6 bundles at 29E 0N."
   expect rows[12].char_list()[64..66] == ['>', '<']
-  expect desert_7(keys + "x\t\t\t\t").lines()[21] == "29E 0N: sand 3, seen 20 turns ago."
+  expect screen_past_help(7, keys + "x\t\t\t\t").lines()[21] == "29E 0N: sand 3, seen 20 turns ago."
 }
