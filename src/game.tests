@@ -1,17 +1,40 @@
-import extra/tui
 import ./app { App }
-import ./cursor { Cursor }
 import ./fixtures
 import ./look
-import ./map
 import ./plant
 import ./player
 import ./sand { Depth }
-import ./screens
-import ./trip
 
-fn with_heaps(heaps: [(Spot, Depth)]) -> Game {
+// A new game on bare ground, apart from these heaps. Her chart is still that of desert 1.
+pub fn with_heaps(heaps: [(Spot, Depth)]) -> Game {
   Game { ..Game.new(1), land: fixtures.land_with_heaps(heaps), caches: [] }
+}
+
+// Replaces the fields that are given, for the tests of other modules, which can't write them.
+pub fn altered(
+  take game: Game,
+  seed: u32? = none,
+  turn: Size? = none,
+  take land: Land? = none,
+  take caches: List<Cache>? = none,
+  take chart: Chart? = none,
+  worker: Worker? = none,
+) -> Game {
+  Game {
+    ..game,
+    seed: seed else game.seed,
+    turn: turn else game.turn,
+    land: land else game.land,
+    caches: caches else game.caches,
+    chart: chart else game.chart,
+    worker: worker else game.worker,
+  }
+}
+
+// Brings her chart up to date with what's in sight, and takes no turn.
+pub fn after_a_look(take game: Game) -> Game {
+  game.look_around()
+  game
 }
 
 fn Game.repeat(edit self, action: Action, count: Int) -> List<News> {
@@ -285,121 +308,6 @@ test "there's no way home from a pit" {
   expect game.act(:head_home) fails :no_way_home
 }
 
-// A pit that she could get into but not out of, and a tower that she couldn't climb.
-const pit_spot = grid.at(6, 5)
-const tower_spot = grid.at(5, 5)
-
-fn with_pit() -> Game {
-  rim = grid.around(pit_spot, 1).filter(spot => spot != pit_spot)
-  var game = with_heaps(rim.map(spot => (spot, Depth(3))) + [(pit_spot + 2, 1), (tower_spot, 9)])
-  game.look_around()
-  game
-}
-
-test "a trip has no price if either the way there or the way back is missing" {
-  (game, goal) = (with_pit(), each(pit_spot, tower_spot))
-  expect (game.way(road.well, goal) is none) != (game.way_to_water(goal) is none)
-  expect look.price(game, goal) == "No known way there and back."
-}
-
-test "a walk doesn't begin if either the way there or the way back is missing" {
-  var game = with_pit(), news = List<News>()
-  expect trip.walk(edit game, each(pit_spot, tower_spot), edit news) == :no_way
-  expect game == with_pit() and news == []
-}
-
-test "a price warns of a dry halt just when a cart is due in time, and the well is too far" {
-  // The trip takes 5 steps and then 8, and it's 33 more from the halt to the well.
-  (turn, water, knows_way_on, warns) = each(
-    (27, 46, true, true),
-    (26, 46, true, false),
-    (27, 47, true, false),
-    (27, 100, false, true),
-    (26, 100, false, false),
-    (27, 14, true, true),
-    (27, 13, true, false),
-    (season_turns + 119, 46, true, true),
-    (season_turns + 147, 46, true, false),
-  )
-  var game = Game { ..with_heaps([]), chart: chart.blank(), turn }
-  game.worker = Worker { spot: road.well + 20, water }
-  if not knows_way_on { game.chart[road.well].depth = 3 }
-  price = look.price(game, road.well + 25)
-  expect price.starts_with("5 steps, 5 water, then 8 to the halt.")
-  expect price.ends_with(" A stuck cart could dry the halt first.") == warns
-}
-
-test "a trip that ends at the well has no warning, however soon the cart is due" {
-  var game = Game { ..with_heaps([]), chart: chart.blank(), turn: 39 }
-  game.worker = Worker { spot: road.well + 20, water: 21 }
-  expect look.price(game, road.well + 5) == "15 steps, 15 water, then 5 to the well."
-}
-
-// She walks to the goal, and then heads home, over dunes that are put back after every step.
-fn is_stranded(start: Game, goal: Spot) -> Bool {
-  var game = copy start, planned = start.way(start.worker.spot, goal)?.steps else []
-  while not game.is_between_seasons {
-    action: Action = if planned.is_empty() { :head_home } else { :walk(planned.remove(0)) }
-    news = game.act(action) catch refusal { return refusal is :no_way_home }
-    if news.has(:rescued) { return true }
-    (game.land, game.chart) = (start.land, start.chart)
-  }
-
-  false
-}
-
-test "unless its price warns her or the dunes move, a trip gets her to water whatever the carts do" (
-  seed: u32,
-) {
-  var game = Game.new(seed), rng = random.new(seed)
-  game.chart[road.well + rng.between(1, 32)].depth = 9  // This stops every cart.
-  game.land = Land.as_charted(game.chart)
-  for _ in 0..8 {
-    game.turn = rng.below(season_turns)
-    game.worker = Worker { spot: rng.below(grid.area), water: rng.between(1, 100) }
-    goal = rng.below(grid.area)
-    price = look.price(game, goal)
-    expect price.size <= 80
-    if price.ends_with(" to the well.") or price.ends_with(" to the halt.") {
-      expect not is_stranded(game, goal)
-    }
-  }
-}
-
-test "a walk stops for straw, unless she has no room for it" {
-  var game = Game { ..with_heaps([]), caches: [Cache { spot: road.well + 2, base: 0, bundles: 3 }] }
-  var news = List<News>()
-  game.worker.bundles = each(4, 6)
-  has_room = game.worker.bundles < 6
-  expect trip.walk(edit game, road.well + 5, edit news) is none
-  expect game.worker.spot == road.well + if has_room { 2 } else { 5 }
-  expect news.has(:found_straw(2)) == has_room
-}
-
-test "a walk goes around a dune that her chart lacked, or stops if that's too far" {
-  var game = with_heaps(grid.around(road.well + 20, 1).map(spot => (spot, Depth(9))))
-  var news = List<News>()
-  (water, stop) = each((100, none), (34, some(trip.Stop.too_far)))
-  (game.chart, game.worker.water) = (chart.blank(), water)
-  expect trip.walk(edit game, road.well + 25, edit news) == stop
-  expect if stop is none {
-    game.worker.spot == road.well + 25 and game.turn > 25
-  } else {
-    0 < game.turn < 19
-  }
-}
-
-test "a sandstorm doesn't stop a walk if it follows another, and isn't told between seasons" {
-  (turn, was_stormy, steps) = each((339, true, 3), (319, false, 1))
-  var game = Game { ..with_heaps([]), turn }, news = List<News>()
-  while (game.weather().strength is :storm) != was_stormy
-      or weather.at(game.seed, turn + 1).strength != :storm {
-    game.seed += 1
-  }
-
-  expect trip.walk(edit game, road.well + 3, edit news) is none and game.turn == turn + steps
-}
-
 test "planting takes 2 water and a flag takes 1, and the well replaces them all" {
   var game = with_heaps([])
   for (action, water) in [(Action.walk(:north), 99), (:press, 97), (:plant, 95), (:set_flag, 94)] {
@@ -482,75 +390,6 @@ test "a square's age counts from when she last saw it, or a cart did, or the sea
       if is_in_view or is_told_by_cart(news, spot) { seen[spot] = turn }
       expect game.chart[spot].age(game.turn) == turn - seen[spot]
     }
-  }
-}
-
-test "a dune or a shrub that has come up just out of sight doesn't show in the square beside it" {
-  var bare = with_heaps([])
-  while bare.weather().source != :north or bare.weather().strength != :strong { bare.turn += 20 }
-  bare.chart = chart.blank()
-  (edge, beyond) = (road.well - 6 * 40, road.well - 7 * 40)
-  expect bare.in_view()[edge] and not bare.in_view()[beyond]
-  land = each(fixtures.land_with_heaps([(beyond, 2)]), fixtures.land_with_lone_shrub(beyond))
-  var changed = Game { ..bare, land }
-  changed.look_around()
-  expect look.at(changed, edge) == look.at(bare, edge)
-
-  // If she stood there, she would feel it.
-  (changed.worker.spot, bare.worker.spot) = (edge, edge)
-  expect look.at(changed, edge) == look.here(changed) and look.here(changed) != look.here(bare)
-}
-
-// The whole screen, apart from its top line, which is always current.
-fn screen_with_cursor(game: Game, spot: Spot, keys: Str) -> List<List<tui.Run>> {
-  var app = App { game, cursor: Cursor.new(spot) }
-  frame = screens.frame_after(edit app, keys)
-  expect app.game == game
-  copy frame.runs()[1..]
-}
-
-type Wait = Int where 0 <= it < 160
-
-test "looking costs nothing, and shows the same whatever has happened out of her sight" (
-  seed: u32,
-  turns: Wait,
-  spots: [Spot; 4],
-) {
-  var game = Game.new(seed), rng = random.new(seed)
-  _ = game.repeat(:wait, turns)
-  in_view = game.in_view()
-  var changed = copy game
-  changed.land = Land.as_charted(List.filled_by(grid.area, spot => if in_view[spot] {
-    game.chart[spot]
-  } else {
-    Scene { depth: rng.below(10), plant: :seedling(plant.Seedling { base: 0 }) }
-  }))
-
-  changed.caches.retain(cache => in_view[cache.spot])
-  for spot in 0..grid.area { expect look.at(changed, spot) == look.at(game, spot) }
-  for tabs, spot in spots {
-    keys = "\t".repeat(tabs)
-    expect screen_with_cursor(changed, spot, keys) == screen_with_cursor(game, spot, keys)
-  }
-}
-
-type Column = Int where 0 <= it < 40
-
-test "whatever else is on it, the road shows as blocked just where her chart says so" (
-  scenes: [Scene; 40],
-  column: Column,
-  has_trail: Bool,
-) {
-  var game = Game.new(1), frame = tui.Frame.new((80, 18))
-  squares = List.filled_by(40, x => grid.at(x, 10))
-  for x, spot in squares { game.chart[spot] = scenes[x] }
-  game.worker.spot = squares[column]
-  map.draw(edit frame, game, if has_trail { squares } else { [] }, none, :no_color)
-  marks = frame.text().lines()[10].pad_end(80).char_list()
-  expect marks[2 * column] == '@'
-  for x, scene in scenes {
-    is_blocked = 3 < x < 36 and scene.depth >= 3
-    expect (marks[2 * x..2 * x + 2] == ['>', '<']) == (is_blocked and x != column)
   }
 }
 

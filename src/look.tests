@@ -1,4 +1,13 @@
+import random
+import extra/tui
+import ./app { App }
+import ./cursor { Cursor }
+import ./fixtures
+import ./game { after_a_look, altered, with_heaps }
+import ./idle
 import ./player
+import ./screens { frame_after }
+import ./worker { Worker }
 
 test "squares are counted from the well" {
   expect [road.well, road.halt, 0, grid.area - 1].map(spot => position(spot))
@@ -21,5 +30,57 @@ test "when she can see everything, each square is described as it would be if sh
     for spot in 0..grid.area {
       expect at(game, spot) == ground(game.land, game.weather(), spot)
     }
+  }
+}
+
+// --- What's out of her sight ---
+
+test "a dune or a shrub that has come up just out of sight doesn't show in the square beside it" {
+  var bare = altered(with_heaps([]), chart: chart.blank())
+  while bare.weather().source != :north or bare.weather().strength != :strong {
+    bare = altered(bare, turn: bare.turn + 20)
+  }
+
+  (edge, beyond) = (road.well - 6 * 40, road.well - 7 * 40)
+  expect bare.in_view()[edge] and not bare.in_view()[beyond]
+  land = each(fixtures.land_with_heaps([(beyond, 2)]), fixtures.land_with_lone_shrub(beyond))
+  var changed = after_a_look(altered(bare, land: land))
+  expect at(changed, edge) == at(bare, edge)
+
+  // If she stood there, she would feel it.
+  there = Worker { ..bare.worker, spot: edge }
+  (changed, bare) = (altered(changed, worker: there), altered(bare, worker: there))
+  expect at(changed, edge) == here(changed) and here(changed) != here(bare)
+}
+
+// The whole screen, apart from its top line, which is always current.
+fn screen_with_cursor(game: Game, spot: Spot, keys: Str) -> List<List<tui.Run>> {
+  var app = App { game, cursor: Cursor.new(spot) }
+  frame = frame_after(edit app, keys)
+  expect app.game == game
+  copy frame.runs()[1..]
+}
+
+type Wait = Int where 0 <= it < 160
+
+test "looking costs nothing, and shows the same whatever has happened out of her sight" (
+  seed: u32,
+  turns: Wait,
+  spots: [Spot; 4],
+) {
+  var game = Game.new(seed), rng = random.new(seed)
+  idle.for_turns(edit game, turns)
+  in_view = game.in_view()
+  land = Land.as_charted(List.filled_by(grid.area, spot => if in_view[spot] {
+    game.chart[spot]
+  } else {
+    Scene { depth: rng.below(10), plant: :seedling(plant.Seedling { base: 0 }) }
+  }))
+
+  changed = altered(game, land: land, caches: game.caches.filter(cache => in_view[cache.spot]))
+  for spot in 0..grid.area { expect at(changed, spot) == at(game, spot) }
+  for tabs, spot in spots {
+    keys = "\t".repeat(tabs)
+    expect screen_with_cursor(changed, spot, keys) == screen_with_cursor(game, spot, keys)
   }
 }

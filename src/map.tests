@@ -1,5 +1,7 @@
+import ./game { altered }
 import ./idle
 import ./player
+import ./worker { Worker }
 
 // The height of the rotting straw that she should see on this square, or 0 if there's none.
 fn rot_height(game: Game, spot: Spot) -> Int {
@@ -118,5 +120,25 @@ test "on any terminal, the cursor shows by its mark on every kind of square, and
       expect squares[spot].marks == "{marks.char_list()[0]}«" and squares[spot].style.reverse
       expect everywhere.filter(other => squares[other].marks != plain[other].marks) == [spot]
     }
+  }
+}
+
+type Column = Int where 0 <= it < 40
+
+test "whatever else is on it, the road shows as blocked just where her chart says so" (
+  scenes: [Scene; 40],
+  column: Column,
+  has_trail: Bool,
+) {
+  var known = Game.new(1).chart, frame = Frame.new((80, 18))
+  squares = List.filled_by(40, x => grid.at(x, 10))
+  for x, spot in squares { known[spot] = scenes[x] }
+  game = altered(Game.new(1), chart: known, worker: Worker { spot: squares[column] })
+  draw(edit frame, game, if has_trail { squares } else { [] }, none, :no_color)
+  marks = frame.text().lines()[10].pad_end(80).char_list()
+  expect marks[2 * column] == '@'
+  for x, scene in scenes {
+    is_blocked = 3 < x < 36 and scene.depth >= 3
+    expect (marks[2 * x..2 * x + 2] == ['>', '<']) == (is_blocked and x != column)
   }
 }

@@ -1,5 +1,132 @@
+import random
 import ./app { App }
+import ./chart
+import ./game { Action, after_a_look, altered, with_heaps }
 import ./grid
+import ./land { Land }
+import ./look
+import ./sand { Depth }
+import ./supplies { Cache }
+import ./worker { Worker }
+
+// A pit that she could get into but not out of, and a tower that she couldn't climb.
+const pit_spot = grid.at(6, 5)
+const tower_spot = grid.at(5, 5)
+
+fn with_pit() -> Game {
+  rim = grid.around(pit_spot, 1).filter(spot => spot != pit_spot)
+  after_a_look(with_heaps(rim.map(spot => (spot, Depth(3))) + [(pit_spot + 2, 1), (tower_spot, 9)]))
+}
+
+// --- Prices ---
+
+test "a trip has no price if either the way there or the way back is missing" {
+  (game, goal) = (with_pit(), each(pit_spot, tower_spot))
+  expect (game.way(road.well, goal) is none) != (game.way_to_water(goal) is none)
+  expect look.price(game, goal) == "No known way there and back."
+}
+
+test "a price warns of a dry halt just when a cart is due in time, and the well is too far" {
+  // The trip takes 5 steps and then 8, and it's 33 more from the halt to the well.
+  (turn, water, knows_way_on, warns) = each(
+    (27, 46, true, true),
+    (26, 46, true, false),
+    (27, 47, true, false),
+    (27, 100, false, true),
+    (26, 100, false, false),
+    (27, 14, true, true),
+    (27, 13, true, false),
+    (season_turns + 119, 46, true, true),
+    (season_turns + 147, 46, true, false),
+  )
+  var known = chart.blank()
+  if not knows_way_on { known[road.well].depth = 3 }
+  walker = Worker { spot: road.well + 20, water }
+  game = altered(with_heaps([]), turn: turn, chart: known, worker: walker)
+  price = look.price(game, road.well + 25)
+  expect price.starts_with("5 steps, 5 water, then 8 to the halt.")
+  expect price.ends_with(" A stuck cart could dry the halt first.") == warns
+}
+
+test "a trip that ends at the well has no warning, however soon the cart is due" {
+  walker = Worker { spot: road.well + 20, water: 21 }
+  game = altered(with_heaps([]), turn: 39, chart: chart.blank(), worker: walker)
+  expect look.price(game, road.well + 5) == "15 steps, 15 water, then 5 to the well."
+}
+
+// She walks to the goal, and then heads home, over dunes that are put back after every step.
+fn is_stranded(start: Game, goal: Spot) -> Bool {
+  var game = copy start, planned = start.way(start.worker.spot, goal)?.steps else []
+  while not game.is_between_seasons {
+    action: Action = if planned.is_empty() { :head_home } else { :walk(planned.remove(0)) }
+    news = game.act(action) catch refusal { return refusal is :no_way_home }
+    if news.has(:rescued) { return true }
+    game = altered(game, land: start.land, chart: start.chart)
+  }
+
+  false
+}
+
+test "unless its price warns her or the dunes move, a trip gets her to water whatever the carts do" (
+  seed: u32,
+) {
+  var known = Game.new(seed).chart, rng = random.new(seed)
+  known[road.well + rng.between(1, 32)].depth = 9  // This stops every cart.
+  desert = altered(Game.new(seed), land: Land.as_charted(known), chart: known)
+  for _ in 0..8 {
+    turn = rng.below(season_turns)
+    walker = Worker { spot: rng.below(grid.area), water: rng.between(1, 100) }
+    game = altered(desert, turn: turn, worker: walker)
+    goal = rng.below(grid.area)
+    price = look.price(game, goal)
+    expect price.size <= 80
+    if price.ends_with(" to the well.") or price.ends_with(" to the halt.") {
+      expect not is_stranded(game, goal)
+    }
+  }
+}
+
+// --- Walks ---
+
+test "a walk doesn't begin if either the way there or the way back is missing" {
+  var game = with_pit(), news = List<News>()
+  expect walk(edit game, each(pit_spot, tower_spot), edit news) == :no_way
+  expect game == with_pit() and news == []
+}
+
+test "a walk stops for straw, unless she has no room for it" {
+  lost = Cache { spot: road.well + 2, base: 0, bundles: 3 }
+  var game = altered(with_heaps([]), caches: [lost], worker: Worker { bundles: each(4, 6) })
+  var news = List<News>()
+  has_room = game.worker.bundles < 6
+  expect walk(edit game, road.well + 5, edit news) is none
+  expect game.worker.spot == road.well + if has_room { 2 } else { 5 }
+  expect news.has(:found_straw(2)) == has_room
+}
+
+test "a walk goes around a dune that her chart lacked, or stops if that's too far" {
+  (water, stop) = each((100, none), (34, some(Stop.too_far)))
+  desert = with_heaps(grid.around(road.well + 20, 1).map(spot => (spot, Depth(9))))
+  var game = altered(desert, chart: chart.blank(), worker: Worker { ..desert.worker, water })
+  var news = List<News>()
+  expect walk(edit game, road.well + 25, edit news) == stop
+  expect if stop is none {
+    game.worker.spot == road.well + 25 and game.turn > 25
+  } else {
+    0 < game.turn < 19
+  }
+}
+
+test "a sandstorm doesn't stop a walk if it follows another, and isn't told between seasons" {
+  (turn, was_stormy, steps) = each((339, true, 3), (319, false, 1))
+  var game = altered(with_heaps([]), turn: turn), news = List<News>()
+  while (game.weather().strength is :storm) != was_stormy
+      or weather.at(game.seed, turn + 1).strength != :storm {
+    game = altered(game, seed: game.seed + 1)
+  }
+
+  expect walk(edit game, road.well + 3, edit news) is none and game.turn == turn + steps
+}
 
 // Walks as the ticket says, a key at a time. Returns all that she should be told.
 fn walk_by_hand(edit app: App, goal: Spot) -> List<Text> {
