@@ -6,7 +6,7 @@ import ./fixtures
 import ./game { after_a_look, altered, with_heaps }
 import ./idle
 import ./player
-import ./screens { frame_after }
+import ./screens { frame_after, screen_past_help }
 import ./worker { Worker }
 
 test "squares are counted from the well" {
@@ -31,6 +31,16 @@ test "when she can see everything, each square is described as it would be if sh
       expect at(game, spot) == ground(game.land, game.weather(), spot)
     }
   }
+}
+
+test "the cursor's square is described as she sees it, or as she remembers it" {
+  (keys, line) = each(
+    ("xdd", "2E 0N: sand 0, wind 3, shelter 0."),
+    ("zxDDDDDDWww", "30E 7N: sand 7, seen 20 turns ago."),
+    ("ww pwwfx\t\t\t\t", "0E 2N: sand 0, wind 4, shelter 7. Seedling: stable for 4 of 40 turns."),
+    ("zz...x\t\t", "33E 0N: sand 0, seen 3 turns ago."),  // The cart brought word of it.
+  )
+  expect screen_past_help(7, keys).lines().has(line)
 }
 
 // --- What's out of her sight ---

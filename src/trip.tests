@@ -6,6 +6,9 @@ import ./grid
 import ./land { Land }
 import ./look
 import ./sand { Depth }
+import ./screens {
+  cursor_on, expect_all, rest_through, restful_season, screen_past_help, to_the_halt,
+}
 import ./supplies { Cache }
 import ./worker { Worker }
 
@@ -84,6 +87,58 @@ test "unless its price warns her or the dunes move, a trip gets her to water wha
       expect not is_stranded(game, goal)
     }
   }
+}
+
+// --- Prices, on the screen ---
+
+test "a trip is priced there, and from there to the nearest water" {
+  (keys, line) = each(
+    ("x", "0 steps, 0 water, then 0 to the well."),
+    ("xd", "1 step, 1 water, then 1 to the well."),
+    ("xdd", "2 steps, 2 water, then 2 to the well."),
+    ("zxDDDDDDWww", "37 steps, 44 water, then 10 to the halt."),
+    ("x\t\t", "33 steps, 33 water, then 0 to the halt."),
+    ("dzzzzzxD", "5 steps, 5 water, then 6 to the well."),
+    ("dzzzzzxDd", "6 steps, 6 water, then 7 to the well. Not enough water."),
+  )
+  expect screen_past_help(7, keys).lines().has(line)
+}
+
+const dry_halt_warning = "A stuck cart could dry the halt first."
+
+test "a price warns of the stuck cart that then strands her on the way to the halt" {
+  keys = rest_through(1) + "zzd" + ".".repeat(52)
+  priced = screen_past_help(7, keys + "x\t\t")
+  expect_all(priced, ["Water 47", "Cart in 27"])
+  expect priced.lines()[22] == "32 steps, 36 water, then 0 to the halt. {dry_halt_warning}"
+  expect_all(screen_past_help(7, keys + to_the_halt), [
+    "turn 121/160",
+    "Water 15",
+    "Cart stuck 28 squares from the well!",
+  ])
+}
+
+test "the warning begins once the cart is due by her last step" {
+  (keys, price) = ("d" + ".".repeat(46) + "x\t\t", "32 steps, 34 water, then 0 to the halt.")
+  expect_all(screen_past_help(7, keys), ["Water 53", "Cart in 33"])
+  expect screen_past_help(7, keys).lines()[22] == price
+  later = screen_past_help(7, keys + "x.x\t\t")
+  expect later.contains("Cart in 32") and later.lines()[22] == "{price} {dry_halt_warning}"
+}
+
+test "there's no warning if she could go on to the well, or the cart is the season's last" {
+  (keys, waits, water, cart, price) = each(
+    ("z", 0, 100, 20, "33 steps, 34 water, then 0 to the halt."),
+    ("zzzzzzd", 35, 64, 4, "32 steps, 32 water, then 0 to the halt."),
+  )
+  screen = screen_past_help(7, "{keys}{".".repeat(waits)}x\t\t")
+  expect_all(screen, ["Water {water} ", "Cart in {cart} "])
+  expect screen.lines()[22] == price
+}
+
+test "between seasons there's no route and no price" {
+  screen = screen_past_help(7, restful_season + "xddd")
+  expect screen.contains("@ ─────«") and not screen.contains("steps")
 }
 
 // --- Walks ---
@@ -172,4 +227,61 @@ test "any walks leave the game as the same steps by hand would, and never run he
     expect app.game == twin.game
     expect Set.of(app.message.words().list()) == Set.of(told.join(" ").words().list())
   }
+}
+
+// --- Walks, on the screen ---
+
+test "Enter walks to the halt just as 33 steps would" {
+  expect_all(screen_past_help(7, to_the_halt), ["turn 34/160", "Water 100 (0 to the halt)"])
+  expect screen_past_help(7, to_the_halt) == screen_past_help(7, "d".repeat(33))
+}
+
+test "a walk that she can't afford is refused, though single steps aren't" {
+  refused = screen_past_help(7, "dzzzzzxDd\r")
+  expect_all(refused, [
+    "Not enough water to get there and back.",
+    "turn 88/160",
+    "Water 13",
+    "Here:",
+  ])
+  expect_all(screen_past_help(7, "dzzzzzxD\r"), ["turn 93/160", "Water 8 (6 to the well)"])
+  expect screen_past_help(7, "dzzzzzxD\rdd").contains("Water 6 (8 to the well)")
+}
+
+test "Enter on her own square only closes the cursor" {
+  keys = each("", "aaaa", "ddddr", "dzzzzzddddddd")
+  expect screen_past_help(7, keys + "x\r") == screen_past_help(7, keys)
+}
+
+test "a walk puts away the trail home, as a step does" {
+  expect screen_past_help(7, "ddddrxdd\r") == screen_past_help(7, "ddddrdd")
+}
+
+test "a walk stops when the season ends, and she can look from there" {
+  keys = "zzzzzzz" + to_the_halt
+  expect_all(screen_past_help(7, keys), ["Before Winter", "of 4 carts got through", "enter save"])
+  screen = screen_past_help(7, keys + "x")
+  expect screen.contains("20E 0N: sand 0, wind") and not screen.contains("steps")
+  expect screen_past_help(7, keys + "x\rcq") == screen
+}
+
+test "a walk stops when a cart gets stuck, and the dry halt is no longer home" {
+  screen = screen_past_help(7, rest_through(1) + "zzzzz" + to_the_halt)
+  expect_all(screen, ["turn 121/160", "Cart stuck 28 squares from the well!", "to the well)"])
+}
+
+test "a walk stops when a sandstorm rises, but goes on through one" {
+  keys = rest_through(2) + "zzzz" + ".".repeat(17) + "xS\r"
+  expect_all(screen_past_help(7, keys), ["turn 101/160", "Water 97", "A sandstorm has risen."])
+  expect cursor_on(screen_past_help(7, keys + "x")) == (0, 3)
+    and cursor_on(screen_past_help(7, keys + "xss\rx")) == (0, 5)
+  expect_all(screen_past_help(7, keys + "xss\r"), ["turn 103/160", "Water 95"])
+}
+
+test "a cart that gets through doesn't stop a walk, and is reported at its end" {
+  expect_all(screen_past_help(7, "z" + to_the_halt), [
+    "turn 56/160",
+    "(0 to the halt)",
+    "The cart got through.",
+  ])
 }

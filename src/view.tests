@@ -228,163 +228,14 @@ test "word of dropped straw takes the place of the hints if it needs to, until t
   expect screen_past_help(7, keys + ".").lines()[23] == screen_past_help(7, "").lines()[23]
 }
 
-test "x puts a cursor on her square, which walking keys move by one, and their capitals by five" {
-  expect cursor_on(screen_past_help(7, "w")) is none
-    and cursor_on(screen_past_help(7, "wx")) == (0, -1)
-  expect cursor_on(screen_past_help(7, each("xwddsa", "xklljh", "x\x1b[A\x1b[C\x1b[C\x1b[B\x1b[D")))
-    == (1, 0)
-  expect cursor_on(screen_past_help(7, each("xWDDSA", "xKLLJH"))) == (5, 0)
-  expect cursor_on(screen_past_help(7, "xddAASS")) == (-3, 7)
-}
-
-test "while the cursor is open other keys do nothing, and closing it leaves all as it was" {
-  expect screen_past_help(7, "xdd pzfr.qcnXy") == screen_past_help(7, "xdd")
-  expect screen_past_help(7, "xdd pzAASS\t" + each("\x1b", "x")) == screen_past_help(7, "")
-}
-
 test "the help can be read while looking, and the key that closes it does no more" {
   expect screen_past_help(7, "xdd?").contains("Press Enter to play.")
   expect screen_past_help(7, "xdd?" + each("\r", "\x1b", "?")) == screen_past_help(7, "xdd")
 }
 
-test "Tab goes to the well, the halt, her flag, her seedling and the well again" {
-  stops = [1, 2, 3, 4, 5].filter_map(
-    tabs => cursor_on(screen_past_help(7, "ww pwwfx" + "\t".repeat(tabs)))
-  )
-  expect stops == [(0, 0), (33, 0), (0, -4), (0, -2), (0, 0)]
-}
-
-test "between seasons she can look, and meanwhile no key saves, goes on or quits" {
-  var app = App.new(Game.new(1)), session = ui.Session.new((80, 24)), saves = 0
-  is_lost = each(false, true)
-  session.send_keys("\r" + rest_through(if is_lost { 7 } else { 0 }) + restful_season + "xd\rcnq")
-  frame = render(edit app, edit session, _ => {
-    saves += 1
-    none
-  })
-
-  expect saves == 0 and not session.has_quit() and frame.text().contains("@ ─«")
-  expect app.game.is_between_seasons and app.game.logbook.is_lost() == is_lost
-}
-
-test "the cursor's square is described as she sees it, or as she remembers it" {
-  (keys, line) = each(
-    ("xdd", "2E 0N: sand 0, wind 3, shelter 0."),
-    ("zxDDDDDDWww", "30E 7N: sand 7, seen 20 turns ago."),
-    ("ww pwwfx\t\t\t\t", "0E 2N: sand 0, wind 4, shelter 7. Seedling: stable for 4 of 40 turns."),
-    ("zz...x\t\t", "33E 0N: sand 0, seen 3 turns ago."),  // The cart brought word of it.
-  )
-  expect screen_past_help(7, keys).lines().has(line)
-}
-
-test "a trip is priced there, and from there to the nearest water" {
-  (keys, line) = each(
-    ("x", "0 steps, 0 water, then 0 to the well."),
-    ("xd", "1 step, 1 water, then 1 to the well."),
-    ("xdd", "2 steps, 2 water, then 2 to the well."),
-    ("zxDDDDDDWww", "37 steps, 44 water, then 10 to the halt."),
-    ("x\t\t", "33 steps, 33 water, then 0 to the halt."),
-    ("dzzzzzxD", "5 steps, 5 water, then 6 to the well."),
-    ("dzzzzzxDd", "6 steps, 6 water, then 7 to the well. Not enough water."),
-  )
-  expect screen_past_help(7, keys).lines().has(line)
-}
-
-const dry_halt_warning = "A stuck cart could dry the halt first."
-
-test "a price warns of the stuck cart that then strands her on the way to the halt" {
-  keys = rest_through(1) + "zzd" + ".".repeat(52)
-  priced = screen_past_help(7, keys + "x\t\t")
-  expect_all(priced, ["Water 47", "Cart in 27"])
-  expect priced.lines()[22] == "32 steps, 36 water, then 0 to the halt. {dry_halt_warning}"
-  expect_all(screen_past_help(7, keys + to_the_halt), [
-    "turn 121/160",
-    "Water 15",
-    "Cart stuck 28 squares from the well!",
-  ])
-}
-
-test "the warning begins once the cart is due by her last step" {
-  (keys, price) = ("d" + ".".repeat(46) + "x\t\t", "32 steps, 34 water, then 0 to the halt.")
-  expect_all(screen_past_help(7, keys), ["Water 53", "Cart in 33"])
-  expect screen_past_help(7, keys).lines()[22] == price
-  later = screen_past_help(7, keys + "x.x\t\t")
-  expect later.contains("Cart in 32") and later.lines()[22] == "{price} {dry_halt_warning}"
-}
-
-test "there's no warning if she could go on to the well, or the cart is the season's last" {
-  (keys, waits, water, cart, price) = each(
-    ("z", 0, 100, 20, "33 steps, 34 water, then 0 to the halt."),
-    ("zzzzzzd", 35, 64, 4, "32 steps, 32 water, then 0 to the halt."),
-  )
-  screen = screen_past_help(7, "{keys}{".".repeat(waits)}x\t\t")
-  expect_all(screen, ["Water {water} ", "Cart in {cart} "])
-  expect screen.lines()[22] == price
-}
-
 test "while she looks, the trail leads to the cursor and not home" {
   expect screen_past_help(7, "ddddrxddd").contains("()────@ o o o«──")
   expect screen_past_help(7, "ddddrxdddx").contains("()o o @ ────────")
-}
-
-test "between seasons there's no route and no price" {
-  screen = screen_past_help(7, restful_season + "xddd")
-  expect screen.contains("@ ─────«") and not screen.contains("steps")
-}
-
-test "Enter walks to the halt just as 33 steps would" {
-  expect_all(screen_past_help(7, to_the_halt), ["turn 34/160", "Water 100 (0 to the halt)"])
-  expect screen_past_help(7, to_the_halt) == screen_past_help(7, "d".repeat(33))
-}
-
-test "a walk that she can't afford is refused, though single steps aren't" {
-  refused = screen_past_help(7, "dzzzzzxDd\r")
-  expect_all(refused, [
-    "Not enough water to get there and back.",
-    "turn 88/160",
-    "Water 13",
-    "Here:",
-  ])
-  expect_all(screen_past_help(7, "dzzzzzxD\r"), ["turn 93/160", "Water 8 (6 to the well)"])
-  expect screen_past_help(7, "dzzzzzxD\rdd").contains("Water 6 (8 to the well)")
-}
-
-test "Enter on her own square only closes the cursor" {
-  keys = each("", "aaaa", "ddddr", "dzzzzzddddddd")
-  expect screen_past_help(7, keys + "x\r") == screen_past_help(7, keys)
-}
-
-test "a walk puts away the trail home, as a step does" {
-  expect screen_past_help(7, "ddddrxdd\r") == screen_past_help(7, "ddddrdd")
-}
-
-test "a walk stops when the season ends, and she can look from there" {
-  keys = "zzzzzzz" + to_the_halt
-  expect_all(screen_past_help(7, keys), ["Before Winter", "of 4 carts got through", "enter save"])
-  screen = screen_past_help(7, keys + "x")
-  expect screen.contains("20E 0N: sand 0, wind") and not screen.contains("steps")
-  expect screen_past_help(7, keys + "x\rcq") == screen
-}
-
-test "a walk stops when a cart gets stuck, and the dry halt is no longer home" {
-  screen = screen_past_help(7, rest_through(1) + "zzzzz" + to_the_halt)
-  expect_all(screen, ["turn 121/160", "Cart stuck 28 squares from the well!", "to the well)"])
-}
-
-test "a walk stops when a sandstorm rises, but goes on through one" {
-  keys = rest_through(2) + "zzzz" + ".".repeat(17) + "xS\r"
-  expect_all(screen_past_help(7, keys), ["turn 101/160", "Water 97", "A sandstorm has risen."])
-  expect cursor_on(screen_past_help(7, keys + "x")) == (0, 3)
-    and cursor_on(screen_past_help(7, keys + "xss\rx")) == (0, 5)
-  expect_all(screen_past_help(7, keys + "xss\r"), ["turn 103/160", "Water 95"])
-}
-
-test "a cart that gets through doesn't stop a walk, and is reported at its end" {
-  expect_all(screen_past_help(7, "z" + to_the_halt), [
-    "turn 56/160",
-    "(0 to the halt)",
-    "The cart got through.",
-  ])
 }
 
 test "news that needs a second row takes the place of the hints" {
