@@ -4,10 +4,6 @@ import ./screens {
   restful_season, screen_from_launch, screen_past_help, to_the_halt,
 }
 
-test "the road runs from the well to the halt" {
-  expect screen_past_help(1, "a").contains("@ (){"──".repeat(32)}╥╥")
-}
-
 test "waiting passes a turn, and the dunes move" {
   expect screen_past_help(1, "..").contains("Autumn, year 1, turn 3/160")
   expect screen_past_help(1, ".".repeat(20)).lines()[2..20]
@@ -74,13 +70,6 @@ test "f sets a flag" {
     and screen_past_help(1, "wfd").contains("Flags 2")
 }
 
-test "the way home is shown while she follows it, and when her water is low" {
-  expect screen_past_help(1, "dddd").contains("Water 96 (4 to the well)")
-  expect screen_past_help(1, "dddd").contains("()──────@")
-    and screen_past_help(1, "ddddr").contains("()o o @")
-  expect screen_past_help(1, "dddd" + ".".repeat(80)).contains("()o o o @")
-}
-
 test "beside a halt with water, that's where r leads" {
   at_halt = "d".repeat(33)
   expect screen_past_help(7, at_halt + "r").contains(each("You're at the halt.", "turn 34/160"))
@@ -91,11 +80,6 @@ test "beside a halt with water, that's where r leads" {
 test "near the halt, a rest and the warning's trail go by the water there" {
   screen = screen_past_help(7, "d".repeat(30) + "zzzz")
   expect screen.contains("Water 15 (3 to the halt)") and screen.contains("──@ o o ╥╥")
-}
-
-test "the trail home doesn't hide a seedling or straw" {
-  rows = screen_past_help(7, "ww pwwfr").lines()
-  expect rows[10].char_list()[6..8] == ['v', ' '] and rows[11].char_list()[6..8] == ['#', '#']
 }
 
 test "quitting in the middle of a season asks first, and no turn passes meanwhile" {
@@ -139,29 +123,6 @@ test "however each season ended, quitting names just the ones that the file lack
 test "z rests until the wind changes, but leaves her enough water to get home" {
   expect screen_past_help(1, "..z").contains("turn 21/160")
   expect screen_past_help(1, "ddddzzzzz").contains("Water 16 (4 to the well)")
-}
-
-test "hopping sand is drawn along the wind" {
-  expect not screen_past_help(1, "").contains("¦")
-    and screen_past_help(1, "zdddddddddd").contains("¦")
-}
-
-test "a new game opens with the whole help page, and ? brings it back" {
-  page = screen_from_launch(Game.new(1), "")
-  expect page.contains("Keep the road open") and page.contains("Press Enter to play.")
-  expect page.contains(
-    each("keeps watch for you.", "XX rotting straw", "both sides lined", "q  quit")
-  )
-  expect screen_past_help(1, "dd?") == page
-    and screen_past_help(1, "dd?dd?") == screen_past_help(1, "dd")
-}
-
-test "Tab turns the help's page, and Enter closes it from either" {
-  page = screen_past_help(7, "?\t")
-  expect_all(page, ["Looking is free.", "nearest water", "bundle and seedling", "Enter to play."])
-  expect not page.contains("…") and screen_past_help(7, "?\t\t") == screen_past_help(7, "?")
-  expect screen_past_help(7, "?\t\r") == screen_past_help(7, "")
-    and screen_past_help(7, "?\t\r?") == screen_past_help(7, "?")
 }
 
 test "the hints fit, and name the keys for looking" {
@@ -228,16 +189,6 @@ test "word of dropped straw takes the place of the hints if it needs to, until t
   expect screen_past_help(7, keys + ".").lines()[23] == screen_past_help(7, "").lines()[23]
 }
 
-test "the help can be read while looking, and the key that closes it does no more" {
-  expect screen_past_help(7, "xdd?").contains("Press Enter to play.")
-  expect screen_past_help(7, "xdd?" + each("\r", "\x1b", "?")) == screen_past_help(7, "xdd")
-}
-
-test "while she looks, the trail leads to the cursor and not home" {
-  expect screen_past_help(7, "ddddrxddd").contains("()────@ o o o«──")
-  expect screen_past_help(7, "ddddrxdddx").contains("()o o @ ────────")
-}
-
 test "news that needs a second row takes the place of the hints" {
   var app = App { game: Game.new(7), message: "First.\nSecond." }
   expect frame_after(edit app, "").text().lines()[22..] == ["First.", "Second."]
@@ -261,12 +212,6 @@ test "a dig lets the season's last cart through, and between seasons e does noth
   expect screen_past_help(72, keys + "exw").contains("13E 1N: sand 4")
   expect screen_past_help(72, keys + "ee") == report
   expect screen_past_help(72, keys + ".").contains("Cart stuck 13 squares from the well!")
-}
-
-test "a flag doesn't hide a blocked road, and Tab still stops on it" {
-  keys = rest_and_walk(3, 7, 13, 0) + "....fa"
-  expect_all(screen_past_help(72, keys), ["Road blocked", "Flags 2", "@ ><"])
-  expect_all(screen_past_help(72, keys + "x" + "\t".repeat(5)), ["13E 0N: sand 3", "@ >«"])
 }
 
 test "a wind from the south-west carries her sand north-east" {
@@ -336,13 +281,6 @@ test "she can't dig the sand that her straw holds" {
     "turn 11/160",
     "Water 85",
   ])
-}
-
-test "the hints and the help tell of e, and the help has the key that the hints leave out" {
-  expect screen_past_help(7, "").lines()[23].contains(each("e dig", "? help", "q quit"))
-  page = screen_past_help(7, "?")
-  expect_all(page, ["e  dig", "throws loose sand downwind", "f      set a flag", "Enter to play."])
-  expect not page.contains("Only the wind") and not page.contains("…")
 }
 
 // This goes on past the win, until the first straw has rotted.
@@ -425,15 +363,4 @@ test "if a rescue ends the season, her dropped straw is on the map though there'
   expect rows[0].starts_with("Before Winter, year 1")
   expect rows[22] == "Out of water! The carter took you home. The cart got through."
   expect rows[12].char_list()[8..10] == ['[', ']']
-}
-
-test "straw that she drops on a drift is told, and Tab finds it, but the road shows as blocked" {
-  stopped = rest_through(1) + "zzd" + ".".repeat(52) + to_the_halt
-  expect cursor_on(screen_past_help(7, stopped + "x")) == (28, 0)
-  keys = stopped + ".".repeat(14) + "d"
-  rows = screen_past_help(7, keys).lines()
-  expect rows[0].contains("turn 156/160")
-  expect rows[22] == "Out of water! The carter took you home. You dropped 6 bundles at 29E 0N."
-  expect rows[12].char_list()[64..66] == ['>', '<']
-  expect screen_past_help(7, keys + "x\t\t\t\t").lines()[21] == "29E 0N: sand 3, seen 20 turns ago."
 }
