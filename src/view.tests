@@ -4,11 +4,53 @@ import ./screens {
   restful_season, screen_from_launch, screen_past_help, to_the_halt,
 }
 
+// --- The layout ---
+
+test "a window that's too small says so" {
+  expect screen_from_launch(Game.new(1), "\r", each((79, 24), (80, 23)))
+    .contains("needs a window of 80 by 24")
+}
+
 test "waiting passes a turn, and the dunes move" {
   expect screen_past_help(1, "..").contains("Autumn, year 1, turn 3/160")
   expect screen_past_help(1, ".".repeat(20)).lines()[2..20]
     != screen_past_help(1, "").lines()[2..20]
 }
+
+test "the cart is counted down, and reported" {
+  expect screen_past_help(1, ".".repeat(39)).contains("Road open   Cart in 1   Green 0%")
+  expect screen_past_help(1, ".".repeat(40)).contains("The cart got through.")
+}
+
+test "the second row has the wind, and the one that's coming" {
+  expect screen_past_help(7, "").lines()[1]
+    == "Wind 3 from the north-east. In 20 turns, a fresh wind from the north-east."
+  expect screen_past_help(7, rest_through(2) + "zzzz").lines()[1]
+    == "Wind 3 from the north. In 20 turns, a sandstorm from the north-east."
+}
+
+test "her water turns from cyan to red once she has only 12 to spare" {
+  (waits, text, color) = each(
+    (79, "Water 17 (4 to the well)", tui.Color.cyan),
+    (80, "Water 16 (4 to the well)", tui.Color.red),
+  )
+  var app = App.new(Game.new(7))
+  frame = frame_after(edit app, "\rdddd" + ".".repeat(waits))
+  expect frame.runs()[20][0] == tui.Run { text, style: Style { color } }
+}
+
+test "the hints fit, and name the keys for looking" {
+  (keys, named) = each(
+    ("", "x look"),
+    ("x", "enter walk there"),
+    (restful_season, "x look"),
+    (restful_season + "x", "esc or x close"),
+  )
+  hints = screen_past_help(7, keys).lines()[23]
+  expect hints.contains(named) and not hints.contains("…")
+}
+
+// --- The keys at work ---
 
 test "each set of keys walks the same way" {
   expect screen_past_help(1, "wdsaa")
@@ -47,27 +89,21 @@ test "pressing on the road, between six shrubs, is refused because of the shrubs
   expect screen.contains("turn 3/160") and screen.contains("Shrubs already hold this ground.")
 }
 
-test "the cart is counted down, and reported" {
-  expect screen_past_help(1, ".".repeat(39)).contains("Road open   Cart in 1   Green 0%")
-  expect screen_past_help(1, ".".repeat(40)).contains("The cart got through.")
-}
-
-test "a season ends with a report, and Enter begins the next" {
-  report = screen_past_help(1, idle_season + "...")
-  expect report.contains("Before Winter, year 1") and report.contains("of 4 carts got through")
-  expect screen_past_help(1, idle_season + "\r").contains("Winter, year 1, turn 1/160")
-}
-
-test "after a loss, n starts in another desert" {
-  lost = (idle_season + "\r").repeat(8)
-  expect screen_past_help(1, lost).contains("The railway has closed the halt.")
-  expect screen_past_help(1, lost + "n").contains("Autumn, year 1, turn 1/160")
-  expect screen_past_help(1, lost + "n" + idle_season).contains("Desert 2:")
-}
-
 test "f sets a flag" {
   expect screen_past_help(1, "wfd").contains("|>@")
     and screen_past_help(1, "wfd").contains("Flags 2")
+}
+
+// --- Resting and heading home ---
+
+test "z rests until the wind changes, but leaves her enough water to get home" {
+  expect screen_past_help(1, "..z").contains("turn 21/160")
+  expect screen_past_help(1, "ddddzzzzz").contains("Water 16 (4 to the well)")
+}
+
+test "a shrub that takes root doesn't end a rest" {
+  expect screen_past_help(1, "ww p" + ".".repeat(39)).contains("A shrub has taken root.")
+  expect screen_past_help(1, "ww pzzz").contains("turn 61/160")
 }
 
 test "beside a halt with water, that's where r leads" {
@@ -82,117 +118,9 @@ test "near the halt, a rest and the warning's trail go by the water there" {
   expect screen.contains("Water 15 (3 to the halt)") and screen.contains("──@ o o ╥╥")
 }
 
-test "quitting in the middle of a season asks first, and no turn passes meanwhile" {
-  expect screen_past_help(1, "q..").contains("work would be lost")
-  expect screen_past_help(1, "q..n") == screen_past_help(1, "")
-}
+// --- Digging ---
 
-test "quitting warns of the earlier seasons that weren't saved" {
-  expect screen_past_help(1, (idle_season + "c").repeat(3) + "q").contains("3 earlier seasons")
-}
-
-// The ways to go on from the end of a season.
-table Parting   | keys: Str | has_room: Bool {
-  saves         | "\r"      | true
-  skips         | "c"       | true
-  fails_to_save | "\rc"     | false
-}
-
-test "however each season ended, quitting names just the ones that the file lacks" {
-  var first = Game.new(1)
-  is_loaded = each(false, true)
-  if is_loaded { player.play_season(edit first) }
-  var app = App.new(first), session = ui.Session.new((80, 24)), turn_in_file = first.turn
-  if not is_loaded { session.send_keys("\r") }
-  for parting in [each(Parting.all), each(Parting.all), each(Parting.all)] {
-    session.send_keys(restful_season + parting.keys + "q")
-    frame = render(edit app, edit session, game => {
-      if not parting.has_room { return "no room" }
-      turn_in_file = game.turn
-      none
-    })
-
-    missing = (app.game.turn - turn_in_file) / 160
-    expect frame.text().contains("work would be lost")
-    expect frame.text().contains("earlier season") == (missing > 0)
-    if missing > 0 { expect frame.text().contains(" {missing} earlier season") }
-    session.send_keys("n")
-  }
-}
-
-test "z rests until the wind changes, but leaves her enough water to get home" {
-  expect screen_past_help(1, "..z").contains("turn 21/160")
-  expect screen_past_help(1, "ddddzzzzz").contains("Water 16 (4 to the well)")
-}
-
-test "the hints fit, and name the keys for looking" {
-  (keys, named) = each(
-    ("", "x look"),
-    ("x", "enter walk there"),
-    (restful_season, "x look"),
-    (restful_season + "x", "esc or x close"),
-  )
-  hints = screen_past_help(7, keys).lines()[23]
-  expect hints.contains(named) and not hints.contains("…")
-}
-
-test "a window that's too small says so" {
-  expect screen_from_launch(Game.new(1), "\r", each((79, 24), (80, 23)))
-    .contains("needs a window of 80 by 24")
-}
-
-test "a shrub that takes root doesn't end a rest" {
-  expect screen_past_help(1, "ww p" + ".".repeat(39)).contains("A shrub has taken root.")
-  expect screen_past_help(1, "ww pzzz").contains("turn 61/160")
-}
-
-test "a shrub that takes root during a walk is told after the walk's other news" {
-  screen = screen_past_help(7, "ww pss" + ".".repeat(29) + cursor_by(12, 0) + "\r")
-  expect screen.contains("turn 48/160")
-  expect screen.lines()[22] == "The cart got through. A shrub has taken root."
-}
-
-test "a shrub that takes root partway through a rest is told at its end" {
-  screen = screen_past_help(7, "ww psszzz")
-  expect screen.contains("turn 61/160") and screen.lines()[22] == "A shrub has taken root."
-}
-
-test "a rescue is reported, and so is the straw that she gets back" {
-  rescued = "d" + ".".repeat(99)
-  expect screen_past_help(1, rescued).contains("Out of water! The carter took you home.")
-  expect screen_past_help(1, rescued + "w ds").contains("You found 1 lost bundle.")
-}
-
-test "a rescue leaves room to say where the cart is stuck" {
-  screen = screen_past_help(1, idle_season + "ca" + ".".repeat(99))
-  expect screen.contains("Out of water!") and screen.contains("32 squares from the well!")
-}
-
-test "what she does with her last water is on her map, and she's told of the straw that she drops" {
-  keys = "d".repeat(20) + "ww " + ".".repeat(74) + "p"
-  screen = screen_past_help(7, keys)
-  rows = screen.lines()
-  expect rows[0].contains("turn 119/160") and cursor_on(screen_past_help(7, keys + "x")) == (0, 0)
-  expect rows[10].char_list()[46..48] == ['[', ']']
-  expect screen_past_help(7, keys + "x\t\t\t").lines()[21]
-    == "20E 2N: sand 0, seen 20 turns ago. A seedling."
-  expect rows[22] == "Out of water! The carter took you home. You dropped 5 bundles at 20E 2N."
-}
-
-test "word of dropped straw takes the place of the hints if it needs to, until the next key" {
-  keys = ".".repeat(10) + "d" + ".".repeat(99)
-  expect screen_past_help(7, keys).contains("turn 131/160")
-  expect screen_past_help(7, keys).lines()[22..] == [
-    "Out of water! The carter took you home. The cart got through.",
-    "You dropped 6 bundles at 1E 0N.",
-  ]
-  expect screen_past_help(7, keys + ".").lines()[23] == screen_past_help(7, "").lines()[23]
-}
-
-test "news that needs a second row takes the place of the hints" {
-  var app = App { game: Game.new(7), message: "First.\nSecond." }
-  expect frame_after(edit app, "").text().lines()[22..] == ["First.", "Second."]
-}
+const onto_a_dune = cursor_by(3, 6) + "\r"
 
 test "there's nothing to dig at the well" {
   expect_all(screen_past_help(7, "e"), ["There's no sand here to dig.", "turn 1/160", "Water 100"])
@@ -257,8 +185,6 @@ test "she can't throw sand onto a square that's 9 deep" {
   ])
 }
 
-const onto_a_dune = cursor_by(3, 6) + "\r"
-
 test "e does nothing while the cursor is open, or while she's asked about quitting" {
   expect_all(screen_past_help(7, onto_a_dune + "xe"), ["turn 10/160", "Water 87", "3E 6N: sand 4"])
   expect screen_past_help(7, onto_a_dune + "xe") == screen_past_help(7, onto_a_dune + "x")
@@ -282,6 +208,152 @@ test "she can't dig the sand that her straw holds" {
     "Water 85",
   ])
 }
+
+// --- News ---
+
+test "a shrub that takes root during a walk is told after the walk's other news" {
+  screen = screen_past_help(7, "ww pss" + ".".repeat(29) + cursor_by(12, 0) + "\r")
+  expect screen.contains("turn 48/160")
+  expect screen.lines()[22] == "The cart got through. A shrub has taken root."
+}
+
+test "a shrub that takes root partway through a rest is told at its end" {
+  screen = screen_past_help(7, "ww psszzz")
+  expect screen.contains("turn 61/160") and screen.lines()[22] == "A shrub has taken root."
+}
+
+test "a rescue is reported, and so is the straw that she gets back" {
+  rescued = "d" + ".".repeat(99)
+  expect screen_past_help(1, rescued).contains("Out of water! The carter took you home.")
+  expect screen_past_help(1, rescued + "w ds").contains("You found 1 lost bundle.")
+}
+
+test "a rescue leaves room to say where the cart is stuck" {
+  screen = screen_past_help(1, idle_season + "ca" + ".".repeat(99))
+  expect screen.contains("Out of water!") and screen.contains("32 squares from the well!")
+}
+
+test "what she does with her last water is on her map, and she's told of the straw that she drops" {
+  keys = "d".repeat(20) + "ww " + ".".repeat(74) + "p"
+  screen = screen_past_help(7, keys)
+  rows = screen.lines()
+  expect rows[0].contains("turn 119/160") and cursor_on(screen_past_help(7, keys + "x")) == (0, 0)
+  expect rows[10].char_list()[46..48] == ['[', ']']
+  expect screen_past_help(7, keys + "x\t\t\t").lines()[21]
+    == "20E 2N: sand 0, seen 20 turns ago. A seedling."
+  expect rows[22] == "Out of water! The carter took you home. You dropped 5 bundles at 20E 2N."
+}
+
+test "word of dropped straw takes the place of the hints if it needs to, until the next key" {
+  keys = ".".repeat(10) + "d" + ".".repeat(99)
+  expect screen_past_help(7, keys).contains("turn 131/160")
+  expect screen_past_help(7, keys).lines()[22..] == [
+    "Out of water! The carter took you home. The cart got through.",
+    "You dropped 6 bundles at 1E 0N.",
+  ]
+  expect screen_past_help(7, keys + ".").lines()[23] == screen_past_help(7, "").lines()[23]
+}
+
+test "if a rescue ends the season, her dropped straw is on the map though there's no room to say so" {
+  rows = screen_past_help(7, ".".repeat(50) + "d" + ".".repeat(99)).lines()
+  expect rows[0].starts_with("Before Winter, year 1")
+  expect rows[22] == "Out of water! The carter took you home. The cart got through."
+  expect rows[12].char_list()[8..10] == ['[', ']']
+}
+
+test "news that needs a second row takes the place of the hints" {
+  var app = App { game: Game.new(7), message: "First.\nSecond." }
+  expect frame_after(edit app, "").text().lines()[22..] == ["First.", "Second."]
+}
+
+// --- Between seasons ---
+
+test "a season ends with a report, and Enter begins the next" {
+  report = screen_past_help(1, idle_season + "...")
+  expect report.contains("Before Winter, year 1") and report.contains("of 4 carts got through")
+  expect screen_past_help(1, idle_season + "\r").contains("Winter, year 1, turn 1/160")
+}
+
+test "a season's report has the outlook, the carts and the verdict, and then the train comes" {
+  expect_all(screen_past_help(7, restful_season), [
+    "Outlook: Strong winds from the north and north-west.",
+    "Desert 7: 4 of 4 carts got through. 0 shrubs stand rooted.",
+    "The railway is content.",
+  ])
+  expect_all(screen_past_help(7, rest_through(1)), [
+    "The train has left 4 bundles of straw at the halt.",
+    "Straw 6 (well 10, halt 8)",
+  ])
+}
+
+test "a season's report counts the shrubs that have rooted" {
+  expect screen_past_help(7, "ww pss" + restful_season).lines()[20]
+    == "Desert 7: 4 of 4 carts got through. 1 shrub stands rooted."
+}
+
+test "the railway counts down the seasons without a cart, and then closes the halt" {
+  (season, verdict) = each(
+    (3, "The railway will close the halt unless a cart comes within 3 seasons."),
+    (5, "The railway will close the halt unless a cart comes within 1 season."),
+    (6, "A year without water. The railway has closed the halt."),
+  )
+  expect screen_past_help(7, rest_through(season - 1) + restful_season).lines()[21] == verdict
+}
+
+test "after a loss, n starts in another desert" {
+  lost = (idle_season + "\r").repeat(8)
+  expect screen_past_help(1, lost).contains("The railway has closed the halt.")
+  expect screen_past_help(1, lost + "n").contains("Autumn, year 1, turn 1/160")
+  expect screen_past_help(1, lost + "n" + idle_season).contains("Desert 2:")
+}
+
+// --- Quitting ---
+
+test "quitting in the middle of a season asks first, and no turn passes meanwhile" {
+  expect screen_past_help(1, "q..").contains("work would be lost")
+  expect screen_past_help(1, "q..n") == screen_past_help(1, "")
+}
+
+test "Escape closes the question about quitting, and costs nothing" {
+  expect screen_past_help(7, "ddq").contains("Quit?")
+    and screen_past_help(7, "ddq\x1b") == screen_past_help(7, "dd")
+  expect_all(screen_past_help(7, "ddq\x1b"), ["turn 3/160", "Water 98"])
+}
+
+test "quitting warns of the earlier seasons that weren't saved" {
+  expect screen_past_help(1, (idle_season + "c").repeat(3) + "q").contains("3 earlier seasons")
+}
+
+// The ways to go on from the end of a season.
+table Parting   | keys: Str | has_room: Bool {
+  saves         | "\r"      | true
+  skips         | "c"       | true
+  fails_to_save | "\rc"     | false
+}
+
+test "however each season ended, quitting names just the ones that the file lacks" {
+  var first = Game.new(1)
+  is_loaded = each(false, true)
+  if is_loaded { player.play_season(edit first) }
+  var app = App.new(first), session = ui.Session.new((80, 24)), turn_in_file = first.turn
+  if not is_loaded { session.send_keys("\r") }
+  for parting in [each(Parting.all), each(Parting.all), each(Parting.all)] {
+    session.send_keys(restful_season + parting.keys + "q")
+    frame = render(edit app, edit session, game => {
+      if not parting.has_room { return "no room" }
+      turn_in_file = game.turn
+      none
+    })
+
+    missing = (app.game.turn - turn_in_file) / 160
+    expect frame.text().contains("work would be lost")
+    expect frame.text().contains("earlier season") == (missing > 0)
+    if missing > 0 { expect frame.text().contains(" {missing} earlier season") }
+    session.send_keys("n")
+  }
+}
+
+// --- Whole games ---
 
 // This goes on past the win, until the first straw has rotted.
 test "every season of a whole game can be drawn, and the win is announced" {
@@ -307,60 +379,4 @@ test "no run of keys breaks the screen" (choices: [u8; 40]) {
     events = session.active_events()
     session.send_event(events[choice % events.size])
   }
-}
-
-test "the second row has the wind, and the one that's coming" {
-  expect screen_past_help(7, "").lines()[1]
-    == "Wind 3 from the north-east. In 20 turns, a fresh wind from the north-east."
-  expect screen_past_help(7, rest_through(2) + "zzzz").lines()[1]
-    == "Wind 3 from the north. In 20 turns, a sandstorm from the north-east."
-}
-
-test "a season's report has the outlook, the carts and the verdict, and then the train comes" {
-  expect_all(screen_past_help(7, restful_season), [
-    "Outlook: Strong winds from the north and north-west.",
-    "Desert 7: 4 of 4 carts got through. 0 shrubs stand rooted.",
-    "The railway is content.",
-  ])
-  expect_all(screen_past_help(7, rest_through(1)), [
-    "The train has left 4 bundles of straw at the halt.",
-    "Straw 6 (well 10, halt 8)",
-  ])
-}
-
-test "the railway counts down the seasons without a cart, and then closes the halt" {
-  (season, verdict) = each(
-    (3, "The railway will close the halt unless a cart comes within 3 seasons."),
-    (5, "The railway will close the halt unless a cart comes within 1 season."),
-    (6, "A year without water. The railway has closed the halt."),
-  )
-  expect screen_past_help(7, rest_through(season - 1) + restful_season).lines()[21] == verdict
-}
-
-test "a season's report counts the shrubs that have rooted" {
-  expect screen_past_help(7, "ww pss" + restful_season).lines()[20]
-    == "Desert 7: 4 of 4 carts got through. 1 shrub stands rooted."
-}
-
-test "Escape closes the question about quitting, and costs nothing" {
-  expect screen_past_help(7, "ddq").contains("Quit?")
-    and screen_past_help(7, "ddq\x1b") == screen_past_help(7, "dd")
-  expect_all(screen_past_help(7, "ddq\x1b"), ["turn 3/160", "Water 98"])
-}
-
-test "her water turns from cyan to red once she has only 12 to spare" {
-  (waits, text, color) = each(
-    (79, "Water 17 (4 to the well)", tui.Color.cyan),
-    (80, "Water 16 (4 to the well)", tui.Color.red),
-  )
-  var app = App.new(Game.new(7))
-  frame = frame_after(edit app, "\rdddd" + ".".repeat(waits))
-  expect frame.runs()[20][0] == tui.Run { text, style: Style { color } }
-}
-
-test "if a rescue ends the season, her dropped straw is on the map though there's no room to say so" {
-  rows = screen_past_help(7, ".".repeat(50) + "d" + ".".repeat(99)).lines()
-  expect rows[0].starts_with("Before Winter, year 1")
-  expect rows[22] == "Out of water! The carter took you home. The cart got through."
-  expect rows[12].char_list()[8..10] == ['[', ']']
 }
