@@ -198,11 +198,12 @@ fn walk_by_hand(edit app: App, goal: Spot) -> List<Text> {
 
     was_stormy = app.game.weather().force > 6
     app.act(:walk(there.steps[0]))
-    expect app.game.worker.spot == there.spots[0] and not app.news.has(:rescued)
-    if app.message != "" { told.push_unique(app.message) }
+    message = app.message.join(" ")
+    expect app.game.worker.spot == there.spots[0] and not message.contains("Out of water!")
+    if message != "" { told.push_unique(message) }
     if app.game.is_between_seasons { break }
     if app.game.weather().force > 6 and not was_stormy { return told + ["A sandstorm has risen."] }
-    if app.message.contains("You found") or app.message.contains("Cart stuck") { break }
+    if message.contains("You found") or message.contains("Cart stuck") { break }
   }
 
   told
@@ -220,12 +221,13 @@ test "any walks leave the game as the same steps by hand would, and never run he
     if errand.rests and not app.game.is_between_seasons { app.rest() }
     if app.game.logbook.is_lost() { return }
     if app.game.is_between_seasons { app.begin_season() }
-    app.message = ""
+    app.message = []
     var twin = copy app
     told = walk_by_hand(edit twin, errand.goal)
     app.walk_to(errand.goal)
     expect app.game == twin.game
-    expect Set.of(app.message.words().list()) == Set.of(told.join(" ").words().list())
+    message = app.message.join(" ")
+    expect Set.of(message.words().list()) == Set.of(told.join(" ").words().list())
   }
 }
 

@@ -89,10 +89,9 @@ fn at_work(edit app: App, way_home: Route?) {
   pack(app, way_home)
   if app.cursor?.spot is some(spot) { return looking(edit app, spot) }
   ui.label("Here: {look.here(app.game)}")
-  (first_row, second_row) = app.message.cut('\n')
-  ui.label(first_row, style: notice)
-  if second_row is some(rest) {
-    ui.label(rest, style: notice)
+  ui.label(app.message.first() else "", style: notice)
+  if app.message.get(1) is some(second_row) {
+    ui.label(second_row, style: notice)
   } else {
     ui.label(
       "wasd walk  x look  space straw  p plant  e dig  r home  z rest  ? help  q quit",
@@ -112,7 +111,7 @@ fn between_seasons(edit app: App, store: fn(Game) -> Text?) {
   ui.label("{carts} {game.land.shrub_count().with_noun("shrub stands", "shrubs stand")} rooted.")
   ui.label(verdict(game), style: notice)
   if app.cursor?.spot is some(spot) { return looking(edit app, spot) }
-  ui.label(app.message)
+  ui.label(app.message.first() else "")
   if game.logbook.is_lost() {
     ui.label("n new desert, whose first save replaces this game's  q quit  x look", style: hint)
     if ui.is_pressed(:char('n')) { app.start_over() }

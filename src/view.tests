@@ -262,7 +262,7 @@ test "if a rescue ends the season, her dropped straw is on the map though there'
 }
 
 test "news that needs a second row takes the place of the hints" {
-  var app = App { game: Game.new(7), message: "First.\nSecond." }
+  var app = App { game: Game.new(7), message: ["First.", "Second."] }
   expect frame_after(edit app, "").text().lines()[22..] == ["First.", "Second."]
 }
 

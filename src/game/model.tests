@@ -134,19 +134,22 @@ test "wherever she falls, her chart keeps what she saw there, and she's told wha
   var game = Game { ..Game.new(seed), turn, worker: Worker { ..fallen, water: 1 } }
   game.land.press_grid(fallen.spot)
   for action in [Action.wait, :plant, :dig, :set_flag, :walk(:north)] {
+    var tried = copy game
+    news = tried.act(action) catch _ { continue }
+    if not news.has(:rescued) { continue }
     var app = App { game }
     app.act(action)
-    if not app.news.has(:rescued) { continue }
     expect_true_chart(game, action, app.game)
 
     // With water to spare, she'd have been standing here with this straw.
     var twin = Game { ..game, worker: Worker { ..fallen, water: 100 } }
     _ = twin.act(action)
+    told = app.message.join(" ")
     count = twin.worker.bundles.with_noun("bundle", "bundles")
     if twin.worker.bundles > 0 and not app.game.is_between_seasons {
-      expect app.message.ends_with("You dropped {count} at {look.position(twin.worker.spot)}.")
+      expect told.ends_with("You dropped {count} at {look.position(twin.worker.spot)}.")
     } else {
-      expect not app.message.contains("dropped")
+      expect not told.contains("dropped")
     }
   }
 }

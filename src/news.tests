@@ -1,4 +1,6 @@
-import ./grid
+import ./app { App }
+import ./game { Game }
+import ./grid { Spot }
 import ./idle
 import ./player
 
@@ -13,7 +15,7 @@ test "whatever one action leads to fits, and word of dropped straw or a shrub on
     if found > 0 { news.push(:found_straw(found)) }
     if is_rescued { news.push(:rescued) }
     if cart is some(item) { news.push(item) }
-    line = report(news, none, is_between_seasons)
+    line = report(news, none, is_between_seasons).join("\n")
     expect line.size <= 80
     expect line.contains("Out of water!") == is_rescued
     if cart is some(item) { expect line.contains(describe(item)) }
@@ -33,7 +35,7 @@ test "whatever one action leads to fits, and word of dropped straw or a shrub on
       if not is_between_seasons or longer.size <= 80 { expected = longer.trim() }
     }
 
-    told = report(more + news, none, is_between_seasons)
+    told = report(more + news, none, is_between_seasons).join("\n")
     expect told.replace("\n", " ") == expected and told.lines().all(row => row.size <= 80)
     expect told.lines().size <= if is_between_seasons { 1 } else { 2 }
   }
@@ -49,12 +51,12 @@ test "a walk's news takes two rows at most, or one between seasons, and a shrub 
 
   is_between_seasons = each(false, true)
   stop: Stop? = if is_between_seasons or each(false, true) { none } else { each(Stop.all) }
-  told = report(news, stop, is_between_seasons)
+  told = report(news, stop, is_between_seasons).join("\n")
   expect told.lines().all(row => row.size <= 80)
   expect told.lines().size <= if is_between_seasons { 1 } else { 2 }
   if stop is some(reason) { expect told.contains(reason.message) }
   urgent = news.count(item => item is not :took_root)
-  others = report(news.filter(item => item is not :took_root), stop, is_between_seasons)
+  others = report(news.filter(item => item is not :took_root), stop, is_between_seasons).join("\n")
   expect told.starts_with(others)
   has_spare_row = not is_between_seasons and not others.contains("\n")
   has_room = has_spare_row or "{others.lines().last() else ""} A shrub has taken root.".size <= 80
@@ -69,14 +71,14 @@ test "a walk's news takes two rows at most, or one between seasons, and a shrub 
 
 test "a shrub is told after the reason that a walk stopped" {
   expect report([:took_root, :cart_passed], :sandstorm, false)
-    == "The cart got through. A sandstorm has risen. A shrub has taken root."
+    == ["The cart got through. A sandstorm has risen. A shrub has taken root."]
 }
 
 test "dropped straw is told last, and is left out if it doesn't fit beside the season's report" {
   news = [News.found_straw(1), :rescued, :dropped_straw(1, road.well + 1), :cart_passed]
   others = "Out of water! The carter took you home. The cart got through."
-  expect report(news, none, false) == "{others}\nYou dropped 1 bundle at 1E 0N."
-  expect report(news, none, true) == others
+  expect report(news, none, false) == [others, "You dropped 1 bundle at 1E 0N."]
+  expect report(news, none, true) == [others]
 }
 
 // Waits at the well until this turn, and returns whether any shrub took root meanwhile.
@@ -106,18 +108,19 @@ test "whatever turns a key takes, she's told last and once if a shrub took root 
   var app = App { game: watched }
   for key in keys {
     if app.game.is_between_seasons { app.begin_season() }
-    app.message = ""
+    app.message = []
     match key {
       :step(direction) => app.act(:walk(direction))
       :rest => app.rest()
       :walk_to(goal) => app.walk_to(goal)
     }
 
+    told = app.message.join("\n")
     sentence = "A shrub has taken root."
-    others = app.message.trim_suffix(sentence).trim()
+    others = told.trim_suffix(sentence).trim()
     has_room = not app.game.is_between_seasons or others.size + 1 + sentence.size <= 80
     has_rooted = watch_until(edit watched, app.game.turn)
-    expect app.message.ends_with(sentence) == (has_rooted and has_room)
+    expect told.ends_with(sentence) == (has_rooted and has_room)
     expect not others.contains(sentence)
   }
 }
