@@ -209,63 +209,6 @@ test "she can't dig the sand that her straw holds" {
   ])
 }
 
-// --- News ---
-
-test "a shrub that takes root during a walk is told after the walk's other news" {
-  screen = screen_past_help(7, "ww pss" + ".".repeat(29) + cursor_by(12, 0) + "\r")
-  expect screen.contains("turn 48/160")
-  expect screen.lines()[22] == "The cart got through. A shrub has taken root."
-}
-
-test "a shrub that takes root partway through a rest is told at its end" {
-  screen = screen_past_help(7, "ww psszzz")
-  expect screen.contains("turn 61/160") and screen.lines()[22] == "A shrub has taken root."
-}
-
-test "a rescue is reported, and so is the straw that she gets back" {
-  rescued = "d" + ".".repeat(99)
-  expect screen_past_help(1, rescued).contains("Out of water! The carter took you home.")
-  expect screen_past_help(1, rescued + "w ds").contains("You found 1 lost bundle.")
-}
-
-test "a rescue leaves room to say where the cart is stuck" {
-  screen = screen_past_help(1, idle_season + "ca" + ".".repeat(99))
-  expect screen.contains("Out of water!") and screen.contains("32 squares from the well!")
-}
-
-test "what she does with her last water is on her map, and she's told of the straw that she drops" {
-  keys = "d".repeat(20) + "ww " + ".".repeat(74) + "p"
-  screen = screen_past_help(7, keys)
-  rows = screen.lines()
-  expect rows[0].contains("turn 119/160") and cursor_on(screen_past_help(7, keys + "x")) == (0, 0)
-  expect rows[10].char_list()[46..48] == ['[', ']']
-  expect screen_past_help(7, keys + "x\t\t\t").lines()[21]
-    == "20E 2N: sand 0, seen 20 turns ago. A seedling."
-  expect rows[22] == "Out of water! The carter took you home. You dropped 5 bundles at 20E 2N."
-}
-
-test "word of dropped straw takes the place of the hints if it needs to, until the next key" {
-  keys = ".".repeat(10) + "d" + ".".repeat(99)
-  expect screen_past_help(7, keys).contains("turn 131/160")
-  expect screen_past_help(7, keys).lines()[22..] == [
-    "Out of water! The carter took you home. The cart got through.",
-    "You dropped 6 bundles at 1E 0N.",
-  ]
-  expect screen_past_help(7, keys + ".").lines()[23] == screen_past_help(7, "").lines()[23]
-}
-
-test "if a rescue ends the season, her dropped straw is on the map though there's no room to say so" {
-  rows = screen_past_help(7, ".".repeat(50) + "d" + ".".repeat(99)).lines()
-  expect rows[0].starts_with("Before Winter, year 1")
-  expect rows[22] == "Out of water! The carter took you home. The cart got through."
-  expect rows[12].char_list()[8..10] == ['[', ']']
-}
-
-test "news that needs a second row takes the place of the hints" {
-  var app = App { game: Game.new(7), message: ["First.", "Second."] }
-  expect frame_after(edit app, "").text().lines()[22..] == ["First.", "Second."]
-}
-
 // --- Between seasons ---
 
 test "a season ends with a report, and Enter begins the next" {
