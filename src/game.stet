@@ -1,5 +1,5 @@
 // A game's state and rules. This module knows nothing about the screen or about files.
-part game/model
+part game/cart, game/model, game/rescue, game/routes, game/sight
 
 import bytes { Bytes }
 import random
@@ -18,15 +18,6 @@ import ./survey
 import ./weather { Weather, season_turns }
 import ./wind
 import ./worker { Worker }
-
-// The turns that she loses after her water runs out.
-const recovery_turns = 20
-
-// The water cart tries the road once in this many turns.
-pub const cart_turns = 40
-
-// The bundles that each cart brings back to the well.
-const cart_bundles = 1
 
 // The bundles that the train leaves at the halt before each new season.
 pub const train_bundles = 4
@@ -110,59 +101,6 @@ pub fn Game.new(seed: u32) -> Game {
 }
 
 pub fn Game.weather(self) -> Weather { weather.at(@seed, @turn) }
-
-pub fn Game.turns_to_cart(self) -> Int { cart_turns - @turn % cart_turns }
-
-// Says of each square whether she can see it now. Between seasons she walks the whole map.
-pub fn Game.in_view(self) -> List<Bool> {
-  claim result.size == grid.area and every spot in 0..grid.area {
-    if @is_between_seasons or rulebook.is_within(spot, @worker.spot, 1) { result[spot] }
-  }
-
-  var in_view = List.filled(grid.area, @is_between_seasons)
-  chart.light(edit in_view, @worker.spot, chart.sight(@weather().strength))
-  for spot in 0..grid.area {
-    if @marks.has_flag(@land.sand, spot) { chart.light(edit in_view, spot, chart.flag_sight) }
-  }
-
-  in_view
-}
-
-fn Game.scene(self, spot: Spot) -> Scene {
-  depth = @land.depth(spot)
-  Scene {
-    depth,
-    straw: if @land.straws[spot] is some(straw) and straw.height(depth) > 0 { straw } else { none },
-    plant: @land.plants[spot],
-    mark: @marks.showing(@land.sand, spot),
-    has_cache: @caches.any(cache => cache.spot == spot and cache.is_uncovered(@land.sand)),
-    seen_at: @turn % season_turns,
-  }
-}
-
-fn Game.look_around(edit self) {
-  claim @knows_her_ground()
-
-  for spot, is_in_view in @in_view() {
-    if is_in_view { @chart[spot] = @scene(spot) }
-  }
-}
-
-// The cheapest way by her chart. The dunes may have changed since she saw them.
-pub fn Game.way(self, from: Spot, to: Spot) -> Route? {
-  route.find(@chart.map(scene => scene.depth), from, to)
-}
-
-// The way to the well, or to the halt if that has water and takes less to reach.
-pub fn Game.way_to_water(self, from: Spot) -> Route? {
-  to_well = @way(from, road.well)
-  if not @halt_has_water { return to_well }
-  to_halt = @way(from, road.halt) else return to_well
-  if to_well is some(way) and way.water <= to_halt.water { way } else { to_halt }
-}
-
-// Home is wherever the nearest water is.
-pub fn Game.way_home(self) -> Route? { @way_to_water(@worker.spot) }
 
 // Does what the player asked, and then lets the wind have its turn.
 pub fn Game.act(edit self, action: Action) -> List<News> fails Refusal {
@@ -375,33 +313,6 @@ fn Game.restock(edit self) {
   }
 }
 
-// The carter finds her, and takes her home. Her straw stays where she fell.
-fn Game.rescue(edit self, edit news: List<News>) {
-  proved require not @is_between_seasons and @has_counted_cart()
-  claim @has_counted_cart()
-  claim @logbook.carts >= old @logbook.carts
-
-  news.push(:rescued)
-  spot = @worker.spot
-  if @worker.bundles > 0 {
-    @caches.push(Cache { spot, base: @land.depth(spot), bundles: @worker.bundles })
-    news.push(:dropped_straw(@worker.bundles, spot))
-  }
-
-  // This is her last sight of the place, so it comes before the turns that she loses.
-  @look_around()
-  @worker.bundles = 0
-  @worker.spot = road.well
-  for _ in 0..recovery_turns {
-    invariant @has_counted_cart()
-
-    if @turn % season_turns == 0 { break }
-    @pass_turn(edit news)
-  }
-
-  @restock()
-}
-
 // This would panic past 2^56, which no game lasts long enough to reach.
 fn count_up(edit count: Size, more: Size) { count += more }
 
@@ -422,15 +333,4 @@ fn Game.pass_turn(edit self, edit news: List<News>, thrown: [Move] = []) {
   has_rooted = any spot in 0..grid.area { @land.has_shrub(spot) and not had_shrub[spot] }
   if has_rooted { news.push(:took_root) }
   if @turn % cart_turns == 0 { @send_cart(edit news) }
-}
-
-// The cart takes water to the halt, and comes back with straw and with word of the road.
-fn Game.send_cart(edit self, edit news: List<News>) {
-  drift = corridor.first_drift(@land)
-  for spot in road.well..=(drift else road.halt) { @chart[spot] = @scene(spot) }
-  @halt_has_water = drift is none
-  if drift is some(spot) { return news.push(:cart_stopped(spot)) }
-  count_up(edit @well_straw, cart_bundles)
-  @logbook.note_cart()
-  news.push(:cart_passed)
 }

@@ -63,22 +63,6 @@ test "she can't climb a steep face or leave the map" {
   expect game.act(:walk(:west)) fails :off_map
 }
 
-test "when her water runs out, she wakes at the well some turns later" {
-  var game = with_heaps([])
-  _ = game.act(:walk(:north))
-  game.worker.water = 2
-  expect game.act(:wait) == []
-  expect game.act(:wait) == [:rescued, :dropped_straw(6, road.well - grid.width)]
-  expect game.worker.spot == road.well and game.worker.water == 100 and game.turn == 23
-}
-
-test "her last sip is enough to reach the well" {
-  var game = with_heaps([])
-  _ = game.act(:walk(:north))
-  game.worker.water = 1
-  expect game.act(:walk(:south)) == [] and game.worker.water == 100
-}
-
 test "pressing uses a bundle, which is replaced at the well" {
   var game = with_heaps([])
   _ = game.repeat(:walk(:north), 3)
@@ -165,20 +149,6 @@ test "as a corridor grows, she hears of a rooting in just the turns when a seedl
   }
 }
 
-test "a cart that gets through brings straw to the well, and water to the halt" {
-  var game = Game { ..with_heaps([]), turn: 39, halt_has_water: false }
-  game.worker = Worker { spot: road.halt, water: 10 }
-  expect game.act(:wait) == [:cart_passed]
-  expect game.well_straw == 7 and game.worker.water == 100
-}
-
-test "a cart that's stopped brings neither" {
-  var game = Game { ..with_heaps([(road.well + 9, 6)]), turn: 39 }
-  game.worker = Worker { spot: road.halt, water: 10 }
-  expect game.act(:wait) == [:cart_stopped(road.well + 9)]
-  expect game.well_straw == 6 and game.worker.water == 9
-}
-
 test "nothing happens between seasons, and the next starts at the well with new straw" {
   var game = Game { ..with_heaps([]), turn: season_turns - 1 }
   _ = game.act(:walk(:north))
@@ -188,27 +158,11 @@ test "nothing happens between seasons, and the next starts at the well with new 
   expect game.worker.spot == road.well and game.halt_straw == 8 and game.logbook.carts == 0
 }
 
-test "a rescue doesn't skip the season's end" {
-  var game = Game { ..with_heaps([]), turn: season_turns - each(1, 5) }
-  game.worker = Worker { spot: 0, water: 1 }
-  expect game.act(:wait).has(:rescued)
-  expect game.is_between_seasons and game.turn == season_turns
-}
-
 test "a season that ends with the road open and lined wins the game" {
   land = fixtures.land_with_shrubs(fixtures.full_lining())
   var game = Game { ..Game.new(1), land, turn: 2 * season_turns - 1 }
   _ = game.act(:wait)
   expect game.logbook.won_after == 2
-}
-
-test "she drops her straw where she falls, and can fetch what she has room for" {
-  var game = Game { ..with_heaps([]), well_straw: 2 }
-  game.worker = Worker { spot: road.well + 1, water: 1, bundles: 5 }
-  _ = game.act(:wait)
-  expect game.worker.bundles == 2
-  expect game.act(:walk(:east)) == [:found_straw(4)]
-  expect game.caches == [Cache { spot: road.well + 1, base: 0, bundles: 1 }]
 }
 
 test "buried straw can't be taken until the wind uncovers it" {
@@ -235,77 +189,6 @@ test "she has three flags, for three different squares" {
   expect game.act(:set_flag) fails :no_flags
 }
 
-test "a far square stays as she last saw it, unless a flag stands near it" {
-  far = grid.at(30, 4)
-  has_flag = each(false, true)
-  var game = with_heaps([(far, 2)])
-  game.chart = chart.blank()
-  if has_flag { game.marks.set_flag(game.land.sand, far + 2) }
-  _ = game.act(:wait)
-  expect game.land.depth(far) == 2 and game.chart[far].depth == if has_flag { 2 } else { 0 }
-}
-
-test "in a sandstorm she sees only two squares" {
-  var game = Game.new(1)
-  while game.weather().strength != :storm { game.turn += weather.spell_turns }
-  expect game.in_view().count(is_in_view => is_in_view) == 21
-}
-
-test "the carter tells her of the drift that stopped him" {
-  drift = road.halt - 1
-  var game = Game { ..with_heaps([(drift, 6)]), turn: 39, chart: chart.blank() }
-  _ = game.act(:wait)
-  expect game.chart[drift].depth >= 5
-}
-
-test "the whole chart is brought up to date between seasons" {
-  var game = Game.new(1)
-  _ = game.repeat(:wait, season_turns - 1)
-  expect game.chart.map(scene => scene.depth) != game.land.sand.depths
-  _ = game.act(:wait)
-  expect game.chart.map(scene => scene.depth) == game.land.sand.depths
-}
-
-test "heading home goes around a drift that has come up behind her" {
-  var game = with_heaps(grid.around(road.well + 20, 1).map(spot => (spot, Depth(9))))
-  game.chart = chart.blank()
-  game.worker = Worker { spot: road.halt }
-  game.halt_has_water = false
-  expect game.way_home()?.water == 33
-  while game.worker.spot != road.well { expect not game.act(:head_home).has(:rescued) }
-  expect game.turn > 33
-  expect game.act(:head_home) fails :already_home
-}
-
-test "home is the water that takes least to reach, and the well wins a tie" {
-  (heap, halt_has_water, goal, water) = each(
-    (0, true, road.halt, 16),
-    (0, false, road.well, 17),
-    (1, true, road.well, 17),
-    (3, true, road.well, 17),
-  )
-  var game = Game { ..with_heaps([]), chart: chart.blank(), halt_has_water }
-  game.chart[road.halt].depth = heap
-  game.worker.spot = road.well + 17
-  expect game.way_home() is some(way) and way.goal == goal and way.water == water
-}
-
-test "with the well cut off, home is the halt, but only while that has water" {
-  var game = Game { ..with_heaps([]), chart: chart.blank(), halt_has_water: each(false, true) }
-  game.chart[road.well].depth = 3
-  game.worker.spot = road.well + 1
-  expect game.way_home()?.water == if game.halt_has_water { some(32) } else { none }
-}
-
-test "there's no way home from a pit" {
-  pit = grid.at(20, 5)
-  var game =
-    with_heaps(grid.around(pit, 1).filter(spot => spot != pit).map(spot => (spot, Depth(9))))
-  game.worker = Worker { spot: pit }
-  game.look_around()
-  expect game.act(:head_home) fails :no_way_home
-}
-
 test "planting takes 2 water and a flag takes 1, and the well replaces them all" {
   var game = with_heaps([])
   for (action, water) in [(Action.walk(:north), 99), (:press, 97), (:plant, 95), (:set_flag, 94)] {
@@ -327,43 +210,6 @@ test "her footprints and her flag go with the sand that they stood on" {
   expect game.chart[spot].mark == if has_flag { marks.Mark.flag(2) } else { :footprints }
   while game.land.depth(spot) > 0 { _ = game.act(:wait) }
   expect game.scene(spot).mark is none
-}
-
-test "straw that she drops lies on top of the sand, and sinks with it" {
-  spot = grid.at(10, 5)
-  var game = Game { ..with_heaps([(spot, 2)]), turn: season_turns - 1 }
-  game.worker = Worker { spot, water: 1, bundles: 5 }
-  _ = game.act(:wait)
-  expect game.caches == [Cache { spot, base: 2, bundles: 5 }] and game.chart[spot].has_cache
-  game.begin_season()
-  while game.land.depth(spot) > 0 { _ = game.act(:wait) }
-  expect game.caches == [Cache { spot, base: 0, bundles: 5 }]
-}
-
-test "the chart doesn't give away what the sand has buried" {
-  var game = Game.new(1)
-  expect game.caches.size == 8 and not game.chart.any(scene => scene.has_cache)
-  for column in 1..grid.width by 3 { game.land.press_grid(grid.at(column, 7)) }
-  _ = game.repeat(:wait, season_turns)
-  var buried = 0
-  for spot, pressed in game.land.straws {
-    straw = pressed else continue
-    is_buried = game.land.depth(spot) >= straw.base + 3
-    expect (game.chart[spot].straw is none) == is_buried
-    if is_buried { buried += 1 }
-  }
-
-  expect buried > 0
-}
-
-test "she sees 11 squares, or 6 in a strong wind, and 3 around a flag" {
-  (strength, reach) = each((weather.Strength.fresh, 11), (weather.Strength.strong, 6))
-  var game = Game.new(1)
-  while game.weather().strength != strength { game.turn += weather.spell_turns }
-  game.marks.set_flag(game.land.sand, road.halt)
-  in_view = game.in_view()
-  expect in_view[road.well + reach] and not in_view[road.well + reach + 1]
-  expect in_view[road.halt - 3] and not in_view[road.halt - 4]
 }
 
 // She stands among these heaps, in a wind too faint to make a grain hop.
