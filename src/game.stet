@@ -1,5 +1,5 @@
 // A game's state and rules. This module knows nothing about the screen or about files.
-part game/actions, game/cart, game/model, game/rescue, game/routes, game/sight
+part game/actions, game/cart, game/model, game/rescue, game/routes, game/sight, game/turn
 
 import bytes { Bytes }
 import random
@@ -217,26 +217,4 @@ pub fn Game.begin_season(edit self) {
   @halt_straw += train_bundles
   @worker.spot = road.well
   @restock()
-}
-
-// This would panic past 2^56, which no game lasts long enough to reach.
-fn count_up(edit count: Size, more: Size) { count += more }
-
-// `thrown` is the sand that she dug as this turn began.
-fn Game.pass_turn(edit self, edit news: List<News>, thrown: [Move] = []) {
-  proved require not @is_between_seasons
-  claim @has_counted_cart()
-  claim @logbook.carts >= old @logbook.carts
-
-  // The weather takes the seed's streams from 0 up, so the turns take those below.
-  var rng = random.stream(@seed, -1 - @turn)
-  had_shrub = List.filled_by(grid.area, spot => @land.has_shrub(spot))
-  moves = thrown + @land.blow(@weather(), @seed + 5 * (@turn / season_turns), edit rng, thrown)
-  @landings = moves.filter_map(move => move.to)
-  @marks.wear(@land.sand, moves)
-  supplies.settle(edit @caches, @land.sand)
-  count_up(edit @turn, 1)
-  has_rooted = any spot in 0..grid.area { @land.has_shrub(spot) and not had_shrub[spot] }
-  if has_rooted { news.push(:took_root) }
-  if @turn % cart_turns == 0 { @send_cart(edit news) }
 }

@@ -4,7 +4,7 @@ import ./grid { Direction, Spot }
 import ./road
 import ./rulebook
 import ./sand { Move, Sand }
-import ./weather { Weather }
+import ./weather { Weather, season_turns }
 
 // The strongest wind that a square's sand can stand.
 pub type Shelter = Int where 0 <= it <= 9
@@ -21,6 +21,13 @@ const lee_length = 3
 const steepest_rest = 2
 
 const longest_hop = 4
+
+// New sand comes in streams, which are this many columns wide and begin this many apart.
+const stream_width = 5
+const stream_spacing = 13
+
+// The streams move this many columns with each season, so that new dunes form in new places.
+const stream_shift = 5
 
 // While the map holds less sand than this, which is about the least that a new desert has, new sand
 // comes this many times as fast. The usual streams only feed dunes that are already there, so a
@@ -124,6 +131,11 @@ fn departure(sand: Sand, weather: Weather, shelters: Shelters, spot: Spot, edit 
 // The chance that a grain hops, when the wind beats the shelter by this much.
 fn hop_percent(excess: Int) -> Int { 2 * (excess - 1) }
 
+// How far the streams of new sand are shifted along the edge, in this desert and turn.
+pub fn stream_offset_at(seed: u32, turn: Size) -> Size {
+  seed + stream_shift * (turn / season_turns)
+}
+
 // Sand comes in over the north or the south edge, whichever is upwind. It comes in streams, which
 // build new dunes. `stream_offset` shifts them along the edge.
 fn arrivals(sand: Sand, weather: Weather, stream_offset: Size, edit rng: Rng) -> List<Move> {
@@ -133,7 +145,7 @@ fn arrivals(sand: Sand, weather: Weather, stream_offset: Size, edit rng: Rng) ->
   percent = hop_percent(weather.force) * if sand.depths.sum() < scarce_sand { surge } else { 1 }
   var moves = List<Move>()
   for column in 0..grid.width {
-    is_in_stream = (column + stream_offset) % 13 < 5
+    is_in_stream = (column + stream_offset) % stream_spacing < stream_width
     if is_in_stream and rng.below(100) < percent { moves.push(Move.entering(grid.at(column, row))) }
   }
 

@@ -7,6 +7,8 @@ const recovery_turns = 20
 // The carter finds her, and takes her home. Her straw stays where she fell.
 fn Game.rescue(edit self, edit news: List<News>) {
   proved require not @is_between_seasons and @has_counted_cart()
+
+  // These repeat a part of what `act` claims. They're here for the prover, to shorten its search.
   claim @has_counted_cart()
   claim @logbook.carts >= old @logbook.carts
 
