@@ -13,10 +13,16 @@ pub fn level_sand(depth: Depth) -> Sand { Sand.new(List.filled(grid.area, depth)
 
 pub fn level_land(depth: Depth) -> Land { Land.new(level_sand(depth)) }
 
+// One turn in which only the wind moves sand.
+pub fn pass_turn(edit land: Land, weather: Weather, edit rng: random.Rng) {
+  moves = land.blow(weather, 0, edit rng)
+  land.age(moves, edit rng)
+}
+
 // Leaves the land in the same weather for this many turns.
 pub fn endure(edit land: Land, weather: Weather, turns: Int) {
   var rng = random.new(1)
-  for _ in 0..turns { _ = land.blow(weather, 0, edit rng) }
+  for _ in 0..turns { pass_turn(edit land, weather, edit rng) }
 }
 
 // Bare ground, apart from these heaps.

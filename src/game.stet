@@ -106,29 +106,34 @@ pub fn Game.act(edit self, action: Action) -> List<News> fails Refusal {
     succeeds and @worker.water > 0 and Game.rescue never called
   }
 
-  // The wind blows once for each turn, in that turn's weather, even while she's being rescued.
-  claim if succeeds { Land.blow.calls.size == @turn - old @turn }
-  claim before Land.blow(_, blowing, _, _, _) {
-    blowing == weather.at(old @seed, old @turn + Land.blow.calls.size)
+  // Each turn passes once and in order, even while she's being rescued.
+  claim if succeeds { Game.pass_turn.calls.size == @turn - old @turn }
+  claim before Game.pass_turn(found, _, _) {
+    found.seed == old @seed and found.turn == old @turn + Game.pass_turn.calls.size
   }
 
   // Apart from her own work before the first of those, the land changes in no other way.
   // A dig throws exactly one grain, which counts against the stability of that turn and no other.
-  claim before Land.blow(found, blowing, _, _, thrown) {
-    if Land.blow.calls.size > 0 {
-      is_as_the_wind_left_it(found) and thrown.size == 0
+  claim before Game.pass_turn(found, _, thrown) {
+    if Game.pass_turn.calls.size > 0 {
+      is_as_the_last_turn_left_it(found.land) and thrown is none
     } else if action is :dig {
-      thrown.size == 1
-        and rulebook.is_fair_throw(old @land, blowing, old @worker.spot, thrown[0])
-        and rulebook.moves_one_grain(old @land, found, thrown[0])
+      thrown is some(grain)
+        and rulebook.is_fair_throw(
+          old @land,
+          weather.at(old @seed, old @turn),
+          old @worker.spot,
+          grain,
+        )
+        and rulebook.moves_one_grain(old @land, found.land, grain)
     } else {
-      rulebook.is_handiwork(old @land, found)
-        and (action is :press | :plant or found == old @land)
-        and thrown.size == 0
+      rulebook.is_handiwork(old @land, found.land)
+        and (action is :press | :plant or found.land == old @land)
+        and thrown is none
     }
   }
 
-  claim if succeeds { is_as_the_wind_left_it(@land) }
+  claim if succeeds { is_as_the_last_turn_left_it(@land) }
 
   // She wins just when a season ends with the road open and lined, and a win stands.
   claim if succeeds {
@@ -165,17 +170,7 @@ pub fn Game.act(edit self, action: Action) -> List<News> fails Refusal {
   claim if succeeds and rulebook.is_road_open(@land) { not @logbook.is_lost() }
 
   if @is_between_seasons { fail Refusal.season_over }
-  var thrown = List<Move>()
-  match action {
-    :walk(direction) => @walk(direction)
-    :wait => @worker.drink(1)
-    :press => @press()
-    :plant => @plant()
-    :dig => thrown.push(@dig())
-    :set_flag => @set_flag()
-    :head_home => @head_home()
-  }
-
+  thrown = @carry_out(action)
   var news = List<News>()
   @pass_turn(edit news, thrown)
   found = supplies.gather(edit @caches, @land.sand, edit @worker)
@@ -183,9 +178,9 @@ pub fn Game.act(edit self, action: Action) -> List<News> fails Refusal {
   @restock()
 
   // These two steps spare the prover a long search.
-  prove is_as_the_wind_left_it(@land)
+  prove is_as_the_last_turn_left_it(@land)
   if @worker.water == 0 { @rescue(edit news) }
-  prove is_as_the_wind_left_it(@land)  // A rescue keeps it so.
+  prove is_as_the_last_turn_left_it(@land)  // A rescue keeps it so.
   if @turn % season_turns == 0 { @end_season() }
   @look_around()
   news

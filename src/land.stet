@@ -28,7 +28,7 @@ pub type Land { pub readonly sand: Sand, pub readonly straws: Straws, pub readon
   claim every method except [blow, throw] { @sand == old @sand }
 
   // Only passing turns make a shrub, or add to a seedling's count.
-  claim every method except [blow] {
+  claim every method except [age] {
     every spot in 0..grid.area {
       @plants[spot] == old @plants[spot]
         or (@plants[spot] is some(:seedling(new)) and new.stable_turns == 0)
@@ -126,7 +126,8 @@ pub fn Land.is_exposed(self, weather: Weather, spot: Spot) -> Bool {
   wind.at(@sand, weather, spot) > @shelter(spot)
 }
 
-// Moves a grain by hand. What covers the ground only feels that when `blow` is told of it.
+// Moves a grain by hand. What covers the ground only feels that in `age`, as with the wind's
+// grains.
 pub fn Land.throw(edit self, grain: Move) {
   proved require grain.from is some(from) and @sand.depths[from] > 0
   proved require if grain.to is some(to) { @sand.depths[to] < sand.max_depth }
@@ -135,14 +136,10 @@ pub fn Land.throw(edit self, grain: Move) {
   _ = @sand.carry([grain])
 }
 
-// Blows for one turn, and returns the grains that it moved. `thrown` moved earlier in the turn.
-pub fn Land.blow(
-  edit self,
-  weather: Weather,
-  stream_offset: Size,
-  edit rng: Rng,
-  thrown: [Move] = [],
-) -> List<Move> {
+// Blows for one turn, and returns the grains that it moved.
+pub fn Land.blow(edit self, weather: Weather, stream_offset: Size, edit rng: Rng) -> List<Move> {
+  claim @straws == old @straws and @plants == old @plants
+
   // Every change in depth is a grain that moved, and the map gains just what the outside loses.
   claim every spot in 0..grid.area {
     @sand.depths[spot] == old @sand.depths[spot] + net_gain(result, spot)
@@ -188,16 +185,18 @@ pub fn Land.blow(
     }
   }
 
+  shelters: wind.Shelters = List.filled_by(grid.area, spot => @shelter(spot))
+  @sand.carry(wind.moves(@sand, weather, shelters, stream_offset, edit rng))
+}
+
+// Makes the straw and the plants a turn older. `moves` is every grain that moved in that turn.
+pub fn Land.age(edit self, moves: [Move], edit rng: Rng) {
   // Shrubs take root only after the ground has stayed stable for the required turns.
   claim every spot in 0..grid.area {
-    roots_fairly(
-      old @plants[spot],
-      @plants[spot],
-      sand.is_stable(thrown, spot) and sand.is_stable(result, spot),
-    )
+    roots_fairly(old @plants[spot], @plants[spot], sand.is_stable(moves, spot))
   }
 
-  // The wind lays no straw, and a seed only comes up on straw that shows beside a grown shrub.
+  // Time lays no straw, and a seed only comes up on straw that shows beside a grown shrub.
   claim every spot in 0..grid.area {
     if old @straws[spot] is none { @straws[spot] is none }
   }
@@ -208,17 +207,13 @@ pub fn Land.blow(
     }
   }
 
-  shelters: wind.Shelters = List.filled_by(grid.area, spot => @shelter(spot))
-  moves = @sand.carry(wind.moves(@sand, weather, shelters, stream_offset, edit rng))
   for spot, edit square in @straws {
     if square is some(straw) { square = straw.after_turn(@sand.depth(spot)) }
   }
 
-  all_moves = thrown + moves
   var grown = List<Plant?>()
-  for spot in 0..grid.area { grown.push(@plant_after_turn(spot, all_moves, edit rng)) }
+  for spot in 0..grid.area { grown.push(@plant_after_turn(spot, moves, edit rng)) }
   @plants = grown
-  moves
 }
 
 fn Land.plant_after_turn(self, spot: Spot, moves: [Move], edit rng: Rng) -> Plant? {

@@ -1,4 +1,4 @@
-import ./fixtures { calm, endure, level_land }
+import ./fixtures { calm, endure, level_land, pass_turn }
 
 const strong_wind = Weather { source: :north, strength: :strong, force: 6 }
 const middle = grid.at(20, 5)
@@ -75,7 +75,7 @@ test "no shrub appears on ground that has moved in the last 40 turns" {
   for column in 10..22 { land.plant(grid.at(column, 1 + column % 3)) }
   for turn in 1..=100 {
     before = copy land
-    _ = land.blow(Weather { source: :north, strength: :fresh, force: 4 }, 0, edit rng)
+    pass_turn(edit land, Weather { source: :north, strength: :fresh, force: 4 }, edit rng)
     for spot in 0..grid.area {
       if land.depth(spot) != before.depth(spot) { last_change[spot] = turn }
       if land.has_shrub(spot) and not before.has_shrub(spot) {

@@ -27,6 +27,21 @@ pub table Refusal | message: Str {
   no_way_home     | "You know of no way home from here. The sand may open one."
 }
 
+// Does her part of a turn. Returns the grain that she threw, if she dug.
+fn Game.carry_out(edit self, action: Action) -> Move? {
+  match action {
+    :walk(direction) => @walk(direction)
+    :wait => @worker.drink(1)
+    :press => @press()
+    :plant => @plant()
+    :dig => return @dig()
+    :set_flag => @set_flag()
+    :head_home => @head_home()
+  }
+
+  none
+}
+
 fn Game.walk(edit self, direction: Direction) {
   to = grid.next(@worker.spot, direction) else fail Refusal.off_map
   cost = worker.step_cost(@land.depth(@worker.spot), @land.depth(to)) else fail Refusal.too_steep

@@ -14,8 +14,15 @@ pub spec fn Game.knows_her_ground(self) -> Bool {
 
 spec fn season_end(turn: Int) -> Int { turn - turn % season_turns + season_turns }
 
-spec fn is_as_the_wind_left_it(land: Land) -> Bool {
-  last Land.blow(left, _, _, _, _) returned _ and left == land
+spec fn is_as_the_last_turn_left_it(land: Land) -> Bool {
+  last Game.pass_turn(left, _, _) returned _ and left.land == land
+}
+
+// The land is as the wind has just left it, and the moves are any thrown grain and then the wind's.
+spec fn follows_the_wind(land: Land, moves: [Move], thrown: Move?) -> Bool {
+  last Land.blow(left, _, _, _) returned blown
+    and left == land
+    and if thrown is some(grain) { moves == [grain] + blown } else { moves == blown }
 }
 
 // Whether this is the true reason to refuse any action but heading home. No supplies is told first.

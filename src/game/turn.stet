@@ -1,9 +1,19 @@
 // What a turn does to the desert, once she has done her part.
 part of game
 
-// `thrown` is the sand that she dug as this turn began.
-fn Game.pass_turn(edit self, edit news: List<News>, thrown: [Move] = []) {
+// `thrown` is the grain that she dug as this turn began, which counts as the first of its moves.
+fn Game.pass_turn(edit self, edit news: List<News>, thrown: Move? = none) {
   proved require not @is_between_seasons
+
+  // The wind blows once, in this turn's weather. Then the land ages once, by all of the turn's
+  // moves, and nothing else changes it.
+  claim Land.blow.calls.size == 1 and Land.age.calls.size == 1
+  claim before Land.blow(found, blowing, _, _) {
+    found == old @land and blowing == weather.at(old @seed, old @turn)
+  }
+
+  claim before Land.age(found, moves, _) { follows_the_wind(found, moves, thrown) }
+  claim last Land.age(left, _, _) returned _ and left == @land
 
   // These repeat a part of what `act` claims. They're here for the prover, to shorten its search.
   claim @has_counted_cart()
@@ -12,7 +22,9 @@ fn Game.pass_turn(edit self, edit news: List<News>, thrown: [Move] = []) {
   // The weather takes the seed's streams from 0 up, so the turns take those below.
   var rng = random.stream(@seed, -1 - @turn)
   had_shrub = List.filled_by(grid.area, spot => @land.has_shrub(spot))
-  moves = thrown + @land.blow(@weather(), wind.stream_offset_at(@seed, @turn), edit rng, thrown)
+  var moves = @land.blow(@weather(), wind.stream_offset_at(@seed, @turn), edit rng)
+  if thrown is some(grain) { moves.insert(0, grain) }
+  @land.age(moves, edit rng)
   @landings = moves.filter_map(move => move.to)
   @marks.wear(@land.sand, moves)
   supplies.settle(edit @caches, @land.sand)
