@@ -76,98 +76,35 @@ pub fn Game.new(seed: u32) -> Game {
 
 pub fn Game.weather(self) -> Weather { weather.at(@seed, @turn) }
 
-// Does what the player asked, and then lets the wind have its turn.
+// Does what the player asked, and then passes the turn. game/model.stet has the claims' terms.
 pub fn Game.act(edit self, action: Action) -> List<News> fails Refusal {
-  // An action that's refused costs nothing, and any other takes time.
+  // It's refused just when there's a true reason. She's given that one, and it costs nothing.
   claim if fails { identical(self, old self) }
-  claim if succeeds { @turn > old @turn }
-
-  // It's refused just when there's a true reason, and she's given that one.
   claim if action is not :head_home {
     if fails refusal {
       (old self).is_true_reason(action, refusal)
     } else {
-      every refusal: Refusal { not (old self).is_true_reason(action, refusal) }
+      (old self).allows(action)
     }
   }
 
-  // She can always wait, and no action runs past the season's end, so every season gets there.
+  // She's never stuck, and a step that she has water to spare for never ends in a rescue.
   claim terminates
   claim never panics except [count_up, Logbook.note_cart]
   claim if action is :wait and not old @is_between_seasons { succeeds }
-  claim if succeeds {
-    @turn <= season_end(old @turn) and @is_between_seasons == (@turn == season_end(old @turn))
-  }
-
-  // A step that she has water to spare for never ends in a rescue.
-  claim if action is :walk(way)
-      and not old @is_between_seasons
-      and rulebook.can_step(old @land.sand.depths, old @worker.spot, way, old @worker.water - 1) {
+  claim if succeeds { keeps_time(old self, self) }
+  claim if (old self).is_safe_step(action) {
     succeeds and @worker.water > 0 and Game.rescue never called
   }
 
-  // Each turn passes once and in order, even while she's being rescued.
+  // Only her work and then each turn change the land, even while she's being rescued.
+  claim before Game.pass_turn(found, _, thrown) { is_next_turn(old self, action, found, thrown) }
   claim if succeeds { Game.pass_turn.calls.size == @turn - old @turn }
-  claim before Game.pass_turn(found, _, _) {
-    found.seed == old @seed and found.turn == old @turn + Game.pass_turn.calls.size
-  }
-
-  // Apart from her own work before the first of those, the land changes in no other way.
-  // A dig throws exactly one grain, which counts against the stability of that turn and no other.
-  claim before Game.pass_turn(found, _, thrown) {
-    if Game.pass_turn.calls.size > 0 {
-      is_as_the_last_turn_left_it(found.land) and thrown is none
-    } else if action is :dig {
-      thrown is some(grain)
-        and rulebook.is_fair_throw(
-          old @land,
-          weather.at(old @seed, old @turn),
-          old @worker.spot,
-          grain,
-        )
-        and rulebook.moves_one_grain(old @land, found.land, grain)
-    } else {
-      rulebook.is_handiwork(old @land, found.land)
-        and (action is :press | :plant or found.land == old @land)
-        and thrown is none
-    }
-  }
-
   claim if succeeds { is_as_the_last_turn_left_it(@land) }
 
-  // She wins just when a season ends with the road open and lined, and a win stands.
-  claim if succeeds {
-    (@logbook.won_after is not none)
-      == (old @logbook.won_after is not none
-        or (@is_between_seasons and rulebook.is_road_open(@land) and rulebook.is_road_lined(@land)))
-  }
-
-  // She loses just when a fourth season in a row ends without a cart, unless she has won.
-  claim if succeeds {
-    @logbook.is_lost()
-      == (@is_between_seasons
-        and old @logbook.shut_seasons == 3
-        and @logbook.carts == 0
-        and @logbook.won_after is none)
-  }
-
-  // The seasons without a cart are counted as each one ends, and one cart starts the count again.
-  claim if succeeds and @logbook.won_after is none {
-    @logbook.shut_seasons
-      == if not @is_between_seasons {
-        old @logbook.shut_seasons
-      } else if @logbook.carts == 0 {
-        old @logbook.shut_seasons + 1
-      } else {
-        0
-      }
-  }
-
-  // A cart that's in the logbook stays there for the season.
+  // She wins and loses by the rules, and a cart that's in the logbook stays there for the season.
+  claim if succeeds { wins_fairly(old self, self) and loses_fairly(old self, self) }
   claim @logbook.carts >= old @logbook.carts
-
-  // Whatever came before, she never loses with the road open.
-  claim if succeeds and rulebook.is_road_open(@land) { not @logbook.is_lost() }
 
   if @is_between_seasons { fail Refusal.season_over }
   thrown = @carry_out(action)

@@ -8,7 +8,8 @@ const recovery_turns = 20
 fn Game.rescue(edit self, edit news: List<News>) {
   proved require not @is_between_seasons and @has_counted_cart()
 
-  // These repeat a part of what `act` claims. They're here for the prover, to shorten its search.
+  // These are only here for the prover, as steps toward what `act` claims.
+  claim Game.pass_turn.calls.size == @turn - old @turn
   claim @has_counted_cart()
   claim @logbook.carts >= old @logbook.carts
 
@@ -24,7 +25,7 @@ fn Game.rescue(edit self, edit news: List<News>) {
   @worker.bundles = 0
   @worker.spot = road.well
   for _ in 0..recovery_turns {
-    invariant @has_counted_cart()
+    invariant @has_counted_cart() and Game.pass_turn.calls.size == @turn - old @turn
 
     if @turn % season_turns == 0 { break }
     @pass_turn(edit news)
