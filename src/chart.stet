@@ -30,6 +30,11 @@ pub data Scene {
   seen_at: SeasonTurn = 0,
 }
 
+// Whether nothing is on it, not even footprints. Its sand may be of any depth, or none.
+pub fn Scene.has_only_sand(self) -> Bool {
+  @straw is none and @plant is none and @mark is none and not @has_cache
+}
+
 // How many turns ago she saw it.
 pub fn Scene.age(self, turn: Size) -> Int { turn % season_turns - @seen_at }
 

@@ -13,7 +13,7 @@ import ./road
 import ./route { Route }
 import ./rulebook
 import ./sand { Move }
-import ./supplies { Cache }
+import ./lost_bundles { Cache }
 import ./survey
 import ./weather { Weather, season_turns }
 import ./wind
@@ -110,7 +110,7 @@ pub fn Game.act(edit self, action: Action) -> List<News> fails Refusal {
   thrown = @carry_out(action)
   var news = List<News>()
   @pass_turn(edit news, thrown)
-  found = supplies.gather(edit @caches, @land.sand, edit @worker)
+  found = lost_bundles.gather(edit @caches, @land.sand, edit @worker)
   if found > 0 { news.push(:found_straw(found)) }
   @restock()
 

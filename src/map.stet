@@ -220,11 +220,10 @@ table streak(source: Direction) -> Str {
 }
 
 // A grain that lands is drawn as a streak, but only where that hides nothing.
-fn is_open_drift(game: Game, spot: Spot) -> Bool {
-  scene = game.chart[spot]
+fn shows_landing_grain(game: Game, spot: Spot) -> Bool {
   game.landings.has(spot)
     and not game.is_between_seasons
-    and scene == Scene { depth: scene.depth, seen_at: scene.seen_at }
+    and game.chart[spot].has_only_sand()
     and not road.is_paved(spot)
     and spot != game.worker.spot
 }
@@ -234,7 +233,7 @@ pub fn draw(edit frame: Frame, game: Game, trail: [Spot], cursor: Spot?, palette
   for spot, is_in_view in game.in_view() {
     var look = tile(game, spot).sunlit(game.chart, spot)
     if not is_in_view { look = look.remembered() }
-    if is_in_view and is_open_drift(game, spot) {
+    if is_in_view and shows_landing_grain(game, spot) {
       look = Tile { ..look, glyph: streak(game.weather().source), ink: high_sand.toward(white, 50) }
     }
 

@@ -29,7 +29,7 @@ pub type Plant = seedling(Seedling) | shrub(Shrub)
 pub fn Shrub.is_grown(self) -> Bool { @growth == growing_turns }
 
 // Returns it one turn later, or none if it has died. A shrub climbs with the sand, but only in a
-// turn when it `sprouts`, so a fast drift can still smother it.
+// turn when it `sprouts`, so sand that rises fast can still smother it.
 pub fn Plant.after_turn(self, depth: Depth, is_stable: Bool, sprouts: Bool) -> Plant? {
   claim roots_fairly(self, result, is_stable)
 

@@ -3,7 +3,7 @@ import random { Rng }
 import ./grid { Spot }
 import ./road
 import ./sand { Sand }
-import ./supplies { Cache }
+import ./lost_bundles { Cache }
 
 const cache_count = 8
 const cache_bundles = 3

@@ -9,7 +9,7 @@ import ./sand { Depth }
 import ./screens {
   cursor_on, expect_all, rest_through, restful_season, screen_past_help, to_the_halt,
 }
-import ./supplies { Cache }
+import ./lost_bundles { Cache }
 import ./worker { Worker }
 
 // A pit that she could get into but not out of, and a tower that she couldn't climb.
@@ -183,7 +183,8 @@ test "a sandstorm doesn't stop a walk if it follows another, and isn't told betw
   expect walk(edit game, road.well + 3, edit news) is none and game.turn == turn + steps
 }
 
-// Walks as the ticket says, a key at a time. Returns all that she should be told.
+// A slow model of a walk. It plans before each step, takes that as a key would, and stops where a
+// walk should. Returns all that she should be told.
 fn walk_by_hand(edit app: App, goal: Spot) -> List<Text> {
   var told = List<Text>()
   while app.game.worker.spot != goal {

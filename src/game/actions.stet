@@ -22,7 +22,7 @@ pub table Refusal | message: Str {
   too_sheltered   | "The sand here is too sheltered to dig."
   no_flags        | "You have no flags. There are more at the well."
   already_flagged | "A flag already stands here."
-  already_home    | "You're at the well."
+  already_at_well | "You're at the well."
   already_at_halt | "You're at the halt."
   no_way_home     | "You know of no way home from here. The sand may open one."
 }
@@ -53,7 +53,7 @@ fn Game.walk(edit self, direction: Direction) {
 fn Game.head_home(edit self) {
   way = @way_home() else fail Refusal.no_way_home
   if way.steps.first() is some(step) { return @walk(step) }
-  fail if way.goal == road.halt { Refusal.already_at_halt } else { Refusal.already_home }
+  fail if way.goal == road.halt { Refusal.already_at_halt } else { Refusal.already_at_well }
 }
 
 fn Game.press(edit self) {

@@ -14,7 +14,8 @@ pub spec fn Game.knows_her_ground(self) -> Bool {
   }
 }
 
-// Whether this is the true reason to refuse any action but heading home. No supplies is told first.
+// Whether this is the true reason to refuse any action but heading home. Having no straw, seedlings
+// or flags is told first.
 spec fn Game.is_true_reason(self, action: Action, refusal: Refusal) -> Bool {
   if @is_between_seasons { return refusal is :season_over }
   spot = @worker.spot
@@ -42,7 +43,7 @@ spec fn Game.is_true_reason(self, action: Action, refusal: Refusal) -> Bool {
     :no_flags => action is :set_flag and @worker.flags == 0
     :already_flagged =>
       action is :set_flag and @worker.flags > 0 and @marks.has_flag(@land.sand, spot)
-    :season_over | :already_home | :already_at_halt | :no_way_home => false
+    :season_over | :already_at_well | :already_at_halt | :no_way_home => false
   }
 }
 

@@ -173,7 +173,7 @@ test "whatever she does, straw and sheltered sand stay, and she sees her ground"
         if burst.action is :head_home {
           expect refusal
             == if game.worker.spot == road.well {
-              :already_home
+              :already_at_well
             } else if game.worker.spot == road.halt and game.halt_has_water {
               :already_at_halt
             } else {

@@ -37,5 +37,5 @@ test "heading home goes around a drift that has come up behind her" {
   expect game.way_home()?.water == 33
   while game.worker.spot != road.well { expect not game.act(:head_home).has(:rescued) }
   expect game.turn > 33
-  expect game.act(:head_home) fails :already_home
+  expect game.act(:head_home) fails :already_at_well
 }

@@ -27,7 +27,7 @@ fn Game.pass_turn(edit self, edit news: List<News>, thrown: Move? = none) {
   @land.age(moves, edit rng)
   @landings = moves.filter_map(move => move.to)
   @marks.wear(@land.sand, moves)
-  supplies.settle(edit @caches, @land.sand)
+  lost_bundles.settle(edit @caches, @land.sand)
   count_up(edit @turn, 1)
   has_rooted = any spot in 0..grid.area { @land.has_shrub(spot) and not had_shrub[spot] }
   if has_rooted { news.push(:took_root) }
