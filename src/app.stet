@@ -5,7 +5,7 @@ import ./grid { Spot }
 import ./news { is_urgent, report }
 import ./route { Route }
 import ./trip
-import ./weather { season_turns, spell_turns }
+import ./weather { season_turns, spell_turns, turn_in_season }
 
 // She's warned when she has no more than this to spare on the way home.
 const water_margin = 12
@@ -54,7 +54,7 @@ pub fn App.rest(edit self) {
   var news = List<News>()
   loop {
     invariant not @game.is_between_seasons
-    decreases season_turns - @game.turn % season_turns
+    decreases season_turns - turn_in_season(@game.turn)
 
     latest = @game.act(:wait) catch _ { panic("she can always wait during a season") }
     news.extend(latest)

@@ -5,7 +5,7 @@ import ./plant { Plant }
 import ./rulebook
 import ./sand { Depth }
 import ./straw { Straw }
-import ./weather { Strength, season_turns }
+import ./weather { Strength, season_turns, turn_in_season }
 
 // She keeps watch this far around each flag that's standing.
 pub const flag_sight = 3
@@ -36,7 +36,7 @@ pub fn Scene.has_only_sand(self) -> Bool {
 }
 
 // How many turns ago she saw it.
-pub fn Scene.age(self, turn: Size) -> Int { turn % season_turns - @seen_at }
+pub fn Scene.age(self, turn: Size) -> Int { turn_in_season(turn) - @seen_at }
 
 pub type Chart = List<Scene> where it.size == grid.area
 

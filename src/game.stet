@@ -15,7 +15,7 @@ import ./rulebook
 import ./sand { Move }
 import ./lost_bundles { Cache }
 import ./survey
-import ./weather { Weather, season_turns }
+import ./weather { Weather, season_turns, turn_in_season }
 import ./wind
 import ./worker { Worker }
 
@@ -118,13 +118,13 @@ pub fn Game.act(edit self, action: Action) -> List<News> fails Refusal {
   prove is_as_the_last_turn_left_it(@land)
   if @worker.water == 0 { @rescue(edit news) }
   prove is_as_the_last_turn_left_it(@land)  // A rescue keeps it so.
-  if @turn % season_turns == 0 { @end_season() }
+  if turn_in_season(@turn) == 0 { @end_season() }
   @look_around()
   news
 }
 
 fn Game.end_season(edit self) {
-  proved require @turn % season_turns == 0
+  proved require turn_in_season(@turn) == 0
 
   @is_between_seasons = true
   is_open = corridor.first_drift(@land) is none

@@ -3,7 +3,7 @@ import ./game { Game, News }
 import ./grid { Spot }
 import ./road
 import ./route { Route }
-import ./weather { season_turns }
+import ./weather { season_turns, turn_in_season }
 import ./worker { Water }
 
 pub data Trip { there: Route, back: Route }
@@ -26,7 +26,7 @@ pub fn Trip.is_affordable(self, water: Water) -> Bool { water > @there.water + @
 pub fn Trip.risks_dry_halt(self, game: Game) -> Bool {
   if @back.goal != road.halt { return false }
   cart_in = game.turns_to_cart()
-  is_last_cart = game.turn % season_turns + cart_in == season_turns
+  is_last_cart = turn_in_season(game.turn) + cart_in == season_turns
   if is_last_cart or cart_in > @there.steps.size + @back.steps.size { return false }
   onward = game.way(road.halt, road.well) else return true
   game.worker.water <= @there.water + @back.water + onward.water
@@ -53,7 +53,7 @@ pub fn walk(edit game: Game, goal: Spot, edit news: List<News>) -> Stop? {
         and (game.worker.water > 0 or identical(game, old game))
     }
 
-    decreases if game.is_between_seasons { 0 } else { season_turns - game.turn % season_turns }
+    decreases if game.is_between_seasons { 0 } else { season_turns - turn_in_season(game.turn) }
 
     trip = plan(game, goal) else return :no_way
     if not trip.is_affordable(game.worker.water) { return :too_far }

@@ -12,7 +12,7 @@ import ./logbook
 import ./look
 import ./map
 import ./route { Route }
-import ./weather { season_turns, spell_turns }
+import ./weather { season_turns, spell_turns, turn_in_season }
 
 // The arrows, WASD and the keys of vi.
 const walking_keys: [(Direction, [Key; 3]); 4] = [
@@ -227,7 +227,7 @@ fn header(game: Game) {
 fn date(game: Game) -> Text {
   season = "{weather.season_at(game.turn).title}, year {weather.year_at(game.turn)}"
   if game.is_between_seasons { return "Before {season}" }
-  "{season}, turn {game.turn % season_turns + 1}/{season_turns}"
+  "{season}, turn {turn_in_season(game.turn) + 1}/{season_turns}"
 }
 
 fn forecast(game: Game) -> Text {

@@ -43,6 +43,9 @@ table usual_strengths(season: Season) -> [Strength; 4] {
 // `force` is the strength's own, or one more in a gust.
 pub data Weather { source: Direction, strength: Strength, force: Force }
 
+// How far the season has got. It's 0 in a season's first turn, and between seasons.
+pub fn turn_in_season(turn: Size) -> Int { turn % season_turns }
+
 pub fn season_at(turn: Size) -> Season { Season.all[turn / season_turns % 4] }
 
 pub fn year_at(turn: Size) -> Int { turn / season_turns / 4 + 1 }
@@ -63,6 +66,10 @@ test "a game starts in autumn, and a year has four seasons" {
   expect season_at(0) == :autumn and season_at(season_turns - 1) == :autumn
   expect season_at(season_turns) == :winter and season_at(4 * season_turns) == :autumn
   expect year_at(4 * season_turns - 1) == 1 and year_at(4 * season_turns) == 2
+}
+
+test "each season counts its turns from 0" {
+  expect [0, 1, 159, 160, 645].map(turn => turn_in_season(turn)) == [0, 1, 159, 0, 5]
 }
 
 test "the wind holds for a whole spell, apart from its gusts" (seed: u32, turn: Size) {

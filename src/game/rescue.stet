@@ -27,7 +27,7 @@ fn Game.rescue(edit self, edit news: List<News>) {
   for _ in 0..recovery_turns {
     invariant @has_counted_cart() and Game.pass_turn.calls.size == @turn - old @turn
 
-    if @turn % season_turns == 0 { break }
+    if turn_in_season(@turn) == 0 { break }
     @pass_turn(edit news)
   }
 

@@ -24,7 +24,7 @@ fn Game.scene(self, spot: Spot) -> Scene {
     plant: @land.plants[spot],
     mark: @marks.showing(@land.sand, spot),
     has_cache: @caches.any(cache => cache.spot == spot and cache.is_uncovered(@land.sand)),
-    seen_at: @turn % season_turns,
+    seen_at: turn_in_season(@turn),
   }
 }
 
