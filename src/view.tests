@@ -298,6 +298,15 @@ test "however each season ended, quitting names just the ones that the file lack
 
 // --- Whole games ---
 
+test "the example in README.md runs as shown" {
+  rows = screen_past_help(7, "ww p").lines()
+  expect rows[0] == "Autumn, year 1, turn 5/160   Road open   Cart in 36   Green 0%"
+  expect rows[20..22] == [
+    "Water 94 (2 to the well)  Straw 5 (well 6, halt 4)  Seedlings 5  Flags 3",
+    "Here: sand 0, wind 4, shelter 7. Seedling: stable for 1 of 40 turns.",
+  ]
+}
+
 // This goes on past the win, until the first straw has rotted.
 test "every season of a whole game can be drawn, and the win is announced" {
   var game = Game.new(each(1, 2))
