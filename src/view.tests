@@ -106,6 +106,10 @@ test "a shrub that takes root doesn't end a rest" {
   expect screen_past_help(1, "ww pzzz").contains("turn 61/160")
 }
 
+test "a rest puts away the trail home, as a wait does" {
+  expect screen_past_help(7, "ddddrz") == screen_past_help(7, "ddddr" + ".".repeat(15))
+}
+
 test "beside a halt with water, that's where r leads" {
   at_halt = "d".repeat(33)
   expect screen_past_help(7, at_halt + "r").contains(each("You're at the halt.", "turn 34/160"))
