@@ -114,6 +114,7 @@ These hold for turns and actions:
   and plants age once. Otherwise only pressing, planting and digging change the sand, straw or
   plants. None of those makes a shrub, and only digging moves sand. A new season leaves the ground
   as it was.
+- The wind's force is always from 1 to 8, and only a sandstorm's is more than 6.
 - A dig moves exactly one unit, from your square to the next one downwind or off the map, before
   that turn's wind blows.
 - An action that's refused changes nothing in the game.
@@ -152,7 +153,7 @@ it is proved.
 The desert:
 
 - Dunes move, by how often grains hop, where they land and how fast new sand comes.
-- Each season has its own weather. Only the limits on the wind's force are proved.
+- Each season has its usual directions and strengths of wind.
 - Straw rots or blows away, plants grow and die, and sand acts on flags, footprints and lost
   bundles, as NOTES.md says. That includes whether a flag counts as standing.
 - The same steps and work leave the same sand, straw, plants and carts as in earlier releases.

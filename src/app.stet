@@ -53,6 +53,7 @@ pub fn App.rest(edit self) {
 
   var news = List<News>()
   loop {
+    // The wind changes as a season ends, so a rest never waits past that.
     invariant not @game.is_between_seasons
     decreases season_turns - turn_in_season(@game.turn)
 

@@ -8,12 +8,12 @@ import ./corridor
 import ./grid { Direction, Spot }
 import ./land { Land }
 import ./logbook { Logbook }
+import ./lost_bundles { Cache }
 import ./marks { Marks }
 import ./road
 import ./route { Route }
 import ./rulebook
 import ./sand { Move }
-import ./lost_bundles { Cache }
 import ./survey
 import ./weather { Weather, season_turns, turn_in_season }
 import ./wind

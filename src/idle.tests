@@ -1,8 +1,7 @@
 // Games in which she does nothing but wait.
 import ./game { Game }
 
-// Waits a turn at a time, and goes on into each new season, until the game is as `is_done` wants
-// it.
+// Waits a turn at a time, and goes on into each new season, until `is_done` holds.
 pub fn until(edit game: Game, is_done: fn(Game) -> Bool) {
   while not is_done(game) {
     if game.is_between_seasons { game.begin_season() }

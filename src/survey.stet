@@ -1,9 +1,9 @@
 // Lays out the desert that a new game starts in.
 import random { Rng }
 import ./grid { Spot }
+import ./lost_bundles { Cache }
 import ./road
 import ./sand { Sand }
-import ./lost_bundles { Cache }
 
 const cache_count = 8
 const cache_bundles = 3

@@ -5,11 +5,11 @@ import ./game { Action, after_a_look, altered, with_heaps }
 import ./grid
 import ./land { Land }
 import ./look
+import ./lost_bundles { Cache }
 import ./sand { Depth }
 import ./screens {
   cursor_on, expect_all, rest_through, restful_season, screen_past_help, to_the_halt,
 }
-import ./lost_bundles { Cache }
 import ./worker { Worker }
 
 // A pit that she could get into but not out of, and a tower that she couldn't climb.

@@ -1,3 +1,5 @@
+import ../idle
+
 test "when her water runs out, she wakes at the well some turns later" {
   var game = with_heaps([])
   _ = game.act(:walk(:north))
@@ -37,6 +39,6 @@ test "straw that she drops lies on top of the sand, and sinks with it" {
   _ = game.act(:wait)
   expect game.caches == [Cache { spot, base: 2, bundles: 5 }] and game.chart[spot].has_cache
   game.begin_season()
-  while game.land.depth(spot) > 0 { _ = game.act(:wait) }
+  idle.until(edit game, now => now.land.depth(spot) == 0)
   expect game.caches == [Cache { spot, base: 0, bundles: 5 }]
 }

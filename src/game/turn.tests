@@ -1,3 +1,4 @@
+import ../idle
 import ../player
 
 test "after two years, the sand still stands in dunes" {
@@ -15,7 +16,7 @@ test "her footprints and her flag go with the sand that they stood on" {
   if has_flag { _ = game.act(:set_flag) }
   _ = game.act(:walk(:east))
   expect game.chart[spot].mark == if has_flag { marks.Mark.flag(2) } else { :footprints }
-  while game.land.depth(spot) > 0 { _ = game.act(:wait) }
+  idle.until(edit game, now => now.land.depth(spot) == 0)
   expect game.scene(spot).mark is none
 }
 
