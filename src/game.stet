@@ -114,10 +114,11 @@ pub fn Game.act(edit self, action: Action) -> List<News> fails Refusal {
   if found > 0 { news.push(:found_straw(found)) }
   @restock()
 
-  // These two steps spare the prover a long search.
+  // These steps spare the prover a long search.
   prove is_as_the_last_turn_left_it(@land)
   if @worker.water == 0 { @rescue(edit news) }
-  prove is_as_the_last_turn_left_it(@land)  // A rescue keeps it so.
+  prove is_as_the_last_turn_left_it(@land)              // A rescue keeps it so.
+  prove Game.pass_turn.calls.size == @turn - old @turn  // It counts its turns too.
   if turn_in_season(@turn) == 0 { @end_season() }
   @look_around()
   news

@@ -15,7 +15,8 @@ fn Game.pass_turn(edit self, edit news: List<News>, thrown: Move? = none) {
   claim before Land.age(found, moves, _) { follows_the_wind(found, moves, thrown) }
   claim last Land.age(left, _, _) returned _ and left == @land
 
-  // These are only here for the prover, as steps toward what `act` claims about the logbook.
+  // These are only here for the prover, as steps toward what `act` claims.
+  claim @turn == old @turn + 1
   claim @has_counted_cart()
   claim @logbook.carts >= old @logbook.carts
 
